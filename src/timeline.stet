@@ -1,0 +1,26 @@
+// Divides the caller's time into slots of equal length.
+
+import ./units { Minutes }
+
+// Seconds since 1970, as C's `time` gives them, up to the end of the year 9999.
+pub type Time = Int where 0 <= it <= 253_402_300_799, "a time must be in seconds since 1970"
+
+// From `start` up to, but not including, `end`.
+pub data Period { start: Time, end: Time } where start <= end, "a period ends before it starts"
+
+pub data Timeline { start: Time, slot_minutes: Minutes }
+
+pub fn Timeline.start_of(self, slot: Int) -> Int { @start + slot * @slot_minutes * 60 }
+
+// Returns how many slots begin before `time`.
+pub fn Timeline.slots_before(self, time: Time) -> Size {
+  claim @start + result * @slot_minutes * 60 >= time
+
+  max(time - @start, 0).ceil_div(@slot_minutes * 60)
+}
+
+// Returns whether any of the periods shares at least a second with the slot.
+pub fn Timeline.touches(self, slot: Int, periods: [Period]) -> Bool {
+  (start, end) = (@start_of(slot), @start_of(slot + 1))
+  periods.any(period => max(period.start, start) < min(period.end, end))
+}
