@@ -1,0 +1,124 @@
+// Admits loads one at a time, and never one that would take energy from a load admitted before it.
+
+import ./battery { Battery, Conditions }
+import ./reason { Reason }
+import ./units { Watts }
+
+// `levels` has a charge for each boundary between slots. Up to `cursor`, it's the most that the
+// battery can hold by then, and after it, the least that the later slots need. So a new load at the
+// cursor is judged from its own slots alone, without going through the rest of the plan.
+pub type Budget {
+  pub readonly battery: Battery,
+  pub readonly slots: List<Conditions>,
+  pub readonly levels: List<Int>,
+  cursor: Size,
+}
+  claim @levels.size == @slots.size + 1 and @cursor <= @slots.size
+  claim @levels[0] == @battery.charge_wh
+  claim every level in @levels { 0 <= level <= @battery.capacity_wh }
+  // The battery can carry every load that has been admitted.
+  claim every at, slot in @slots { @battery.can_cross(slot, @levels[at], @levels[at + 1]) }
+  claim every method { @battery == old @battery and @slots.size == old @slots.size }
+
+pub fn Budget.new(battery: Battery, take slots: List<Conditions>) -> Budget {
+  require slots.all(slot => slot.load_w == 0 and slot.kept_wh == 0)
+
+  claim result.battery == battery and result.slots == old slots
+
+  var levels = List.filled(slots.size + 1, 0)
+  levels[0] = battery.charge_wh
+  Budget { battery, slots, levels, cursor: 0 }
+}
+
+// Admits a load that draws `watts` in the slots from `first` on, or returns why none of it fits.
+pub fn Budget.admit(edit self, first: Size, watts: [Watts]) -> Reason? {
+  require first + watts.size <= @slots.size
+
+  claim every at, slot in @slots {
+    before = (old @slots)[at]
+    added = if result is none and first <= at < first + watts.size { watts[at - first] } else { 0 }
+    slot.load_w == before.load_w + added and slot == Conditions { ..before, load_w: slot.load_w }
+  }
+
+  // Only a cut can keep a load out.
+  claim result is none or any at in first..first + watts.size { @slots[at].is_cut }
+
+  @seek(first)
+  charges = @charges_with(watts) catch reason { return reason }
+  spec slots = @slots
+  spec levels = @levels
+  for offset, charge in charges {
+    invariant every at, slot in @slots {
+      slot
+        == if first <= at < first + offset { slots[at].plus(watts[at - first]) } else { slots[at] }
+    }
+
+    invariant every at, level in @levels {
+      level == if first < at <= first + offset { charges[at - first - 1] } else { levels[at] }
+    }
+
+    @slots[first + offset].load_w += watts[offset]
+    @levels[first + offset + 1] = charge
+  }
+
+  @cursor = first + watts.size
+  none
+}
+
+// Returns the highest charge after each slot of a load that begins at the cursor.
+fn Budget.charges_with(self, watts: [Watts]) -> List<Int> fails Reason {
+  require @cursor + watts.size <= @slots.size
+
+  claim if succeeds { result.size == watts.size and @can_follow(watts, result) }
+  claim succeeds or any at in @cursor..@cursor + watts.size { @slots[at].is_cut }
+
+  var charges = List<Int>(), charge = @levels[@cursor]
+  for offset, added in watts {
+    invariant charges.size == offset and @can_follow(watts, charges)
+    invariant charge == (charges.last() else @levels[@cursor])
+
+    at = @cursor + offset
+    slot = @slots[at].plus(added)
+    drain = -@battery.best_gain(slot)
+    charge = @battery.most_after(slot, charge)
+
+    if drain * 60 > @battery.max_discharge_w * slot.minutes { fail Reason.over_power_limit }
+    if drain > 0 and charge < @battery.reserve_wh { fail Reason.battery_too_low }
+    if charge < slot.kept_wh { fail Reason.kept_for_essentials }
+    if charge < @levels[at + 1] { fail Reason.kept_for_higher_rank }
+    charges.push(charge)
+  }
+
+  charges
+}
+
+// Whether the battery can carry a new load through these charges, and still meet every old level.
+spec fn Budget.can_follow(self, watts: [Watts], charges: [Int]) -> Bool {
+  every offset, charge in charges {
+    at = @cursor + offset
+    before = if offset == 0 { @levels[at] } else { charges[offset - 1] }
+    @levels[at + 1] <= charge <= @battery.capacity_wh
+      and @battery.can_cross(@slots[at].plus(watts[offset]), before, charge)
+  }
+}
+
+fn Budget.seek(edit self, boundary: Size) {
+  require boundary <= @slots.size
+
+  claim @cursor == boundary and @slots == old @slots
+
+  while @cursor < boundary {
+    @levels[@cursor + 1] = @battery.most_after(@slots[@cursor], @levels[@cursor])
+    @cursor += 1
+  }
+
+  while @cursor > boundary {
+    var least: Int = @slots[@cursor - 1].kept_wh
+    if @slots.get(@cursor) is some(next) {
+      least = max(least, @battery.least_before(next, @levels[@cursor + 1]))
+    }
+
+    @levels[@cursor] = least
+    @cursor -= 1
+  }
+}

@@ -1,0 +1,10 @@
+// Why a load doesn't run when it was wanted. If several reasons apply, the first is given.
+pub type Reason =
+  // With the loads that outrank it, it would drain the battery faster than `max_discharge_w`.
+  | over_power_limit
+  // It would take the battery below its reserve.
+  | battery_too_low
+  // It would use energy that an essential load needs.
+  | kept_for_essentials
+  // It would use energy that a load earlier in its own list needs later on.
+  | kept_for_higher_rank
