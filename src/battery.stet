@@ -10,6 +10,9 @@ pub data Battery {
   charge_wh: WattHours,
   max_charge_w: Watts,
   max_discharge_w: Watts,
+  // Room that the grid leaves for the sun to fill, unless a cut or the reserve needs it. With 0,
+  // the battery is kept as full as it can be.
+  solar_headroom_wh: WattHours = 0,
 }
   where reserve_wh <= capacity_wh, "the reserve is more than the capacity",
     charge_wh <= capacity_wh, "the charge is more than the capacity"

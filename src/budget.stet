@@ -65,6 +65,13 @@ pub fn Budget.admit(edit self, first: Size, watts: [Watts]) -> Reason? {
   none
 }
 
+// Makes every level after the first the least that the admitted loads need.
+pub fn Budget.rewind(edit self) {
+  claim @slots == old @slots
+
+  @seek(0)
+}
+
 // Returns the highest charge after each slot of a load that begins at the cursor.
 fn Budget.charges_with(self, watts: [Watts]) -> List<Int> fails Reason {
   require @cursor + watts.size <= @slots.size
