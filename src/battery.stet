@@ -31,6 +31,11 @@ pub fn Conditions.plus(self, watts: Watts) -> Conditions {
   Conditions { ..self, load_w: @load_w + watts }
 }
 
+// Whether this is `before` with `watts` more load, and no other change.
+pub spec fn Conditions.adds_to(self, before: Conditions, watts: Int) -> Bool {
+  @load_w == before.load_w + watts and self == Conditions { ..before, load_w: @load_w }
+}
+
 // The most that the charge can rise in the slot. If it's negative, the loads drain that much.
 pub fn Battery.best_gain(self, slot: Conditions) -> Int {
   limit = energy_allowed(@max_charge_w, slot.minutes)

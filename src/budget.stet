@@ -35,9 +35,8 @@ pub fn Budget.admit(edit self, first: Size, watts: [Watts]) -> Reason? {
   require first + watts.size <= @slots.size
 
   claim every at, slot in @slots {
-    before = (old @slots)[at]
     added = if result is none and first <= at < first + watts.size { watts[at - first] } else { 0 }
-    slot.load_w == before.load_w + added and slot == Conditions { ..before, load_w: slot.load_w }
+    slot.adds_to((old @slots)[at], added)
   }
 
   // Only a cut can keep a load out.

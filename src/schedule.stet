@@ -1,0 +1,27 @@
+// What the plan says of one appliance.
+
+import ./reason { Reason }
+import ./units { Watts }
+
+// What an appliance does in one slot.
+pub type Use =
+  | off
+  | on(Watts)
+  // It was wanted, but has to stay off.
+  | shed(Reason)
+
+pub type Outcome =
+  | as_wanted
+  // A steady load is shed for some of its time. The reason is that of the first such slot.
+  | shortened(Reason)
+  | dropped(Reason)
+
+pub data Schedule {
+  outcome: Outcome,
+  // One for each slot of the plan.
+  slots: List<Use>,
+}
+
+pub spec fn Schedule.watts_at(self, slot: Int) -> Int {
+  if @slots.get(slot) is some(:on(watts)) { watts } else { 0 }
+}
