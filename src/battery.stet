@@ -13,9 +13,7 @@ pub data Battery {
   // Room that the grid leaves for the sun to fill, unless a cut or the reserve needs it. With 0,
   // the battery is kept as full as it can be.
   solar_headroom_wh: WattHours = 0,
-}
-  where reserve_wh <= capacity_wh, "the reserve is more than the capacity",
-    charge_wh <= capacity_wh, "the charge is more than the capacity"
+} where reserve_wh <= capacity_wh, charge_wh <= capacity_wh
 
 // All that the battery faces in one slot.
 pub data Conditions {

@@ -14,7 +14,7 @@ pub data Steady {
 // Whether it's either on at its full power or shed while it's wanted, and otherwise off.
 pub spec fn Steady.is_followed_by(self, uses: [Use], timeline: Timeline) -> Bool {
   every at, use in uses {
-    if timeline.touches(at, @wanted) { use == :on(@watts) or use is :shed(_) } else { use is :off }
+    (use is not :off) == timeline.overlaps(at, @wanted) and if use is :on(watts) { watts == @watts }
   }
 }
 

@@ -3,10 +3,10 @@
 import ./units { Minutes }
 
 // Seconds since 1970, as C's `time` gives them, up to the end of the year 9999.
-pub type Time = Int where 0 <= it <= 253_402_300_799, "a time must be in seconds since 1970"
+pub type Time = Int where 0 <= it <= 253_402_300_799
 
 // From `start` up to, but not including, `end`.
-pub data Period { start: Time, end: Time } where start <= end, "a period ends before it starts"
+pub data Period { start: Time, end: Time } where start <= end
 
 pub data Timeline { start: Time, slot_minutes: Minutes }
 
@@ -19,8 +19,17 @@ pub fn Timeline.slots_before(self, time: Time) -> Size {
   max(time - @start, 0).ceil_div(@slot_minutes * 60)
 }
 
-// Returns whether any of the periods shares at least a second with the slot.
+// Whether any of the periods shares at least a second with the slot.
+pub spec fn Timeline.overlaps(self, slot: Int, periods: [Period]) -> Bool {
+  start = @start + slot * @slot_minutes * 60
+  any period in periods {
+    period.start < period.end and period.start < start + @slot_minutes * 60 and start < period.end
+  }
+}
+
 pub fn Timeline.touches(self, slot: Int, periods: [Period]) -> Bool {
+  claim result == @overlaps(slot, periods)
+
   (start, end) = (@start_of(slot), @start_of(slot + 1))
   periods.any(period => max(period.start, start) < min(period.end, end))
 }

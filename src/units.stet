@@ -1,9 +1,9 @@
 // Power and energy, and the rounding that turns one into the other.
 
 // The upper limits are far beyond any house. They only keep the arithmetic within 64 bits.
-pub type Watts = Int where 0 <= it <= 1_000_000_000, "power must be from 0 to a billion W"
-pub type WattHours = Int where 0 <= it <= 1_000_000_000, "energy must be from 0 to a billion Wh"
-pub type Minutes = Int where 1 <= it <= 1440, "a slot or a stage must last from 1 to 1440 minutes"
+pub type Watts = Int where 0 <= it <= 1_000_000_000
+pub type WattHours = Int where 0 <= it <= 1_000_000_000
+pub type Minutes = Int where 1 <= it <= 1440
 
 // The energy that a load uses. It rounds up, so that the battery never has less than was planned.
 pub fn energy_used(watts: Int, minutes: Minutes) -> Int {

@@ -1,0 +1,108 @@
+// Calls the built library as a daemon would.
+#include <stdio.h>
+#include <stdlib.h>
+#include <string.h>
+
+#include "powercut.h"
+
+#define LIST(array) {.data = (array), .size = sizeof(array) / sizeof *(array)}
+#define EXPECT(condition) expect(condition, #condition, __LINE__)
+
+enum { MINUTE = 60, HOUR = 60 * MINUTE, DAY = 24 * HOUR };
+
+static void expect(bool holds, const char *condition, int line) {
+  if (holds) return;
+  fprintf(stderr, "tests.c:%d: failed: %s\n", line, condition);
+  exit(1);
+}
+
+// A cut of three hours, with energy for the fridge throughout and for one hour of television.
+static powercut_Request evening(void) {
+  static int64_t no_sun[4];
+  static powercut_Period cut[] = {{.start = 0, .end = 3 * HOUR}};
+  static powercut_Appliance fridge[] = {
+    {.kind = powercut_Appliance_steady, .steady = {.watts = 200, .wanted = LIST(cut)}},
+  };
+  static powercut_Appliance television[] = {
+    {.kind = powercut_Appliance_steady, .steady = {.watts = 300, .wanted = LIST(cut)}},
+  };
+
+  return (powercut_Request){
+    .slot_minutes = 60,
+    .solar_wh = LIST(no_sun),
+    .outages = LIST(cut),
+    .battery = {.capacity_wh = 1200, .reserve_wh = 200, .charge_wh = 1200,
+                .max_charge_w = 300, .max_discharge_w = 1000},
+    .essential = LIST(fridge),
+    .optional = LIST(television),
+  };
+}
+
+static void test_plan_reaches_c(void) {
+  powercut_Request request = evening();
+  powercut_Heap heap = {0};
+  powercut_Plan plan;
+  EXPECT(powercut_try_plan(&heap, &request, &plan) == powercut_RETURNED);
+
+  const int64_t charges[] = {700, 500, 300, 600};
+  EXPECT(plan.slots.size == 4);
+  for (int at = 0; at < 4; at++) {
+    powercut_Slot slot = plan.slots.data[at];
+    EXPECT(slot.start == at * HOUR && slot.is_cut == (at < 3) && slot.battery_wh == charges[at]);
+  }
+
+  EXPECT(plan.essential.data[0].outcome.kind == powercut_Outcome_as_wanted);
+  EXPECT(plan.optional.data[0].outcome.kind == powercut_Outcome_shortened);
+  const powercut_Use *television = plan.optional.data[0].slots.data;
+  EXPECT(television[0].kind == powercut_Use_on && television[0].on == 300);
+  EXPECT(television[1].kind == powercut_Use_shed && television[3].kind == powercut_Use_off);
+  powercut_free_heap(&heap);
+}
+
+static bool is_refused(powercut_Request request, const char *message) {
+  powercut_Heap heap = {0};
+  powercut_Plan plan;
+  bool stopped = powercut_try_plan(&heap, &request, &plan) != powercut_RETURNED;
+  bool matches = stopped && strstr(powercut_stopped(), message);
+  if (stopped && !matches) fprintf(stderr, "refused with: %s\n", powercut_stopped());
+  powercut_free_heap(&heap);
+  return matches;
+}
+
+static void test_bad_requests_are_refused(void) {
+  powercut_Request request = evening();
+  request.slot_minutes = 0;
+  EXPECT(is_refused(request, "valid Minutes"));
+
+  request = evening();
+  request.battery.charge_wh = 1201;
+  EXPECT(is_refused(request, "charge_wh <= capacity_wh"));
+
+  request = evening();
+  request.battery.reserve_wh = 1201;
+  EXPECT(is_refused(request, "reserve_wh <= capacity_wh"));
+
+  request = evening();
+  int64_t negative[] = {0, -1};
+  request.solar_wh = (powercut_IntList)LIST(negative);
+  EXPECT(is_refused(request, "valid WattHours"));
+
+  request = evening();
+  request.start = 1800000000000;  // This is in milliseconds.
+  EXPECT(is_refused(request, "valid Time"));
+
+  request = evening();
+  powercut_Period backward[] = {{.start = HOUR, .end = 0}};
+  request.outages = (powercut_PeriodList)LIST(backward);
+  EXPECT(is_refused(request, "start <= end"));
+
+  powercut_Period distant[] = {{.start = 366 * DAY, .end = 366 * DAY + 1}};
+  request.outages = (powercut_PeriodList)LIST(distant);
+  EXPECT(is_refused(request, "max_outage_lead_seconds"));
+}
+
+int main(void) {
+  test_bad_requests_are_refused();
+  test_plan_reaches_c();
+  puts("The C tests passed.");
+}

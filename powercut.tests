@@ -1,0 +1,49 @@
+import ./src/steady { Steady }
+import ./src/units { Watts }
+
+fn hours(from: Int, to: Int) -> Period { Period { start: from * 3600, end: to * 3600 } }
+
+fn steady(watts: Watts, from: Int, to: Int) -> Appliance {
+  :steady(Steady { watts, wanted: [hours(from, to)] })
+}
+
+// Six dark hours, and a full battery that has 1,000 Wh above its reserve.
+fn evening(outages: [Period], essential: [Appliance], optional: [Appliance]) -> Request {
+  battery = Battery {
+    capacity_wh: 1200,
+    reserve_wh: 200,
+    charge_wh: 1200,
+    max_charge_w: 300,
+    max_discharge_w: 1000,
+  }
+
+  solar_wh: List<WattHours> = [0, 0, 0, 0, 0, 0]
+  Request { start: 0, slot_minutes: 60, solar_wh, outages, battery, essential, optional }
+}
+
+fn Plan.charges(self) -> List<Int> { @slots.map(slot => Int(slot.battery_wh)) }
+
+test "the lowest rank goes without, even if it comes first in the day" {
+  result = plan(evening([hours(0, 4)], [], [steady(400, 2, 4), steady(200, 0, 2)]))
+  expect result.optional.map(schedule => schedule.outcome)
+    == [:as_wanted, :shortened(:kept_for_higher_rank)]
+  expect result.charges() == [1000, 1000, 600, 200, 500, 800]
+}
+
+test "essentials that are too much for the battery are served in rank order" {
+  result = plan(evening([hours(0, 6)], [steady(100, 0, 6), steady(200, 0, 6)], []))
+  expect result.essential[0].outcome == :as_wanted
+  expect result.slots.map(slot => slot.load_w) == [300, 300, 100, 100, 100, 100]
+}
+
+test "a cut that outlasts the forecast is planned to its end" {
+  result = plan(evening([hours(5, 10)], [steady(200, 0, 24)], [steady(100, 5, 6)]))
+  expect result.slots.size == 10
+  expect result.essential[0].outcome == :as_wanted
+  expect result.optional[0].outcome is :dropped(_)
+}
+
+test "a request with no forecast and no outages gets an empty timetable" {
+  result = plan(Request { ..evening([], [steady(200, 0, 24)], []), solar_wh: [] })
+  expect result.slots.is_empty() and result.essential[0].slots.is_empty()
+}

@@ -1,0 +1,73 @@
+// Shares the battery among the appliances, in order of importance.
+
+import ./budget { Budget }
+import ./schedule { Schedule }
+import ./steady { Steady }
+import ./timeline { Timeline }
+
+pub type Appliance = | steady(Steady)
+
+// Whether the schedule runs the appliance only in the way that was asked for.
+pub spec fn Appliance.is_followed_by(self, schedule: Schedule, timeline: Timeline) -> Bool {
+  match self {
+    :steady(load) => load.is_followed_by(schedule.slots, timeline)
+  }
+}
+
+fn Appliance.place(self, edit budget: Budget, timeline: Timeline) -> Schedule {
+  spec before = old budget.slots
+
+  claim budget.battery == old budget.battery
+  claim result.slots.size == budget.slots.size == before.size
+  claim every at, slot in budget.slots { slot.adds_to(before[at], result.watts_at(at)) }
+  claim @is_followed_by(result, timeline)
+
+  match self {
+    :steady(load) => load.place(edit budget, timeline)
+  }
+}
+
+pub spec fn total_watts(schedules: [Schedule], slot: Int) -> Int {
+  schedules.sum(schedule => schedule.watts_at(slot))
+}
+
+// Each appliance gets what it can of what the ones before it have left.
+pub fn place_in_order(
+  appliances: [Appliance],
+  edit budget: Budget,
+  timeline: Timeline,
+) -> List<Schedule> {
+  spec before = old budget.slots
+
+  claim budget.battery == old budget.battery and budget.slots.size == before.size
+  claim every at, slot in budget.slots { slot.adds_to(before[at], total_watts(result, at)) }
+  claim are_followed(appliances, result, timeline, before.size)
+
+  var schedules = List<Schedule>()
+  for rank, appliance in appliances {
+    invariant budget.battery == old budget.battery and budget.slots.size == before.size
+    invariant every at, slot in budget.slots {
+      slot.adds_to(before[at], total_watts(schedules, at))
+    }
+
+    invariant schedules.size == rank
+    invariant every done, schedule in schedules {
+      schedule.slots.size == before.size and appliances[done].is_followed_by(schedule, timeline)
+    }
+
+    schedules.push(appliance.place(edit budget, timeline))
+  }
+
+  schedules
+}
+
+pub spec fn are_followed(
+  appliances: [Appliance],
+  schedules: [Schedule],
+  timeline: Timeline,
+  slot_count: Int,
+) -> Bool {
+  schedules.size == appliances.size and every rank, schedule in schedules {
+    schedule.slots.size == slot_count and appliances[rank].is_followed_by(schedule, timeline)
+  }
+}
