@@ -64,6 +64,15 @@ pub fn Budget.admit(edit self, first: Size, watts: [Watts]) -> Reason? {
   none
 }
 
+// Returns what `admit` would, but admits nothing.
+pub fn Budget.refusal(edit self, first: Size, watts: [Watts]) -> Reason? {
+  claim @slots == old @slots
+
+  @seek(first)
+  _ = @charges_with(watts) catch reason { return reason }
+  none
+}
+
 // Makes every level after the first the least that the admitted loads need.
 pub fn Budget.rewind(edit self) {
   claim @slots == old @slots

@@ -1,16 +1,18 @@
 // Shares the battery among the appliances, in order of importance.
 
 import ./budget { Budget }
+import ./cycle { Cycle }
 import ./schedule { Schedule }
 import ./steady { Steady }
 import ./timeline { Timeline }
 
-pub type Appliance = | steady(Steady)
+pub type Appliance = steady(Steady) | cycle(Cycle)
 
 // Whether the schedule runs the appliance only in the way that was asked for.
 pub spec fn Appliance.is_followed_by(self, schedule: Schedule, timeline: Timeline) -> Bool {
   match self {
     :steady(load) => load.is_followed_by(schedule.slots, timeline)
+    :cycle(job) => job.is_followed_by(schedule, timeline)
   }
 }
 
@@ -24,6 +26,7 @@ fn Appliance.place(self, edit budget: Budget, timeline: Timeline) -> Schedule {
 
   match self {
     :steady(load) => load.place(edit budget, timeline)
+    :cycle(job) => job.place(edit budget, timeline)
   }
 }
 

@@ -1,5 +1,7 @@
 // Why a load doesn't run when it was wanted. If several reasons apply, the first is given.
 pub type Reason =
+  // The cycle wouldn't start and finish inside both its window and the plan.
+  | outside_window
   // With the loads that outrank it, it would drain the battery faster than `max_discharge_w`.
   | over_power_limit
   // It would take the battery below its reserve.
@@ -8,3 +10,5 @@ pub type Reason =
   | kept_for_essentials
   // It would use energy that a load earlier in its own list needs later on.
   | kept_for_higher_rank
+  // The cycle could have run then, but another time is easier on the battery.
+  | spares_battery

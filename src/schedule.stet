@@ -12,6 +12,8 @@ pub type Use =
 
 pub type Outcome =
   | as_wanted
+  // A cycle runs whole, but not from its preferred start.
+  | moved(Reason)
   // A steady load is shed for some of its time. The reason is that of the first such slot.
   | shortened(Reason)
   | dropped(Reason)

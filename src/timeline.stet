@@ -12,6 +12,16 @@ pub data Timeline { start: Time, slot_minutes: Minutes }
 
 pub fn Timeline.start_of(self, slot: Int) -> Int { @start + slot * @slot_minutes * 60 }
 
+// Returns the slot that holds `time`, which is negative if that's before the start.
+pub fn Timeline.slot_at(self, time: Int) -> Int {
+  claim @start + result * @slot_minutes * 60 <= time
+
+  (time - @start).floor_div(@slot_minutes * 60)
+}
+
+// Returns the slot that begins nearest to `time`, or the later of two.
+pub fn Timeline.nearest_slot(self, time: Time) -> Int { @slot_at(time + @slot_minutes * 30) }
+
 // Returns how many slots begin before `time`.
 pub fn Timeline.slots_before(self, time: Time) -> Size {
   claim @start + result * @slot_minutes * 60 >= time

@@ -1,0 +1,155 @@
+// Jobs that can move but can't be interrupted, such as a wash or cooking dinner.
+
+import ./budget { Budget }
+import ./schedule { Outcome, Schedule, Use }
+import ./timeline { Period, Time, Timeline }
+import ./units { Minutes, Watts }
+
+// One part of a cycle, such as heating the water or spinning.
+pub data Stage { watts: Watts, minutes: Minutes }
+
+pub data Cycle {
+  // They run back to back. Each slot is planned at the highest power of the stages in it.
+  stages: List<Stage>,
+  // It starts and finishes inside this.
+  window: Period,
+  preferred_start: Time,
+} where not stages.is_empty()
+
+// Whether the cycle either runs whole, or is reported as dropped and is never on.
+pub spec fn Cycle.is_followed_by(self, schedule: Schedule, timeline: Timeline) -> Bool {
+  if schedule.outcome is :dropped(_) {
+    return every use in schedule.slots { use is not :on(_) }
+  }
+
+  any first in 0..schedule.slots.size { @runs_whole(schedule, timeline, first) }
+}
+
+spec fn Cycle.runs_whole(self, schedule: Schedule, timeline: Timeline, first: Int) -> Bool {
+  minutes = @stages.sum(stage => stage.minutes)
+  start = timeline.start + first * timeline.slot_minutes * 60
+  end = first + minutes.ceil_div(timeline.slot_minutes)
+  @window.start <= start
+    and start + minutes * 60 <= @window.end
+    and end <= schedule.slots.size
+    and every at, use in schedule.slots { (use is :on(_)) == (first <= at < end) }
+}
+
+// Gives the cycle its best start, or drops it if the budget can carry none.
+pub fn Cycle.place(self, edit budget: Budget, timeline: Timeline) -> Schedule {
+  spec before = old budget.slots
+
+  claim budget.battery == old budget.battery
+  claim result.slots.size == budget.slots.size == before.size
+  claim every at, slot in budget.slots { slot.adds_to(before[at], result.watts_at(at)) }
+  claim @is_followed_by(result, timeline)
+
+  count = budget.slots.size
+  (earliest, latest) = @start_range(timeline, count)
+    else return Schedule { outcome: :dropped(:outside_window), slots: List.filled(count, Use.off) }
+
+  watts = @watts_by_slot(timeline.slot_minutes)
+  preferred = timeline.nearest_slot(@preferred_start)
+  usual = preferred.clamp(earliest, latest)
+  usual_refusal = budget.refusal(usual, watts)
+  first = best_start(edit budget, watts, earliest, latest, usual) else usual
+  end = first + watts.size
+
+  if budget.admit(first, watts) is some(reason) {
+    slots = List.filled_by(count, at => if first <= at < end { Use.shed(reason) } else { :off })
+    return Schedule { outcome: :dropped(reason), slots }
+  }
+
+  outcome: Outcome = if first == preferred {
+    :as_wanted
+  } else if usual != preferred {
+    :moved(:outside_window)
+  } else {
+    :moved(usual_refusal else :spares_battery)
+  }
+
+  slots =
+    List.filled_by(count, at => if first <= at < end { Use.on(watts[at - first]) } else { :off })
+  schedule = Schedule { outcome, slots }
+  prove @runs_whole(schedule, timeline, first)
+  schedule
+}
+
+fn Cycle.minutes(self) -> Int {
+  claim result == @stages.sum(stage => stage.minutes) and result >= 1
+
+  @stages.sum(stage => Int(stage.minutes))
+}
+
+// Returns the first and the last slot from which the cycle fits both its window and the plan.
+fn Cycle.start_range(self, timeline: Timeline, slot_count: Size) -> (Int, Int)? {
+  claim if result is some((first, last)) {
+    0 <= first <= last <= slot_count - @minutes().ceil_div(timeline.slot_minutes)
+      and @window.start <= timeline.start + first * timeline.slot_minutes * 60
+      and timeline.start + last * timeline.slot_minutes * 60 + @minutes() * 60 <= @window.end
+  }
+
+  earliest = timeline.slots_before(@window.start)
+  latest = min(
+    timeline.slot_at(@window.end - @minutes() * 60),
+    slot_count - @minutes().ceil_div(timeline.slot_minutes),
+  )
+
+  if earliest <= latest { (earliest, latest) } else { none }
+}
+
+fn Cycle.watts_by_slot(self, slot_minutes: Minutes) -> List<Watts> {
+  claim result.size == @minutes().ceil_div(slot_minutes)
+
+  var watts = List<Watts>.filled(@minutes().ceil_div(slot_minutes), 0), elapsed = 0
+  for stage in @stages {
+    for at in elapsed / slot_minutes..(elapsed + stage.minutes).ceil_div(slot_minutes) {
+      watts[at] = max(watts[at], stage.watts)
+    }
+
+    elapsed += stage.minutes
+  }
+
+  watts
+}
+
+// Of the starts that the budget can carry, returns the one that's easiest on the battery, so that
+// the most is left for lower ranks. A tie goes to the nearest to `usual`, and then to the earlier.
+fn best_start(
+  edit budget: Budget,
+  watts: [Watts],
+  earliest: Size,
+  latest: Size,
+  usual: Size,
+) -> Int? {
+  claim budget.battery == old budget.battery and budget.slots == old budget.slots
+  claim if result is some(first) { earliest <= first <= latest }
+
+  var best: Int? = none, best_cost = ((0, 0), 0)
+  for first in earliest..latest + 1 {
+    invariant budget.battery == old budget.battery and budget.slots == old budget.slots
+    invariant if best is some(chosen) { earliest <= chosen <= latest }
+
+    cost = (strain(budget, first, watts), (first - usual).abs())
+    if (best is none or cost < best_cost) and budget.refusal(first, watts) is none {
+      (best, best_cost) = (first, cost)
+    }
+  }
+
+  best
+}
+
+// Returns the extra energy that a load would drain from the battery, and then how much of the load
+// falls in cuts, where even sun that it uses might have charged the battery.
+fn strain(budget: Budget, first: Size, watts: [Watts]) -> (Int, Int) {
+  var drained_wh = 0, watts_in_cuts = 0
+  for offset, added in watts {
+    slot = budget.slots[first + offset]
+    if not slot.is_cut { continue }
+    drained_wh += min(budget.battery.best_gain(slot), 0)
+      - min(budget.battery.best_gain(slot.plus(added)), 0)
+    watts_in_cuts += added
+  }
+
+  (drained_wh, watts_in_cuts)
+}
