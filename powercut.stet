@@ -60,15 +60,42 @@ export fn plan(request: Request) -> Plan {
     slot.respects(battery, request.slot_minutes, charge_before(battery, result.slots, at))
   }
 
-  // Each appliance runs only in the way that was asked for.
+  // **Whole cycles.** Each appliance runs only in the way that was asked for.
   claim are_followed(request.essential, result.essential, request.timeline(), result.slots.size)
   claim are_followed(request.optional, result.optional, request.timeline(), result.slots.size)
 
   timeline = request.timeline()
-  var budget = Budget.new(request.battery, request.conditions())
-  essential = place_in_order(request.essential, edit budget, timeline)
+  (essential, remaining) =
+    place_essentials(request.essential, request.battery, request.conditions(), timeline)
+  var budget = remaining
   optional = place_in_order(request.optional, edit budget, timeline)
   Plan { slots: plan_charging(budget, timeline), essential, optional }
+}
+
+// **Essentials first.** Whatever the optional loads are, the essential ones get the same schedules.
+pub proof fn optional_loads_cost_essentials_nothing(request: Request, others: List<Appliance>) {
+  claim if plan(request) returns first {
+    if plan(Request { ..request, optional: others }) returns second {
+      first.essential == second.essential
+    }
+  }
+}
+
+// Returns the essentials' schedules, and the budget that they leave for optional loads.
+fn place_essentials(
+  appliances: [Appliance],
+  battery: Battery,
+  conditions: [Conditions],
+  timeline: Timeline,
+) -> (List<Schedule>, Budget) {
+  var budget = Budget.new(battery, conditions)
+  schedules = place_in_order(appliances, edit budget, timeline)
+  is_short = List.filled_by(
+    conditions.size,
+    at => schedules.any(schedule => schedule.slots[at].lacks_energy()),
+  )
+  budget.keep_for_essentials(is_short)
+  (schedules, budget)
 }
 
 fn Request.timeline(self) -> Timeline { Timeline { start: @start, slot_minutes: @slot_minutes } }

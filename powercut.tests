@@ -47,3 +47,29 @@ test "a request with no forecast and no outages gets an empty timetable" {
   result = plan(Request { ..evening([], [steady(200, 0, 24)], []), solar_wh: [] })
   expect result.slots.is_empty() and result.essential[0].slots.is_empty()
 }
+
+test "an optional load leaves what an essential one needs in a later cut" {
+  // The hour between the cuts puts back only 300 Wh.
+  result = plan(evening([hours(0, 2), hours(3, 6)], [steady(300, 3, 6)], [steady(400, 0, 2)]))
+  expect result.essential[0].outcome == :as_wanted
+  expect result.optional[0].slots[..2] == [:on(400), :shed(:kept_for_essentials)]
+  expect result.slots.map(slot => slot.kept_wh) == [800, 800, 1100, 800, 500, 0]
+}
+
+test "an optional load may use what the grid will put back in time" {
+  result = plan(evening([hours(0, 2), hours(5, 6)], [steady(1000, 5, 6)], [steady(450, 0, 2)]))
+  expect result.optional[0].outcome == :as_wanted
+  expect result.charges() == [750, 300, 600, 900, 1200, 200]
+}
+
+test "when an essential load will go short, not even the scraps go to an optional one" {
+  result = plan(evening([hours(0, 4)], [steady(400, 1, 4)], [steady(10, 0, 1)]))
+  expect result.essential[0].outcome == :shortened(:battery_too_low)
+  expect result.optional[0].outcome == :dropped(:kept_for_essentials)
+}
+
+test "nothing is kept for an essential load that the inverter could never carry" {
+  result = plan(evening([hours(0, 4)], [steady(1001, 1, 4)], [steady(10, 0, 1)]))
+  expect result.essential[0].outcome == :dropped(:over_power_limit)
+  expect result.optional[0].outcome == :as_wanted
+}

@@ -73,6 +73,38 @@ pub fn Budget.refusal(edit self, first: Size, watts: [Watts]) -> Reason? {
   none
 }
 
+// Sets aside the charge that the loads admitted so far need. Where one of them went short of
+// energy, it sets aside all that the battery can hold by then, so that no later load deepens the
+// shortage.
+pub fn Budget.keep_for_essentials(edit self, is_short: [Bool]) {
+  require is_short.size == @slots.size
+
+  claim every at, slot in @slots {
+    slot == Conditions { ..(old @slots)[at], kept_wh: slot.kept_wh }
+  }
+
+  for at, short in is_short {
+    invariant every other, slot in @slots {
+      slot == Conditions { ..(old @slots)[other], kept_wh: slot.kept_wh }
+    }
+
+    if not short { continue }
+    @seek(at + 1)
+    @keep_level_after(at)
+  }
+
+  @rewind()
+  for at in 0..@slots.size {
+    invariant every other, slot in @slots {
+      slot == Conditions { ..(old @slots)[other], kept_wh: slot.kept_wh }
+    }
+
+    @keep_level_after(at)
+  }
+}
+
+fn Budget.keep_level_after(edit self, slot: Size) { @slots[slot].kept_wh = @levels[slot + 1] }
+
 // Makes every level after the first the least that the admitted loads need.
 pub fn Budget.rewind(edit self) {
   claim @slots == old @slots

@@ -10,6 +10,10 @@ pub type Use =
   // It was wanted, but has to stay off.
   | shed(Reason)
 
+pub fn Use.lacks_energy(self) -> Bool {
+  self is :shed(:battery_too_low | :kept_for_essentials | :kept_for_higher_rank)
+}
+
 pub type Outcome =
   | as_wanted
   // A cycle runs whole, but not from its preferred start.

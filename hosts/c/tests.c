@@ -56,6 +56,7 @@ static void test_plan_reaches_c(void) {
   const powercut_Use *television = plan.optional.data[0].slots.data;
   EXPECT(television[0].kind == powercut_Use_on && television[0].on == 300);
   EXPECT(television[1].kind == powercut_Use_shed && television[3].kind == powercut_Use_off);
+  EXPECT(television[1].shed == powercut_Reason_kept_for_essentials);
   powercut_free_heap(&heap);
 }
 
