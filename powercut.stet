@@ -16,7 +16,7 @@ pub data Request {
   start: Time,
   slot_minutes: Minutes,
   // The expected solar output in each slot. The plan has at least this many slots, and goes on with
-  // no sun until the last outage is over.
+  // no sun until the last outage is over, and any essential cycle that may start by then.
   solar_wh: List<WattHours>,
   // In any order. A slot that an outage touches is planned without the grid.
   outages: List<Period>,
@@ -105,7 +105,21 @@ fn Request.slot_count(self) -> Size {
   claim every outage in @outages { outage.end <= @start + result * @slot_minutes * 60 }
 
   last_end = @outages.map(outage => outage.end).max() else @start
-  max(@solar_wh.size, @timeline().slots_before(last_end))
+  after_cuts = @timeline().slots_before(last_end)
+  var count: Size = max(@solar_wh.size, after_cuts)
+
+  // If the plan's end cut an essential cycle off, optional loads would get the energy that it
+  // needs.
+  for appliance in @essential {
+    invariant count >= max(@solar_wh.size, after_cuts)
+
+    if appliance is :cycle(job) and job.window.start < last_end {
+      finished = after_cuts + job.slot_count(@slot_minutes)
+      count = max(count, min(finished, @timeline().slots_before(job.window.end)))
+    }
+  }
+
+  count
 }
 
 fn Request.conditions(self) -> List<Conditions> {

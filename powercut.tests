@@ -1,3 +1,4 @@
+import ./src/cycle { Cycle, Stage }
 import ./src/steady { Steady }
 import ./src/units { Watts }
 
@@ -72,4 +73,13 @@ test "nothing is kept for an essential load that the inverter could never carry"
   result = plan(evening([hours(0, 4)], [steady(1001, 1, 4)], [steady(10, 0, 1)]))
   expect result.essential[0].outcome == :dropped(:over_power_limit)
   expect result.optional[0].outcome == :as_wanted
+}
+
+test "the plan runs on for an essential cycle that may start before the last cut is over" {
+  stages: List<Stage> = [Stage { watts: 900, minutes: 180 }]
+  dialysis = Appliance.cycle(Cycle { stages, window: hours(5, 8), preferred_start: 5 * 3600 })
+  result = plan(evening([hours(4, 6)], [dialysis], [steady(200, 4, 5)]))
+  expect result.slots.size == 8
+  expect result.essential[0].outcome == :as_wanted
+  expect result.optional[0].outcome == :dropped(:kept_for_essentials)
 }

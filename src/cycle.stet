@@ -81,10 +81,12 @@ fn Cycle.minutes(self) -> Int {
   @stages.sum(stage => Int(stage.minutes))
 }
 
+pub fn Cycle.slot_count(self, slot_minutes: Minutes) -> Int { @minutes().ceil_div(slot_minutes) }
+
 // Returns the first and the last slot from which the cycle fits both its window and the plan.
-fn Cycle.start_range(self, timeline: Timeline, slot_count: Size) -> (Int, Int)? {
+fn Cycle.start_range(self, timeline: Timeline, plan_size: Size) -> (Int, Int)? {
   claim if result is some((first, last)) {
-    0 <= first <= last <= slot_count - @minutes().ceil_div(timeline.slot_minutes)
+    0 <= first <= last <= plan_size - @slot_count(timeline.slot_minutes)
       and @window.start <= timeline.start + first * timeline.slot_minutes * 60
       and timeline.start + last * timeline.slot_minutes * 60 + @minutes() * 60 <= @window.end
   }
@@ -92,16 +94,16 @@ fn Cycle.start_range(self, timeline: Timeline, slot_count: Size) -> (Int, Int)? 
   earliest = timeline.slots_before(@window.start)
   latest = min(
     timeline.slot_at(@window.end - @minutes() * 60),
-    slot_count - @minutes().ceil_div(timeline.slot_minutes),
+    plan_size - @slot_count(timeline.slot_minutes),
   )
 
   if earliest <= latest { (earliest, latest) } else { none }
 }
 
 fn Cycle.watts_by_slot(self, slot_minutes: Minutes) -> List<Watts> {
-  claim result.size == @minutes().ceil_div(slot_minutes)
+  claim result.size == @slot_count(slot_minutes)
 
-  var watts = List<Watts>.filled(@minutes().ceil_div(slot_minutes), 0), elapsed = 0
+  var watts = List<Watts>.filled(@slot_count(slot_minutes), 0), elapsed = 0
   for stage in @stages {
     for at in elapsed / slot_minutes..(elapsed + stage.minutes).ceil_div(slot_minutes) {
       watts[at] = max(watts[at], stage.watts)
