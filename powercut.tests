@@ -83,3 +83,14 @@ test "the plan runs on for an essential cycle that may start before the last cut
   expect result.essential[0].outcome == :as_wanted
   expect result.optional[0].outcome == :dropped(:kept_for_essentials)
 }
+
+test "any valid request gets a plan, in which no steady load is shed while the grid is on" (
+  request: Request,
+) {
+  result = plan(request)
+  appliances = request.essential + request.optional
+  for rank, schedule in result.essential + result.optional {
+    if appliances[rank] is :cycle(_) { continue }
+    for at, use in schedule.slots { expect use is not :shed(_) or result.slots[at].is_cut }
+  }
+}

@@ -1,0 +1,202 @@
+// Compares the planner with a slow model, which works minute by minute and replays the whole plan
+// for each choice. They share only their types.
+
+import random
+import /powercut { Request, plan }
+import /src/battery { Battery }
+import /src/cycle { Cycle, Stage }
+import /src/ranking { Appliance }
+import /src/reason { Reason }
+import /src/schedule { Use }
+import /src/steady { Steady }
+import /src/timeline { Period }
+
+type Model {
+  request: Request,
+  watts: List<Int>,
+  // These two are all zeros until the essentials are placed.
+  essential_watts: List<Int>,
+  floors: List<Int>,
+}
+
+fn Model.start_of(self, slot: Int) -> Int { @request.start + slot * @request.slot_minutes * 60 }
+
+fn Model.is_in(self, slot: Int, periods: [Period]) -> Bool {
+  for time in @start_of(slot)..@start_of(slot + 1) by 60 {
+    if periods.any(period => period.start <= time < period.end) { return true }
+  }
+
+  false
+}
+
+// What the loads need beyond the sun, in Wh.
+fn Model.deficit(self, slot: Int, watts: Int) -> Int {
+  (watts * @request.slot_minutes + 59) / 60 - (@request.solar_wh.get(slot) else 0)
+}
+
+// Charges flat out, and returns the charge after each slot until a rule breaks, and that rule.
+fn Model.replay(self, watts: [Int]) -> (List<Int>, Reason?) {
+  (battery, minutes) = (@request.battery, @request.slot_minutes)
+  var charges = List<Int>(), charge: Int = battery.charge_wh
+  for slot, load in watts {
+    var gain = battery.max_charge_w * minutes / 60
+    if @is_in(slot, @request.outages) { gain = min(gain, -@deficit(slot, load)) }
+    charge = min(charge + gain, battery.capacity_wh)
+    if -gain * 60 > battery.max_discharge_w * minutes { return (charges, :over_power_limit) }
+    if gain < 0 and charge < battery.reserve_wh { return (charges, :battery_too_low) }
+    if charge < @floors[slot] { return (charges, :kept_for_essentials) }
+    charges.push(charge)
+  }
+
+  (charges, none)
+}
+
+// Adds a load one slot at a time, and returns the first thing that goes wrong.
+fn Model.objection(self, first: Int, load: [Int]) -> Reason? {
+  var watts = copy @watts
+  for offset, added in load {
+    end = first + offset + 1
+    watts[end - 1] += added
+    if @replay(watts[..end]).1 is some(reason) { return reason }
+    if @replay(watts[..end] + @essential_watts[end..]).1 is not none { return :kept_for_essentials }
+    if @replay(watts).1 is not none { return :kept_for_higher_rank }
+  }
+
+  none
+}
+
+fn Model.attempt(edit self, first: Int, load: [Int], edit uses: [Use]) {
+  objection = @objection(first, load)
+  for offset, watts in load {
+    uses[first + offset] = if objection is some(reason) { :shed(reason) } else { :on(watts) }
+    if objection is none { @watts[first + offset] += watts }
+  }
+}
+
+fn Model.cost(self, first: Int, load: [Int], preferred: Int) -> (Int, Int, Int) {
+  var drained = 0, in_cuts = 0
+  for offset, added in load {
+    slot = first + offset
+    if not @is_in(slot, @request.outages) { continue }
+    drained += max(@deficit(slot, @watts[slot] + added), 0) - max(@deficit(slot, @watts[slot]), 0)
+    in_cuts += added
+  }
+
+  (drained, in_cuts, (first - preferred).abs())
+}
+
+fn Model.place_cycle(edit self, cycle: Cycle, edit uses: [Use]) {
+  by_minute = cycle.stages.flat_map(stage => List.filled(stage.minutes, Int(stage.watts)))
+  load = by_minute.chunks(@request.slot_minutes).map(chunk => chunk.max() else panic("no minutes"))
+  starts = List.filled_by(@watts.size, slot => Int(slot)).filter(first => {
+    cycle.window.start <= @start_of(first) <= cycle.window.end - by_minute.size * 60
+      and first + load.size <= @watts.size
+  })
+
+  usual =
+    starts.min_by(first => ((@start_of(first) - cycle.preferred_start).abs(), -first)) else return
+  possible = starts.filter(first => @objection(first, load) is none)
+  chosen = possible.min_by(first => @cost(first, load, usual)) else usual
+  @attempt(chosen, load, edit uses)
+}
+
+fn Model.place(edit self, appliance: Appliance) -> List<Use> {
+  var uses = List.filled(@watts.size, Use.off)
+  match appliance {
+    :cycle(cycle) => @place_cycle(cycle, edit uses)
+    :steady(load) => {
+      for slot in 0..uses.size {
+        if @is_in(slot, load.wanted) { @attempt(slot, [load.watts], edit uses) }
+      }
+    }
+  }
+
+  uses
+}
+
+fn Model.finish_essentials(edit self, placed: [List<Use>]) {
+  @essential_watts = @watts
+  (charges, _) = @replay(@watts)
+  for slot, charge in charges {
+    if placed.any(uses => uses[slot] is :shed(reason) and reason != :over_power_limit) {
+      @floors[slot] = charge
+    }
+  }
+}
+
+// A period of whole minutes, which may begin before the plan or end after the forecast.
+fn random_period(edit rng: random.Rng, slot_minutes: Int) -> Period {
+  start = rng.below(10 * slot_minutes)
+  Period { start: start * 60, end: (start + rng.below(9 * slot_minutes)) * 60 }
+}
+
+fn random_appliance(edit rng: random.Rng, slot_minutes: Int) -> Appliance {
+  if rng.below(2) == 0 {
+    wanted = List.filled_by(rng.below(3), _ => random_period(edit rng, slot_minutes))
+    return :steady(Steady { watts: rng.below(40), wanted })
+  }
+
+  stages = List.filled_by(1 + rng.below(3), _ => Stage {
+    watts: rng.below(60),
+    minutes: 1 + rng.below(slot_minutes + 5),
+  })
+
+  window = random_period(edit rng, slot_minutes)
+  :cycle(Cycle { stages, window, preferred_start: window.start + rng.below(3 * slot_minutes) * 60 })
+}
+
+// The amounts are small, so that a single watt-hour often decides.
+fn random_request(seed: u64) -> Request {
+  var rng = random.new(seed)
+  slot_minutes = [7, 15, 20][rng.below(3)]
+  capacity_wh = rng.below(60)
+  Request {
+    start: rng.below(30) * 60,
+    slot_minutes,
+    solar_wh: List.filled_by(rng.below(16), _ => rng.below(2) * rng.below(20)),
+    outages: List.filled_by(rng.below(5), _ => random_period(edit rng, slot_minutes)),
+    battery: Battery {
+      capacity_wh,
+      reserve_wh: rng.below(capacity_wh / 3 + 1),
+      charge_wh: rng.below(capacity_wh + 1),
+      max_charge_w: rng.below(40),
+      max_discharge_w: rng.below(120),
+      solar_headroom_wh: rng.below(2) * rng.below(70),
+    },
+    essential: List.filled_by(rng.below(4), _ => random_appliance(edit rng, slot_minutes)),
+    optional: List.filled_by(rng.below(5), _ => random_appliance(edit rng, slot_minutes)),
+  }
+}
+
+fn expect_same_as_model(request: Request) {
+  result = plan(request)
+  zeros = List.filled(result.slots.size, 0)
+  var model = Model { request, watts: zeros, essential_watts: zeros, floors: zeros }
+
+  essential = request.essential.map(appliance => model.place(appliance))
+  expect result.essential.map(schedule => schedule.slots) == essential
+
+  model.finish_essentials(essential)
+  optional = request.optional.map(appliance => model.place(appliance))
+  expect result.optional.map(schedule => schedule.slots) == optional
+  for at, slot in result.slots { expect slot.battery_wh >= model.floors[at] }
+}
+
+test "the plan runs and sheds what the model does, for the same reasons" (seed: u64) {
+  expect_same_as_model(random_request(seed))
+}
+
+test "a thousand fixed households agree with the model, and meet every reason" {
+  var seen = Set<Reason>()
+  for seed in 0..1000 {
+    request = random_request(u64(seed))
+    expect_same_as_model(request)
+    for schedule in plan(request).optional {
+      if schedule.outcome is :moved(reason) | :shortened(reason) | :dropped(reason) {
+        seen.add(reason)
+      }
+    }
+  }
+
+  expect seen.size == Reason.all.size
+}
