@@ -12,3 +12,15 @@ pub type Reason =
   | kept_for_higher_rank
   // The cycle could have run then, but another time is easier on the battery.
   | spares_battery
+
+// Returns the reason in words for the family. The text is a constant, so it isn't freed.
+export fn Reason.explain(self) -> Str {
+  match self {
+    :outside_window => "it wouldn't fit in the time allowed"
+    :over_power_limit => "it needs more power than the battery can give"
+    :battery_too_low => "the battery would fall below its reserve"
+    :kept_for_essentials => "the energy is kept for essential loads"
+    :kept_for_higher_rank => "the energy is kept for a more important load"
+    :spares_battery => "that spares the battery"
+  }
+}

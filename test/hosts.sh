@@ -3,6 +3,11 @@ set -eu
 # Builds the library for C, and runs the programs in hosts/c against it.
 
 stet build --lib c powercut.stet -o dist/c
-cc -O2 -Wall -Wextra -Werror -iquote dist/c hosts/c/tests.c \
-  dist/c/powercut_rt.c dist/c/powercut_try.c dist/c/libpowercut.a -pthread -o dist/tests
+for program in tests demo; do
+  cc -O2 -Wall -Wextra -Werror -iquote dist/c "hosts/c/$program.c" \
+    dist/c/powercut_rt.c dist/c/powercut_try.c dist/c/libpowercut.a -pthread -o "dist/$program"
+done
+
 dist/tests
+dist/demo > dist/demo.txt
+diff hosts/c/demo.txt dist/demo.txt
