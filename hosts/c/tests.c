@@ -1,4 +1,5 @@
 // Calls the built library as a daemon would.
+#include <pthread.h>
 #include <stdio.h>
 #include <stdlib.h>
 #include <string.h>
@@ -102,8 +103,61 @@ static void test_bad_requests_are_refused(void) {
   EXPECT(is_refused(request, "max_outage_lead_seconds"));
 }
 
+static void *plan_repeatedly(void *unused) {
+  for (int i = 0; i < 1000; i++) test_plan_reaches_c();
+  return unused;
+}
+
+static void test_threads_plan_at_once(void) {
+  pthread_t threads[4];
+  for (int i = 0; i < 4; i++) EXPECT(pthread_create(&threads[i], NULL, plan_repeatedly, NULL) == 0);
+  for (int i = 0; i < 4; i++) EXPECT(pthread_join(threads[i], NULL) == 0);
+}
+
+// The longest outage timetable that's allowed, with three cuts a day, in the shortest slots.
+static void test_a_year_by_the_minute(void) {
+  static powercut_Period outages[366 * 3];
+  for (int i = 0; i < 366 * 3; i++) {
+    outages[i] = (powercut_Period){.start = (i * 8 + 4) * HOUR, .end = (i * 8 + 8) * HOUR};
+  }
+
+  powercut_Period year[] = {{.start = 0, .end = powercut_max_outage_lead_seconds}};
+  powercut_Stage wash[] = {{.watts = 2000, .minutes = 20}, {.watts = 300, .minutes = 70}};
+  powercut_Appliance lamp = {.kind = powercut_Appliance_steady,
+                             .steady = {.watts = 20, .wanted = LIST(year)}};
+  powercut_Appliance essential[5], optional[25];
+  for (int i = 0; i < 5; i++) essential[i] = lamp;
+  for (int i = 0; i < 25; i++) {
+    powercut_Cycle job = {.stages = LIST(wash), .window = year[0], .preferred_start = i * 14 * DAY};
+    optional[i] = i % 3 ? lamp : (powercut_Appliance){.kind = powercut_Appliance_cycle, .cycle = job};
+  }
+
+  powercut_Request request = {
+    .slot_minutes = 1,
+    .outages = LIST(outages),
+    .battery = evening().battery,
+    .essential = LIST(essential),
+    .optional = LIST(optional),
+  };
+
+  powercut_Heap heap = {0};
+  powercut_Plan plan;
+  EXPECT(powercut_try_plan(&heap, &request, &plan) == powercut_RETURNED);
+  EXPECT(plan.slots.size == 366 * DAY / MINUTE);
+  EXPECT(plan.essential.data[4].outcome.kind == powercut_Outcome_as_wanted);
+  EXPECT(plan.optional.data[23].outcome.kind == powercut_Outcome_shortened);
+  EXPECT(plan.optional.data[24].outcome.kind == powercut_Outcome_as_wanted);
+  powercut_free_heap(&heap);
+
+  // A daemon that caps the memory gets a status, and carries on.
+  powercut_Heap small = {.limit = 1 << 20};
+  EXPECT(powercut_try_plan(&small, &request, &plan) == powercut_OUT_OF_MEMORY);
+}
+
 int main(void) {
   test_bad_requests_are_refused();
   test_plan_reaches_c();
+  test_a_year_by_the_minute();
+  test_threads_plan_at_once();
   puts("The C tests passed.");
 }
