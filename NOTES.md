@@ -4,10 +4,25 @@
 - **Should the plan model losses?** The brief names none, so it doesn't. The caller gives the battery's energy as what reaches the sockets, and lists the inverter's own draw as an essential load.
 - **What if the essentials alone are too much?** They're served in rank order, and the plan says which go without and why. It's never refused for that.
 - **Should the battery also cut the bill?** The brief is only about outages, so the battery never discharges while the grid is on, and nothing is exported.
+- **Are there power limits besides the battery's?** None is given. The grid carries any load, and in a cut the sun adds to what the battery can give, as if it shone evenly through the slot.
 
 ## Rules that must always hold
 1. In every slot, the sun, the grid and the battery supply exactly the whole watt-hours that my appliances and the charger use, and nothing comes from the grid during a cut.
 2. My battery is never drained below its reserve, filled past its capacity, or charged or drained faster than its limits.
 3. An optional load never uses energy that an essential one needs in a later outage.
 4. A wash runs from start to finish, without a gap and inside its window, or doesn't start.
-5. Nothing is dropped that could have run without hurting something more important, and whatever is moved or dropped comes with a reason.
+5. Nothing is dropped that could have run on what the more important loads leave, and whatever is moved or dropped comes with a reason.
+
+## Other rules
+- A slot that an outage touches, even for a second, is planned without the grid. A steady load is planned for the whole of each slot that it's wanted in. Shorter slots waste less.
+- A slot's total load rounds up to a whole watt-hour, and the battery's limits round down. So a load exactly at the power limit can be refused.
+- The plan goes on past the forecast, with no sun, until the last outage is over, and any essential cycle that may start by then. Energy is kept only for the times at which essentials are listed as wanted.
+- A request is refused if an outage ends more than 366 days after the start, a slot or a stage isn't from 1 to 1,440 minutes, a cycle has no stages, a period ends before it starts, or a power or an energy isn't from 0 to a billion.
+- The sun serves the loads first, and then the battery.
+- The grid charges the battery as early as it can, up to the capacity less `solar_headroom_wh`, and at least to the reserve. It charges above that only as far and as late as the cuts need.
+- A battery that starts below its reserve is accepted, and gives nothing until it's back above it.
+- A steady load that can't have all of its slots gets the earliest that fit. It may go off and on again.
+- Where an essential load is shed for lack of energy, the battery ends that slot as full as the essentials alone could leave it. Nothing is kept for one that's shed for the power limit.
+- A cycle starts on a slot boundary, and its preferred start rounds to the nearest. Each slot is planned at the highest power of the stages in it.
+- A cycle takes the start that drains the battery least, then the one with the least load in cuts, then the nearest to its preferred start, and then the earlier. So it moves out of a cut even if the battery could carry it. To hold it in place, narrow its window.
+- A moved or dropped cycle's reason is the first obstacle at its preferred start. If that start is outside its window or the plan, a dropped cycle's is that of the nearest start inside them.

@@ -40,7 +40,7 @@ export fn plan(request: Request) -> Plan {
   // The timetable covers the whole forecast and every outage, and agrees with both.
   claim result.slots.size >= request.solar_wh.size
   claim every outage in request.outages {
-    outage.end <= request.timeline().start_of(result.slots.size)
+    outage.end <= request.start + result.slots.size * request.slot_minutes * 60
   }
 
   claim every at, slot in result.slots {

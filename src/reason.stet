@@ -1,4 +1,4 @@
-// Why a load doesn't run when it was wanted. If several reasons apply, the first is given.
+// Why a load doesn't run when it was wanted. If several apply in a slot, the first is given.
 pub type Reason =
   // The cycle wouldn't start and finish inside both its window and the plan.
   | outside_window
