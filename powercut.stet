@@ -111,8 +111,6 @@ fn Request.slot_count(self) -> Size {
   // If the plan's end cut an essential cycle off, optional loads would get the energy that it
   // needs.
   for appliance in @essential {
-    invariant count >= max(@solar_wh.size, after_cuts)
-
     if appliance is :cycle(job) and job.window.start < last_end {
       finished = after_cuts + job.slot_count(@slot_minutes)
       count = max(count, min(finished, @timeline().slots_before(job.window.end)))

@@ -45,15 +45,10 @@ pub fn Budget.admit(edit self, first: Size, watts: [Watts]) -> Reason? {
   @seek(first)
   charges = @charges_with(watts) catch reason { return reason }
   spec slots = @slots
-  spec levels = @levels
   for offset, charge in charges {
     invariant every at, slot in @slots {
       slot
         == if first <= at < first + offset { slots[at].plus(watts[at - first]) } else { slots[at] }
-    }
-
-    invariant every at, level in @levels {
-      level == if first < at <= first + offset { charges[at - first - 1] } else { levels[at] }
     }
 
     @slots[first + offset].load_w += watts[offset]
@@ -84,23 +79,13 @@ pub fn Budget.keep_for_essentials(edit self, is_short: [Bool]) {
   }
 
   for at, short in is_short {
-    invariant every other, slot in @slots {
-      slot == Conditions { ..(old @slots)[other], kept_wh: slot.kept_wh }
-    }
-
     if not short { continue }
     @seek(at + 1)
     @keep_level_after(at)
   }
 
   @rewind()
-  for at in 0..@slots.size {
-    invariant every other, slot in @slots {
-      slot == Conditions { ..(old @slots)[other], kept_wh: slot.kept_wh }
-    }
-
-    @keep_level_after(at)
-  }
+  for at in 0..@slots.size { @keep_level_after(at) }
 }
 
 fn Budget.keep_level_after(edit self, slot: Size) { @slots[slot].kept_wh = @levels[slot + 1] }

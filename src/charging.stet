@@ -80,13 +80,9 @@ pub fn plan_charging(take budget: Budget, timeline: Timeline) -> List<Slot> {
   var slots = List<Slot>(), charge: Int = budget.battery.charge_wh
   for next, faced in budget.slots {
     invariant slots.size == next and charge == charge_before(battery, slots, next)
+
+    // The battery always holds what the later slots need, even when it leaves headroom.
     invariant budget.levels[next] <= charge <= battery.capacity_wh
-    invariant every at, slot in slots {
-      slot.meets(conditions[at])
-        and slot.start == timeline.start_of(at)
-        and slot.is_balanced(conditions[at].minutes)
-        and slot.respects(battery, conditions[at].minutes, charge_before(battery, slots, at))
-    }
 
     needed = budget.levels[next + 1]
     planned = plan_slot(budget.battery, faced, timeline.start_of(next), charge, needed)

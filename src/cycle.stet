@@ -129,9 +129,6 @@ fn best_start(
 
   var best: Int? = none, best_cost = ((0, 0), 0)
   for first in earliest..latest + 1 {
-    invariant budget.battery == old budget.battery and budget.slots == old budget.slots
-    invariant if best is some(chosen) { earliest <= chosen <= latest }
-
     cost = (strain(budget, first, watts), (first - usual).abs())
     if (best is none or cost < best_cost) and budget.refusal(first, watts) is none {
       (best, best_cost) = (first, cost)

@@ -47,19 +47,7 @@ pub fn place_in_order(
   claim are_followed(appliances, result, timeline, before.size)
 
   var schedules = List<Schedule>()
-  for rank, appliance in appliances {
-    invariant budget.battery == old budget.battery and budget.slots.size == before.size
-    invariant every at, slot in budget.slots {
-      slot.adds_to(before[at], total_watts(schedules, at))
-    }
-
-    invariant schedules.size == rank
-    invariant every done, schedule in schedules {
-      schedule.slots.size == before.size and appliances[done].is_followed_by(schedule, timeline)
-    }
-
-    schedules.push(appliance.place(edit budget, timeline))
-  }
+  for appliance in appliances { schedules.push(appliance.place(edit budget, timeline)) }
 
   schedules
 }

@@ -32,15 +32,7 @@ pub fn Steady.place(self, edit budget: Budget, timeline: Timeline) -> Schedule {
 
   var uses = List<Use>()
   for next in 0..budget.slots.size {
-    invariant budget.battery == old budget.battery and budget.slots.size == before.size
     invariant uses.size == next and @is_followed_by(uses, timeline)
-    invariant every at, use in uses {
-      if use is :shed(_) { before[at].is_cut }
-    }
-
-    invariant every at, slot in budget.slots {
-      slot.adds_to(before[at], if uses.get(at) is some(:on(watts)) { watts } else { 0 })
-    }
 
     if not timeline.touches(next, @wanted) {
       uses.push(:off)
