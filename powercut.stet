@@ -104,14 +104,14 @@ fn Request.slot_count(self) -> Size {
   claim result >= @solar_wh.size
   claim every outage in @outages { outage.end <= @start + result * @slot_minutes * 60 }
 
-  last_end = @outages.map(outage => outage.end).max() else @start
+  last_end = max(@outages.map(outage => outage.end).max() else @start, @start)
   after_cuts = @timeline().slots_before(last_end)
   var count: Size = max(@solar_wh.size, after_cuts)
 
   // If the plan's end cut an essential cycle off, optional loads would get the energy that it
   // needs.
   for appliance in @essential {
-    if appliance is :cycle(job) and job.window.start < last_end {
+    if appliance is :cycle(job) and job.window.start <= last_end {
       finished = after_cuts + job.slot_count(@slot_minutes)
       count = max(count, min(finished, @timeline().slots_before(job.window.end)))
     }

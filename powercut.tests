@@ -8,6 +8,11 @@ fn steady(watts: Watts, from: Int, to: Int) -> Appliance {
   :steady(Steady { watts, wanted: [hours(from, to)] })
 }
 
+fn dialysis(from: Int, to: Int) -> Appliance {
+  stages: List<Stage> = [Stage { watts: 900, minutes: 180 }]
+  :cycle(Cycle { stages, window: hours(from, to), preferred_start: from * 3600 })
+}
+
 // Six dark hours, and a full battery that has 1,000 Wh above its reserve.
 fn evening(outages: [Period], essential: [Appliance], optional: [Appliance]) -> Request {
   battery = Battery {
@@ -76,12 +81,22 @@ test "nothing is kept for an essential load that the inverter could never carry"
 }
 
 test "the plan runs on for an essential cycle that may start before the last cut is over" {
-  stages: List<Stage> = [Stage { watts: 900, minutes: 180 }]
-  dialysis = Appliance.cycle(Cycle { stages, window: hours(5, 8), preferred_start: 5 * 3600 })
-  result = plan(evening([hours(4, 6)], [dialysis], [steady(200, 4, 5)]))
+  result = plan(evening([hours(4, 6)], [dialysis(5, 8)], [steady(200, 4, 5)]))
   expect result.slots.size == 8
   expect result.essential[0].outcome == :as_wanted
   expect result.optional[0].outcome == :dropped(:kept_for_essentials)
+}
+
+test "the plan runs on for an essential cycle that may start just as the last cut ends" {
+  result = plan(evening([hours(4, 6)], [dialysis(6, 9)], []))
+  expect result.slots.size == 9 and result.essential[0].outcome == :as_wanted
+}
+
+test "a cut that's already over doesn't cost an essential cycle its place" {
+  outages = each(List<Period>(), [hours(0, 1)])
+  request = evening(outages, [dialysis(each(2, 3), 6)], [])
+  result = plan(Request { ..request, start: 3 * 3600, solar_wh: [0] })
+  expect result.slots.size == 3 and result.essential[0].outcome is not :dropped(_)
 }
 
 test "any valid request gets a plan, in which no steady load is shed while the grid is on" (

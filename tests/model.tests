@@ -9,7 +9,7 @@ import /src/ranking { Appliance }
 import /src/reason { Reason }
 import /src/schedule { Use }
 import /src/steady { Steady }
-import /src/timeline { Period }
+import /src/timeline { Period, Time }
 
 type Model {
   request: Request,
@@ -19,14 +19,37 @@ type Model {
   floors: List<Int>,
 }
 
-fn Model.start_of(self, slot: Int) -> Int { @request.start + slot * @request.slot_minutes * 60 }
+fn Model.new(request: Request) -> Model {
+  zeros = List.filled(plan_size(request), 0)
+  Model { request, watts: zeros, essential_watts: zeros, floors: zeros }
+}
 
-fn Model.is_in(self, slot: Int, periods: [Period]) -> Bool {
-  for time in @start_of(slot)..@start_of(slot + 1) by 60 {
-    if periods.any(period => period.start <= time < period.end) { return true }
+// Adds slots until the forecast and the outages are over, and then the essential cycles.
+fn plan_size(request: Request) -> Int {
+  slot_seconds = request.slot_minutes * 60
+  var cuts_over: Int = request.start, boundary: Int = request.start
+  for outage in request.outages { cuts_over = max(cuts_over, outage.end) }
+  while boundary < cuts_over { boundary += slot_seconds }
+
+  var size = request.solar_wh.size
+  while request.start + size * slot_seconds < boundary { size += 1 }
+  for appliance in request.essential {
+    if appliance is :cycle(cycle) and cycle.window.start <= cuts_over {
+      finished = boundary + cycle.stages.sum(stage => stage.minutes * 60)
+      while request.start + size * slot_seconds < min(finished, cycle.window.end) { size += 1 }
+    }
   }
 
-  false
+  size
+}
+
+fn Model.start_of(self, slot: Int) -> Int { @request.start + slot * @request.slot_minutes * 60 }
+
+// If a period and a slot share a second, they share the first second of one of them.
+fn Model.is_in(self, slot: Int, periods: [Period]) -> Bool {
+  periods.any(period => [@start_of(slot), period.start].any(time => {
+    period.start <= time < period.end and @start_of(slot) <= time < @start_of(slot + 1)
+  }))
 }
 
 // What the loads need beyond the sun, in Wh.
@@ -124,15 +147,22 @@ fn Model.finish_essentials(edit self, placed: [List<Use>]) {
   }
 }
 
-// A period of whole minutes, which may begin before the plan or end after the forecast.
-fn random_period(edit rng: random.Rng, slot_minutes: Int) -> Period {
-  start = rng.below(10 * slot_minutes)
-  Period { start: start * 60, end: (start + rng.below(9 * slot_minutes)) * 60 }
+// A length of time in seconds, of up to about `slots` slots. It's often on an edge where rounding
+// decides, which is a whole minute or a half or a whole slot, or else a second away from one.
+fn random_seconds(edit rng: random.Rng, slot_minutes: Int, slots: Int) -> Int {
+  step = [1, 60, slot_minutes * 30, slot_minutes * 60][rng.below(4)]
+  max(rng.below(slots * slot_minutes * 60 / step) * step + [0, 0, -1, 1][rng.below(4)], 0)
 }
 
-fn random_appliance(edit rng: random.Rng, slot_minutes: Int) -> Appliance {
+// It may be empty, be over before the plan begins, or end after the forecast.
+fn random_period(edit rng: random.Rng, origin: Time, slot_minutes: Int) -> Period {
+  start = origin + random_seconds(edit rng, slot_minutes, 10)
+  Period { start, end: start + random_seconds(edit rng, slot_minutes, 9) }
+}
+
+fn random_appliance(edit rng: random.Rng, origin: Time, slot_minutes: Int) -> Appliance {
   if rng.below(2) == 0 {
-    wanted = List.filled_by(rng.below(3), _ => random_period(edit rng, slot_minutes))
+    wanted = List.filled_by(rng.below(3), _ => random_period(edit rng, origin, slot_minutes))
     return :steady(Steady { watts: rng.below(40), wanted })
   }
 
@@ -141,20 +171,22 @@ fn random_appliance(edit rng: random.Rng, slot_minutes: Int) -> Appliance {
     minutes: 1 + rng.below(slot_minutes + 5),
   })
 
-  window = random_period(edit rng, slot_minutes)
-  :cycle(Cycle { stages, window, preferred_start: window.start + rng.below(3 * slot_minutes) * 60 })
+  window = random_period(edit rng, origin, slot_minutes)
+  preferred_start = window.start - slot_minutes * 60 + random_seconds(edit rng, slot_minutes, 5)
+  :cycle(Cycle { stages, window, preferred_start })
 }
 
 // The amounts are small, so that a single watt-hour often decides.
 fn random_request(seed: u64) -> Request {
   var rng = random.new(seed)
-  slot_minutes = [7, 15, 20][rng.below(3)]
+  slot_minutes = [1, 7, 7, 15, 15, 20, 20, 60][rng.below(8)]
+  origin = 1_800_000_000 + rng.below(3600)
   capacity_wh = rng.below(60)
   Request {
-    start: rng.below(30) * 60,
+    start: origin + rng.below(4) * slot_minutes * 60,
     slot_minutes,
     solar_wh: List.filled_by(rng.below(16), _ => rng.below(2) * rng.below(20)),
-    outages: List.filled_by(rng.below(5), _ => random_period(edit rng, slot_minutes)),
+    outages: List.filled_by(rng.below(5), _ => random_period(edit rng, origin, slot_minutes)),
     battery: Battery {
       capacity_wh,
       reserve_wh: rng.below(capacity_wh / 3 + 1),
@@ -163,15 +195,15 @@ fn random_request(seed: u64) -> Request {
       max_discharge_w: rng.below(120),
       solar_headroom_wh: rng.below(2) * rng.below(70),
     },
-    essential: List.filled_by(rng.below(4), _ => random_appliance(edit rng, slot_minutes)),
-    optional: List.filled_by(rng.below(5), _ => random_appliance(edit rng, slot_minutes)),
+    essential: List.filled_by(rng.below(4), _ => random_appliance(edit rng, origin, slot_minutes)),
+    optional: List.filled_by(rng.below(5), _ => random_appliance(edit rng, origin, slot_minutes)),
   }
 }
 
 fn expect_same_as_model(request: Request) {
   result = plan(request)
-  zeros = List.filled(result.slots.size, 0)
-  var model = Model { request, watts: zeros, essential_watts: zeros, floors: zeros }
+  var model = Model.new(request)
+  expect result.slots.size == model.watts.size
 
   essential = request.essential.map(appliance => model.place(appliance))
   expect result.essential.map(schedule => schedule.slots) == essential
