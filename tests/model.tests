@@ -1,13 +1,14 @@
-// Compares the planner with a slow model, which works minute by minute and replays the whole plan
-// for each choice. They share only their types.
+// Compares the planner with a slow model, which replays the whole plan for each choice and moves
+// energy a watt-hour at a time. They share only their types.
 
 import random
-import /powercut { Request, plan }
+import /powercut { Plan, Request, plan }
 import /src/battery { Battery }
+import /src/charging { BatteryAction, Slot }
 import /src/cycle { Cycle, Stage }
 import /src/ranking { Appliance }
 import /src/reason { Reason }
-import /src/schedule { Use }
+import /src/schedule { Outcome, Schedule, Use }
 import /src/steady { Steady }
 import /src/timeline { Period, Time }
 
@@ -52,18 +53,24 @@ fn Model.is_in(self, slot: Int, periods: [Period]) -> Bool {
   }))
 }
 
+fn Model.energy(self, watts: Int) -> Int { (watts * @request.slot_minutes + 59) / 60 }
+
+fn Model.sun(self, slot: Int) -> Int { @request.solar_wh.get(slot) else 0 }
+
 // What the loads need beyond the sun, in Wh.
-fn Model.deficit(self, slot: Int, watts: Int) -> Int {
-  (watts * @request.slot_minutes + 59) / 60 - (@request.solar_wh.get(slot) else 0)
+fn Model.deficit(self, slot: Int, watts: Int) -> Int { @energy(watts) - @sun(slot) }
+
+fn Model.replay(self, watts: [Int]) -> (List<Int>, Reason?) {
+  @replay_from(0, @request.battery.charge_wh, watts)
 }
 
 // Charges flat out, and returns the charge after each slot until a rule breaks, and that rule.
-fn Model.replay(self, watts: [Int]) -> (List<Int>, Reason?) {
+fn Model.replay_from(self, first: Int, first_charge: Int, watts: [Int]) -> (List<Int>, Reason?) {
   (battery, minutes) = (@request.battery, @request.slot_minutes)
-  var charges = List<Int>(), charge: Int = battery.charge_wh
-  for slot, load in watts {
+  var charges = List<Int>(), charge = first_charge
+  for slot in first..watts.size {
     var gain = battery.max_charge_w * minutes / 60
-    if @is_in(slot, @request.outages) { gain = min(gain, -@deficit(slot, load)) }
+    if @is_in(slot, @request.outages) { gain = min(gain, -@deficit(slot, watts[slot])) }
     charge = min(charge + gain, battery.capacity_wh)
     if -gain * 60 > battery.max_discharge_w * minutes { return (charges, :over_power_limit) }
     if gain < 0 and charge < battery.reserve_wh { return (charges, :battery_too_low) }
@@ -72,6 +79,11 @@ fn Model.replay(self, watts: [Int]) -> (List<Int>, Reason?) {
   }
 
   (charges, none)
+}
+
+// Whether this charge at the slot's end is enough for the rest of the plan.
+fn Model.is_enough(self, slot: Int, charge: Int, watts: [Int]) -> Bool {
+  charge >= @floors[slot] and @replay_from(slot + 1, charge, watts).1 is none
 }
 
 // Adds a load one slot at a time, and returns the first thing that goes wrong.
@@ -88,12 +100,14 @@ fn Model.objection(self, first: Int, load: [Int]) -> Reason? {
   none
 }
 
-fn Model.attempt(edit self, first: Int, load: [Int], edit uses: [Use]) {
+fn Model.attempt(edit self, first: Int, load: [Int], edit uses: [Use]) -> Reason? {
   objection = @objection(first, load)
   for offset, watts in load {
     uses[first + offset] = if objection is some(reason) { :shed(reason) } else { :on(watts) }
     if objection is none { @watts[first + offset] += watts }
   }
+
+  objection
 }
 
 fn Model.cost(self, first: Int, load: [Int], preferred: Int) -> (Int, Int, Int) {
@@ -108,7 +122,7 @@ fn Model.cost(self, first: Int, load: [Int], preferred: Int) -> (Int, Int, Int) 
   (drained, in_cuts, (first - preferred).abs())
 }
 
-fn Model.place_cycle(edit self, cycle: Cycle, edit uses: [Use]) {
+fn Model.place_cycle(edit self, cycle: Cycle, edit uses: [Use]) -> Outcome {
   by_minute = cycle.stages.flat_map(stage => List.filled(stage.minutes, Int(stage.watts)))
   load = by_minute.chunks(@request.slot_minutes).map(chunk => chunk.max() else panic("no minutes"))
   starts = List.filled_by(@watts.size, slot => Int(slot)).filter(first => {
@@ -116,35 +130,128 @@ fn Model.place_cycle(edit self, cycle: Cycle, edit uses: [Use]) {
       and first + load.size <= @watts.size
   })
 
-  usual =
-    starts.min_by(first => ((@start_of(first) - cycle.preferred_start).abs(), -first)) else return
+  usual = starts.min_by(first => ((@start_of(first) - cycle.preferred_start).abs(), -first))
+    else return :dropped(:outside_window)
+  usual_objection = @objection(usual, load)
   possible = starts.filter(first => @objection(first, load) is none)
   chosen = possible.min_by(first => @cost(first, load, usual)) else usual
-  @attempt(chosen, load, edit uses)
-}
+  if @attempt(chosen, load, edit uses) is some(reason) { return :dropped(reason) }
 
-fn Model.place(edit self, appliance: Appliance) -> List<Use> {
-  var uses = List.filled(@watts.size, Use.off)
-  match appliance {
-    :cycle(cycle) => @place_cycle(cycle, edit uses)
-    :steady(load) => {
-      for slot in 0..uses.size {
-        if @is_in(slot, load.wanted) { @attempt(slot, [load.watts], edit uses) }
-      }
-    }
+  half_slot = @request.slot_minutes * 30
+  if not (-half_slot <= cycle.preferred_start - @start_of(usual) < half_slot) {
+    return :moved(:outside_window)
   }
 
-  uses
+  if chosen == usual { :as_wanted } else { :moved(usual_objection else :spares_battery) }
 }
 
-fn Model.finish_essentials(edit self, placed: [List<Use>]) {
+fn Model.place_steady(edit self, load: Steady, edit uses: [Use]) -> Outcome {
+  var objections = List<Reason>(), wanted = 0
+  for slot in 0..uses.size {
+    if not @is_in(slot, load.wanted) { continue }
+    wanted += 1
+    if @attempt(slot, [load.watts], edit uses) is some(reason) { objections.push(reason) }
+  }
+
+  reason = objections.first() else return :as_wanted
+  if objections.size == wanted { :dropped(reason) } else { :shortened(reason) }
+}
+
+fn Model.place(edit self, appliance: Appliance) -> Schedule {
+  var uses = List.filled(@watts.size, Use.off)
+  outcome = match appliance {
+    :cycle(cycle) => @place_cycle(cycle, edit uses)
+    :steady(load) => @place_steady(load, edit uses)
+  }
+
+  Schedule { outcome, slots: uses }
+}
+
+fn Model.finish_essentials(edit self, placed: [Schedule]) {
   @essential_watts = @watts
   (charges, _) = @replay(@watts)
   for slot, charge in charges {
-    if placed.any(uses => uses[slot] is :shed(reason) and reason != :over_power_limit) {
+    if placed.any(
+      schedule => schedule.slots[slot] is :shed(reason) and reason != :over_power_limit
+    ) {
       @floors[slot] = charge
     }
   }
+}
+
+// Tries every charge from empty on, until the essentials have enough.
+fn Model.kept_after(self, slot: Int) -> Int {
+  for charge in 0..=@request.battery.capacity_wh {
+    if @is_enough(slot, charge, @essential_watts) { return charge }
+  }
+
+  panic("no charge is enough for the essentials")
+}
+
+// Moves the slot's energy one watt-hour at a time, starting from the charge `before`.
+fn Model.supply(self, slot: Int, before: Int) -> Slot {
+  (battery, is_cut) = (@request.battery, @is_in(slot, @request.outages))
+  var charge = before, sun = @sun(slot), grid_wh = 0, battery_action = BatteryAction.idle
+  for _ in 0..@energy(@watts[slot]) {
+    if sun > 0 {
+      sun -= 1
+    } else if is_cut {
+      charge -= 1
+      battery_action = :discharging
+    } else {
+      grid_wh += 1
+    }
+  }
+
+  for _ in 0..battery.max_charge_w * @request.slot_minutes / 60 {
+    if charge == battery.capacity_wh { break }
+    if sun > 0 {
+      sun -= 1
+      battery_action = :charging_from_solar
+    } else if is_cut {
+      break
+    } else if not @is_enough(slot, charge, @watts) {
+      grid_wh += 1
+      battery_action = :charging_for_cut
+    } else if charge < battery.reserve_wh
+        or battery.capacity_wh - charge > battery.solar_headroom_wh {
+      grid_wh += 1
+      if battery_action != :charging_for_cut { battery_action = :topping_up }
+    } else {
+      break
+    }
+
+    charge += 1
+  }
+
+  Slot {
+    start: @start_of(slot),
+    is_cut,
+    load_w: @watts[slot],
+    load_wh: @energy(@watts[slot]),
+    solar_used_wh: @sun(slot) - sun,
+    solar_unused_wh: sun,
+    grid_wh,
+    charged_wh: max(charge - before, 0),
+    discharged_wh: max(before - charge, 0),
+    battery_wh: charge,
+    kept_wh: @kept_after(slot),
+    battery_action,
+  }
+}
+
+fn model_plan(request: Request) -> Plan {
+  var model = Model.new(request)
+  essential = request.essential.map(appliance => model.place(appliance))
+  model.finish_essentials(essential)
+  optional = request.optional.map(appliance => model.place(appliance))
+
+  var slots = List<Slot>()
+  for slot in 0..model.watts.size {
+    slots.push(model.supply(slot, slots.last()?.battery_wh else request.battery.charge_wh))
+  }
+
+  Plan { slots, essential, optional }
 }
 
 // A length of time in seconds, of up to about `slots` slots. It's often on an edge where rounding
@@ -200,35 +307,34 @@ fn random_request(seed: u64) -> Request {
   }
 }
 
+// The parts are compared one by one, so that a failure shows where the plans first differ.
 fn expect_same_as_model(request: Request) {
-  result = plan(request)
-  var model = Model.new(request)
-  expect result.slots.size == model.watts.size
-
-  essential = request.essential.map(appliance => model.place(appliance))
-  expect result.essential.map(schedule => schedule.slots) == essential
-
-  model.finish_essentials(essential)
-  optional = request.optional.map(appliance => model.place(appliance))
-  expect result.optional.map(schedule => schedule.slots) == optional
-  for at, slot in result.slots { expect slot.battery_wh >= model.floors[at] }
+  (result, expected) = (plan(request), model_plan(request))
+  expect result.slots.size == expected.slots.size
+  expect result.essential == expected.essential
+  expect result.optional == expected.optional
+  for at, slot in result.slots { expect slot == expected.slots[at] }
 }
 
-test "the plan runs and sheds what the model does, for the same reasons" (seed: u64) {
+test "the plan is the model's, in every field" (seed: u64) {
   expect_same_as_model(random_request(seed))
 }
 
-test "a thousand fixed households agree with the model, and meet every reason" {
-  var seen = Set<Reason>()
-  for seed in 0..1000 {
+test "ten thousand fixed households agree with the model, and meet every outcome and action" {
+  var outcomes = Set<Outcome>(), actions = Set<BatteryAction>()
+  for seed in 0..10_000 {
     request = random_request(u64(seed))
     expect_same_as_model(request)
-    for schedule in plan(request).optional {
-      if schedule.outcome is :moved(reason) | :shortened(reason) | :dropped(reason) {
-        seen.add(reason)
-      }
-    }
+    result = plan(request)
+    outcomes.extend(result.optional.map(schedule => schedule.outcome))
+    actions.extend(result.slots.map(slot => slot.battery_action))
   }
 
-  expect seen.size == Reason.all.size
+  expect actions.size == BatteryAction.all.size
+  expect outcomes.has(:as_wanted)
+  for reason in Reason.all {
+    expect outcomes.has(:moved(reason))
+    expect outcomes.has(:dropped(reason)) == (reason != :spares_battery)
+    expect outcomes.has(:shortened(reason)) == (reason is not :spares_battery | :outside_window)
+  }
 }
