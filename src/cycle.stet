@@ -16,6 +16,38 @@ pub data Cycle {
   preferred_start: Time,
 } where not stages.is_empty()
 
+// How many minutes into the cycle a stage begins.
+spec fn Cycle.minutes_before(self, stage: Int) -> Int {
+  claim if 0 <= stage <= @stages.size { result == @stages[..stage].sum(each => each.minutes) }
+
+  if stage <= 0 or stage > @stages.size { return 0 }
+  @minutes_before(stage - 1) + @stages[stage - 1].minutes
+}
+
+// The highest power of the first `count` stages, among those that run between these minutes.
+spec fn Cycle.peak(self, count: Int, from: Int, to: Int) -> Int {
+  claim result >= 0
+
+  if count <= 0 or count > @stages.size { return 0 }
+  earlier = @peak(count - 1, from, to)
+  runs = @minutes_before(count - 1) < to and from < @minutes_before(count)
+  if runs { max(earlier, @stages[count - 1].watts) } else { earlier }
+}
+
+// The power that the cycle needs in each of its slots.
+pub spec fn Cycle.load(self, slot_minutes: Minutes) -> [Int] {
+  range_list(0, @stages.sum(stage => stage.minutes).ceil_div(slot_minutes))
+    .map(at => @peak(@stages.size, at * slot_minutes, (at + 1) * slot_minutes))
+}
+
+// **No stage is planned short.** In each of its minutes, the slot has at least the stage's power.
+pub proof fn load_covers_every_minute(job: Cycle, slot_minutes: Minutes, stage: Int, minute: Int) {
+  require 0 <= stage < job.stages.size
+  require 0 <= minute - job.stages[..stage].sum(each => each.minutes) < job.stages[stage].minutes
+
+  claim job.load(slot_minutes)[minute / slot_minutes] >= job.stages[stage].watts
+}
+
 // Whether the cycle either runs whole, or is reported as dropped and is never on.
 pub spec fn Cycle.is_followed_by(self, schedule: Schedule, timeline: Timeline) -> Bool {
   if schedule.outcome is :dropped(_) {
@@ -28,11 +60,14 @@ pub spec fn Cycle.is_followed_by(self, schedule: Schedule, timeline: Timeline) -
 spec fn Cycle.runs_whole(self, schedule: Schedule, timeline: Timeline, first: Int) -> Bool {
   minutes = @stages.sum(stage => stage.minutes)
   start = timeline.start + first * timeline.slot_minutes * 60
-  end = first + minutes.ceil_div(timeline.slot_minutes)
+  load = @load(timeline.slot_minutes)
+  end = first + load.size
   @window.start <= start
     and start + minutes * 60 <= @window.end
     and end <= schedule.slots.size
-    and every at, use in schedule.slots { (use is :on(_)) == (first <= at < end) }
+    and every at, use in schedule.slots {
+      if first <= at < end { use is :on(watts) and watts == load[at - first] } else { use is :off }
+    }
 }
 
 // Gives the cycle its best start, or drops it if the budget can carry none.
@@ -101,11 +136,22 @@ fn Cycle.start_range(self, timeline: Timeline, plan_size: Size) -> (Int, Int)? {
 }
 
 fn Cycle.watts_by_slot(self, slot_minutes: Minutes) -> List<Watts> {
-  claim result.size == @slot_count(slot_minutes)
+  claim result.size == @slot_count(slot_minutes) == @load(slot_minutes).size
+  claim every at, watts in result { watts == @load(slot_minutes)[at] }
 
   var watts = List<Watts>.filled(@slot_count(slot_minutes), 0), elapsed = 0
-  for stage in @stages {
+  for index, stage in @stages {
+    invariant elapsed == @minutes_before(index)
+    invariant every slot, planned in watts {
+      planned == @peak(index, slot * slot_minutes, (slot + 1) * slot_minutes)
+    }
+
     for at in elapsed / slot_minutes..(elapsed + stage.minutes).ceil_div(slot_minutes) {
+      invariant every slot, planned in watts {
+        count = if slot < at { index + 1 } else { index }
+        planned == @peak(count, slot * slot_minutes, (slot + 1) * slot_minutes)
+      }
+
       watts[at] = max(watts[at], stage.watts)
     }
 
