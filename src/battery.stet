@@ -41,14 +41,6 @@ pub fn Battery.best_gain(self, slot: Conditions) -> Int {
   min(limit, slot.solar_wh - energy_used(slot.load_w, slot.minutes))
 }
 
-// Whether a battery that holds `before` can carry the slot's loads, and end with at least `after`.
-pub spec fn Battery.can_cross(self, slot: Conditions, before: Int, after: Int) -> Bool {
-  gain = @best_gain(slot)
-  -gain <= energy_allowed(@max_discharge_w, slot.minutes)
-    and (gain >= 0 or before + gain >= @reserve_wh)
-    and slot.kept_wh <= after <= before + gain
-}
-
 // The most that the battery can hold after the slot.
 pub fn Battery.most_after(self, slot: Conditions, before: Int) -> Int {
   min(before + @best_gain(slot), @capacity_wh)

@@ -1,6 +1,9 @@
 // Admits loads one at a time, and never one that would take energy from a load admitted before it.
 
+part proofs/budget
+
 import ./battery { Battery, Conditions }
+import ./outlook { Demand, Outlook, demand_of, outlook_of }
 import ./reason { Reason }
 import ./units { Watts }
 
@@ -17,8 +20,27 @@ pub type Budget {
   claim @levels[0] == @battery.charge_wh
   claim every level in @levels { 0 <= level <= @battery.capacity_wh }
   // The battery can carry every load that has been admitted.
-  claim every at, slot in @slots { @battery.can_cross(slot, @levels[at], @levels[at + 1]) }
+  claim every at, slot in @slots {
+    demand_of(slot).can_cross(@battery, @levels[at], @levels[at + 1])
+  }
+  // The levels are exact, so that no load is refused that could have run.
+  claim every at in 0..@cursor {
+    @levels[at + 1] == demand_of(@slots[at]).charge_after(@battery, @levels[at])
+  }
+  claim every at in @cursor..@slots.size {
+    @levels[at + 1] == least_after(@battery, @slots, @levels, at)
+  }
   claim every method { @battery == old @battery and @slots.size == old @slots.size }
+
+// The least charge after a slot that meets the next level, and what's kept.
+spec fn least_after(battery: Battery, slots: [Conditions], levels: [Int], at: Int) -> Int {
+  if at + 1 >= slots.size { return slots[at].kept_wh }
+  gain = demand_of(slots[at + 1]).gain(battery)
+  goal = if gain < 0 { max(levels[at + 2], battery.reserve_wh) } else { levels[at + 2] }
+  max(slots[at].kept_wh, goal - gain)
+}
+
+pub spec fn Budget.outlook(self) -> Outlook { outlook_of(@battery, @slots) }
 
 pub fn Budget.new(battery: Battery, take slots: List<Conditions>) -> Budget {
   require slots.all(slot => slot.load_w == 0 and slot.kept_wh == 0)
@@ -38,6 +60,8 @@ pub fn Budget.admit(edit self, first: Size, watts: [Watts]) -> Reason? {
     added = if result is none and first <= at < first + watts.size { watts[at - first] } else { 0 }
     slot.adds_to((old @slots)[at], added)
   }
+
+  claim (old self).outlook().answers(first, watts, result)
 
   // Only a cut can keep a load out.
   claim result is none or any at in first..first + watts.size { @slots[at].is_cut }
@@ -62,6 +86,7 @@ pub fn Budget.admit(edit self, first: Size, watts: [Watts]) -> Reason? {
 // Returns what `admit` would, but admits nothing.
 pub fn Budget.refusal(edit self, first: Size, watts: [Watts]) -> Reason? {
   claim @slots == old @slots
+  claim @outlook().answers(first, watts, result)
 
   @seek(first)
   _ = @charges_with(watts) catch reason { return reason }
@@ -104,16 +129,27 @@ fn Budget.charges_with(self, watts: [Watts]) -> List<Int> fails Reason {
   claim if succeeds { result.size == watts.size and @can_follow(watts, result) }
   claim succeeds or any at in @cursor..@cursor + watts.size { @slots[at].is_cut }
 
+  claim if fails reason { @outlook().refuses(@cursor, watts, reason) }
+  claim if succeeds { @outlook().plus(@cursor, watts).lasts() }
+
+  spec loaded = @outlook().plus(@cursor, watts)
+  proof starts_fullest(self, watts)
   var charges = List<Int>(), charge = @levels[@cursor]
   for offset, added in watts {
     invariant charges.size == offset and @can_follow(watts, charges)
     invariant charge == (charges.last() else @levels[@cursor])
+    invariant charge == loaded.fullest(@cursor + offset)
+    invariant every done in @cursor..@cursor + offset { @outlook().obstacle(loaded, done) is none }
 
     at = @cursor + offset
     slot = @slots[at].plus(added)
     drain = -@battery.best_gain(slot)
     charge = @battery.most_after(slot, charge)
 
+    proof judges_slot(self, watts, at)
+    prove demand_of(slot) == loaded.slots[at]
+      and -drain == demand_of(slot).gain(@battery)
+      and charge == loaded.fullest(at + 1)
     if drain * 60 > @battery.max_discharge_w * slot.minutes { fail Reason.over_power_limit }
     if drain > 0 and charge < @battery.reserve_wh { fail Reason.battery_too_low }
     if charge < slot.kept_wh { fail Reason.kept_for_essentials }
@@ -121,6 +157,7 @@ fn Budget.charges_with(self, watts: [Watts]) -> List<Int> fails Reason {
     charges.push(charge)
   }
 
+  proof clear_load_lasts(self, watts)
   charges
 }
 
@@ -129,8 +166,9 @@ spec fn Budget.can_follow(self, watts: [Watts], charges: [Int]) -> Bool {
   every offset, charge in charges {
     at = @cursor + offset
     before = if offset == 0 { @levels[at] } else { charges[offset - 1] }
-    @levels[at + 1] <= charge <= @battery.capacity_wh
-      and @battery.can_cross(@slots[at].plus(watts[offset]), before, charge)
+    slot = Demand { ..demand_of(@slots[at]), load_w: @slots[at].load_w + watts[offset] }
+    slot.can_cross(@battery, before, charge)
+      and @levels[at + 1] <= charge == slot.charge_after(@battery, before)
   }
 }
 

@@ -2,6 +2,7 @@
 
 import ./battery { Battery, Conditions }
 import ./budget { Budget }
+import ./outlook { demand_of }
 import ./timeline { Timeline }
 import ./units { Minutes, energy_allowed, energy_used }
 
@@ -101,7 +102,7 @@ fn plan_slot(
   charge: Int,
   needed: Int,
 ) -> Slot {
-  proved require battery.can_cross(conditions, charge, needed)
+  proved require demand_of(conditions).can_cross(battery, charge, needed)
   proved require max(charge, needed) <= battery.capacity_wh
 
   claim result.meets(conditions) and result.start == start and result.battery_wh >= needed

@@ -1,0 +1,161 @@
+// What it means for the battery to last. Only claims use this. It works from the battery's limits
+// alone, and calls none of the planner's code, so that a slip there can't change it too.
+
+import ./battery { Battery, Conditions }
+import ./reason { Reason }
+import ./units { Minutes }
+
+// A slot's `Conditions`, with numbers that a proof can add to without limit.
+pub spec data Demand { minutes: Minutes, is_cut: Bool, solar_wh: Int, load_w: Int, kept_wh: Int }
+
+pub spec fn demand_of(slot: Conditions) -> Demand {
+  Demand {
+    minutes: slot.minutes,
+    is_cut: slot.is_cut,
+    solar_wh: slot.solar_wh,
+    load_w: slot.load_w,
+    kept_wh: slot.kept_wh,
+  }
+}
+
+// What goes into the battery in the slot if it charges flat out. It's negative if it has to give.
+pub spec fn Demand.gain(self, battery: Battery) -> Int {
+  limit = battery.max_charge_w * @minutes / 60
+  spare = @solar_wh - (@load_w * @minutes).ceil_div(60)
+  if @is_cut { min(limit, spare) } else { limit }
+}
+
+pub spec fn Demand.charge_after(self, battery: Battery, before: Int) -> Int {
+  min(before + @gain(battery), battery.capacity_wh)
+}
+
+// The first limit that the slot breaks, if it begins with the charge `before`.
+pub spec fn Demand.broken_limit(self, battery: Battery, before: Int) -> Reason? {
+  (drain, after) = (-@gain(battery), @charge_after(battery, before))
+  if drain * 60 > battery.max_discharge_w * @minutes { return :over_power_limit }
+  if drain > 0 and after < battery.reserve_wh { return :battery_too_low }
+  if after < @kept_wh { return :kept_for_essentials }
+  none
+}
+
+// Whether a battery that holds `before` can carry the slot's loads, and end with at least `after`.
+pub spec fn Demand.can_cross(self, battery: Battery, before: Int, after: Int) -> Bool {
+  @broken_limit(battery, before) is none and @kept_wh <= after <= @charge_after(battery, before)
+}
+
+pub spec data Outlook { battery: Battery, slots: List<Demand> }
+
+pub spec fn outlook_of(battery: Battery, slots: [Conditions]) -> Outlook {
+  Outlook { battery, slots: slots.map(slot => demand_of(slot)) }
+}
+
+// The same, with a load that draws `watts` in the slots from `first` on.
+pub spec fn Outlook.plus(self, first: Int, watts: [Int]) -> Outlook {
+  slots = range_list(0, @slots.size)
+    .map(at => Demand { ..@slots[at], load_w: @slots[at].load_w + (watts.get(at - first) else 0) })
+
+  Outlook { ..self, slots }
+}
+
+// The most that the battery can hold after the first `count` slots.
+pub spec fn Outlook.fullest(self, count: Int) -> Int {
+  slot = @slots.get(count - 1) else return @battery.charge_wh
+  slot.charge_after(@battery, @fullest(count - 1))
+}
+
+// The first limit that a slot breaks, even if the battery is as full as it can be by then.
+pub spec fn Outlook.broken_limit(self, at: Int) -> Reason? {
+  (try @slots.get(at)).broken_limit(@battery, @fullest(at))
+}
+
+// Whether a battery that holds `charge` as a slot begins can carry that slot and all the later
+// ones.
+pub spec fn Outlook.lasts_from(self, at: Int, charge: Int) -> Bool {
+  decreases @slots.size - at
+
+  slot = @slots.get(at) else return true
+  slot.broken_limit(@battery, charge) is none
+    and @lasts_from(at + 1, slot.charge_after(@battery, charge))
+}
+
+pub spec fn Outlook.lasts(self) -> Bool { @lasts_from(0, @battery.charge_wh) }
+
+// Whether this charge at a slot's end is what has to be kept then, and enough for the later slots.
+pub spec fn Outlook.is_enough_after(self, at: Int, charge: Int) -> Bool {
+  slot = @slots.get(at) else return false
+  charge >= slot.kept_wh and @lasts_from(at + 1, charge)
+}
+
+// What stands in a new load's way in one of its slots. `loaded` is this outlook with that load.
+pub spec fn Outlook.obstacle(self, loaded: Outlook, at: Int) -> Reason? {
+  if loaded.broken_limit(at) is some(limit) { return limit }
+  if @lasts_from(at + 1, loaded.fullest(at + 1)) { none } else { :kept_for_higher_rank }
+}
+
+// Whether the battery wouldn't last with the load, and the reason is the first obstacle in its way.
+pub spec fn Outlook.refuses(self, first: Int, watts: [Int], reason: Reason) -> Bool {
+  loaded = @plus(first, watts)
+  not loaded.lasts() and any at in first..first + watts.size {
+    @obstacle(loaded, at) == reason
+      and every earlier in first..at { @obstacle(loaded, earlier) is none }
+  }
+}
+
+// Whether this is the right answer to a new load, where none means that it can run.
+pub spec fn Outlook.answers(self, first: Int, watts: [Int], refusal: Reason?) -> Bool {
+  if refusal is some(reason) { @refuses(first, watts, reason) } else { @plus(first, watts).lasts() }
+}
+
+// The battery lasts just if it gets through the first slots, and lasts from where those leave it.
+pub proof fn lasts_in_two_parts(outlook: Outlook, count: Int) {
+  require 0 <= count <= outlook.slots.size
+
+  claim outlook.lasts()
+    == ((every at in 0..count { outlook.broken_limit(at) is none })
+      and outlook.lasts_from(count, outlook.fullest(count)))
+}
+
+// A later slot has no say in how full the battery can be.
+pub proof fn same_start(a: Outlook, b: Outlook, count: Int) {
+  require a.battery == b.battery, 0 <= count <= min(a.slots.size, b.slots.size)
+  require every at in 0..count { a.slots[at].gain(a.battery) == b.slots[at].gain(b.battery) }
+
+  claim a.fullest(count) == b.fullest(count)
+}
+
+// Taking a load away, or starting with more charge, never hurts.
+pub proof fn lasts_without(
+  outlook: Outlook,
+  first: Int,
+  watts: [Int],
+  at: Int,
+  less: Int,
+  more: Int,
+) {
+  require every added in watts { added >= 0 }
+  require 0 <= at, less <= more
+  decreases outlook.slots.size - at
+
+  claim if outlook.plus(first, watts).lasts_from(at, less) { outlook.lasts_from(at, more) }
+
+  if at < outlook.slots.size {
+    (battery, light, heavy) =
+      (outlook.battery, outlook.slots[at], outlook.plus(first, watts).slots[at])
+    prove heavy.gain(battery) <= light.gain(battery)
+    (less_after, more_after) =
+      (heavy.charge_after(battery, less), light.charge_after(battery, more))
+    lasts_without(outlook, first, watts, at + 1, less_after, more_after)
+  }
+}
+
+// A load that's over has no say in the later slots.
+pub proof fn same_end(outlook: Outlook, first: Int, watts: [Int], at: Int, charge: Int) {
+  require 0 <= at, first + watts.size <= at
+  decreases outlook.slots.size - at
+
+  claim outlook.plus(first, watts).lasts_from(at, charge) == outlook.lasts_from(at, charge)
+
+  if at < outlook.slots.size {
+    same_end(outlook, first, watts, at + 1, outlook.slots[at].charge_after(outlook.battery, charge))
+  }
+}
