@@ -14,6 +14,13 @@ pub fn Use.lacks_energy(self) -> Bool {
   self is :shed(:battery_too_low | :kept_for_essentials | :kept_for_higher_rank)
 }
 
+pub spec fn Use.watts(self) -> Int {
+  if self is :on(watts) { watts } else { 0 }
+}
+
+// The power that's drawn in each slot.
+pub spec fn load_of(uses: [Use]) -> [Int] { uses.map(use => use.watts()) }
+
 pub type Outcome =
   | as_wanted
   // A cycle runs whole, but not from its preferred start.

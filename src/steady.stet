@@ -1,7 +1,9 @@
 // Loads that can be switched off and on again at any slot, such as lights or a television.
 
 import ./budget { Budget }
-import ./schedule { Outcome, Schedule, Use }
+import ./outlook { Outlook }
+import ./reason { Reason }
+import ./schedule { Outcome, Schedule, Use, load_of }
 import ./timeline { Period, Timeline }
 import ./units { Watts }
 
@@ -18,14 +20,46 @@ pub spec fn Steady.is_followed_by(self, uses: [Use], timeline: Timeline) -> Bool
   }
 }
 
+// Whether the load is shed only where it can't run on what `left` and its own earlier slots leave,
+// and the outcome says so.
+pub spec fn Steady.gets_all_it_can(self, schedule: Schedule, left: Outlook) -> Bool {
+  @is_shed_only_if_refused(schedule.slots, left) and sums_up(schedule.outcome, schedule.slots)
+}
+
+spec fn Steady.is_shed_only_if_refused(self, uses: [Use], left: Outlook) -> Bool {
+  every at, use in uses {
+    if use is :shed(reason) {
+      left.plus(0, load_of(uses[..at])).refuses(at, [@watts], reason)
+    }
+  }
+}
+
+spec fn sums_up(outcome: Outcome, uses: [Use]) -> Bool {
+  ever_runs = any use in uses { use is :on(_) }
+  match outcome {
+    :as_wanted => every use in uses { use is not :shed(_) }
+    :shortened(reason) => ever_runs and is_first_shed_for(reason, uses)
+    :dropped(reason) => not ever_runs and is_first_shed_for(reason, uses)
+    :moved(_) => false
+  }
+}
+
+spec fn is_first_shed_for(reason: Reason, uses: [Use]) -> Bool {
+  any at, use in uses {
+    use == :shed(reason) and every earlier in 0..at { uses[earlier] is not :shed(_) }
+  }
+}
+
 // Gives the load each wanted slot that the budget can carry, earliest first.
 pub fn Steady.place(self, edit budget: Budget, timeline: Timeline) -> Schedule {
   spec before = old budget.slots
+  spec left = (old budget).outlook()
 
   claim budget.battery == old budget.battery
   claim result.slots.size == budget.slots.size == before.size
   claim every at, slot in budget.slots { slot.adds_to(before[at], result.watts_at(at)) }
   claim @is_followed_by(result.slots, timeline)
+  claim @gets_all_it_can(result, left)
   claim every at, use in result.slots {
     if use is :shed(_) { before[at].is_cut }
   }
@@ -33,6 +67,8 @@ pub fn Steady.place(self, edit budget: Budget, timeline: Timeline) -> Schedule {
   var uses = List<Use>()
   for next in 0..budget.slots.size {
     invariant uses.size == next and @is_followed_by(uses, timeline)
+    invariant budget.outlook() == left.plus(0, load_of(uses))
+    invariant @is_shed_only_if_refused(uses, left)
 
     if not timeline.touches(next, @wanted) {
       uses.push(:off)
@@ -47,6 +83,8 @@ pub fn Steady.place(self, edit budget: Budget, timeline: Timeline) -> Schedule {
 }
 
 fn summarize(uses: [Use]) -> Outcome {
+  claim sums_up(result, uses)
+
   for use in uses {
     if use is :shed(reason) {
       return if uses.any(other => other is :on(_)) { :shortened(reason) } else { :dropped(reason) }
