@@ -1,6 +1,8 @@
 // Jobs that can move but can't be interrupted, such as a wash or cooking dinner.
 
 import ./budget { Budget }
+import ./outlook { Outlook }
+import ./reason { Reason }
 import ./schedule { Outcome, Schedule, Use }
 import ./timeline { Period, Time, Timeline }
 import ./units { Minutes, Watts }
@@ -57,27 +59,82 @@ pub spec fn Cycle.is_followed_by(self, schedule: Schedule, timeline: Timeline) -
   any first in 0..schedule.slots.size { @runs_whole(schedule, timeline, first) }
 }
 
-spec fn Cycle.runs_whole(self, schedule: Schedule, timeline: Timeline, first: Int) -> Bool {
-  minutes = @stages.sum(stage => stage.minutes)
+// Whether a cycle that starts with this slot lies inside both its window and the plan.
+pub spec fn Cycle.may_start(self, first: Int, timeline: Timeline, plan_size: Int) -> Bool {
   start = timeline.start + first * timeline.slot_minutes * 60
+  @window.start <= start
+    and start + @stages.sum(stage => stage.minutes) * 60 <= @window.end
+    and 0 <= first <= plan_size - @load(timeline.slot_minutes).size
+}
+
+spec fn Cycle.runs_whole(self, schedule: Schedule, timeline: Timeline, first: Int) -> Bool {
   load = @load(timeline.slot_minutes)
   end = first + load.size
-  @window.start <= start
-    and start + minutes * 60 <= @window.end
-    and end <= schedule.slots.size
-    and every at, use in schedule.slots {
-      if first <= at < end { use is :on(watts) and watts == load[at - first] } else { use is :off }
+  @may_start(first, timeline, schedule.slots.size) and every at, use in schedule.slots {
+    if first <= at < end { use is :on(watts) and watts == load[at - first] } else { use is :off }
+  }
+}
+
+spec fn Cycle.preferred_slot(self, timeline: Timeline) -> Int {
+  slot_seconds = timeline.slot_minutes * 60
+  (@preferred_start - timeline.start + slot_seconds / 2).floor_div(slot_seconds)
+}
+
+// Whether the cycle is dropped only if it can run nowhere on what's left, and the outcome is true.
+pub spec fn Cycle.gets_all_it_can(
+  self,
+  schedule: Schedule,
+  left: Outlook,
+  timeline: Timeline,
+) -> Bool {
+  (load, count) = (@load(timeline.slot_minutes), schedule.slots.size)
+  preferred = @preferred_slot(timeline)
+  match schedule.outcome {
+    :as_wanted => @runs_whole(schedule, timeline, preferred)
+    :moved(:outside_window) => not @may_start(preferred, timeline, count)
+    :moved(reason) => @may_start(preferred, timeline, count)
+      and not @runs_whole(schedule, timeline, preferred)
+      and left.answers(preferred, load, if reason is :spares_battery { none } else { reason })
+    :dropped(:outside_window) => every at, use in schedule.slots {
+      use is :off and not @may_start(at, timeline, count)
     }
+    :dropped(reason) => any usual in 0..count {
+      @is_nearest_start(usual, timeline, count)
+        and is_shed_whole(schedule, usual, load.size, reason)
+        and left.refuses(usual, load, reason)
+    }
+      and every first in 0..count {
+        if @may_start(first, timeline, count) { not left.plus(first, load).lasts() }
+      }
+    :shortened(_) => false
+  }
+}
+
+spec fn Cycle.is_nearest_start(self, first: Int, timeline: Timeline, plan_size: Int) -> Bool {
+  preferred = @preferred_slot(timeline)
+  @may_start(first, timeline, plan_size) and every other in 0..plan_size {
+    if @may_start(other, timeline, plan_size) {
+      (first - preferred).abs() <= (other - preferred).abs()
+    }
+  }
+}
+
+spec fn is_shed_whole(schedule: Schedule, first: Int, count: Int, reason: Reason) -> Bool {
+  every at, use in schedule.slots {
+    use == if first <= at < first + count { Use.shed(reason) } else { :off }
+  }
 }
 
 // Gives the cycle its best start, or drops it if the budget can carry none.
 pub fn Cycle.place(self, edit budget: Budget, timeline: Timeline) -> Schedule {
   spec before = old budget.slots
+  spec left = (old budget).outlook()
 
   claim budget.battery == old budget.battery
   claim result.slots.size == budget.slots.size == before.size
   claim every at, slot in budget.slots { slot.adds_to(before[at], result.watts_at(at)) }
   claim @is_followed_by(result, timeline)
+  claim @gets_all_it_can(result, left, timeline)
 
   count = budget.slots.size
   (earliest, latest) = @start_range(timeline, count)
@@ -86,6 +143,8 @@ pub fn Cycle.place(self, edit budget: Budget, timeline: Timeline) -> Schedule {
   watts = @watts_by_slot(timeline.slot_minutes)
   preferred = timeline.nearest_slot(@preferred_start)
   usual = preferred.clamp(earliest, latest)
+  prove watts == @load(timeline.slot_minutes) and preferred == @preferred_slot(timeline)
+  prove @is_nearest_start(usual, timeline, count)
   usual_refusal = budget.refusal(usual, watts)
   first = best_start(edit budget, watts, earliest, latest, usual) else usual
   end = first + watts.size
@@ -122,8 +181,10 @@ pub fn Cycle.slot_count(self, slot_minutes: Minutes) -> Int { @minutes().ceil_di
 fn Cycle.start_range(self, timeline: Timeline, plan_size: Size) -> (Int, Int)? {
   claim if result is some((first, last)) {
     0 <= first <= last <= plan_size - @slot_count(timeline.slot_minutes)
-      and @window.start <= timeline.start + first * timeline.slot_minutes * 60
-      and timeline.start + last * timeline.slot_minutes * 60 + @minutes() * 60 <= @window.end
+  }
+
+  claim every at: Int {
+    @may_start(at, timeline, plan_size) == (result is some((first, last)) and first <= at <= last)
   }
 
   earliest = timeline.slots_before(@window.start)
@@ -170,8 +231,16 @@ fn best_start(
   latest: Size,
   usual: Size,
 ) -> Int? {
+  spec left = (old budget).outlook()
+
   claim budget.battery == old budget.battery and budget.slots == old budget.slots
-  claim if result is some(first) { earliest <= first <= latest }
+  claim if result is some(first) {
+    earliest <= first <= latest and left.plus(first, watts).lasts()
+  }
+
+  claim if result is none {
+    every first in earliest..=latest { not left.plus(first, watts).lasts() }
+  }
 
   var best: Int? = none, best_cost = ((0, 0), 0)
   for first in earliest..latest + 1 {

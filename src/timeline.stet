@@ -14,7 +14,7 @@ pub fn Timeline.start_of(self, slot: Int) -> Int { @start + slot * @slot_minutes
 
 // Returns the slot that holds `time`, which is negative if that's before the start.
 pub fn Timeline.slot_at(self, time: Int) -> Int {
-  claim @start + result * @slot_minutes * 60 <= time
+  claim @start + result * @slot_minutes * 60 <= time < @start + (result + 1) * @slot_minutes * 60
 
   (time - @start).floor_div(@slot_minutes * 60)
 }
@@ -25,6 +25,7 @@ pub fn Timeline.nearest_slot(self, time: Time) -> Int { @slot_at(time + @slot_mi
 // Returns how many slots begin before `time`.
 pub fn Timeline.slots_before(self, time: Time) -> Size {
   claim @start + result * @slot_minutes * 60 >= time
+  claim result == 0 or @start + (result - 1) * @slot_minutes * 60 < time
 
   max(time - @start, 0).ceil_div(@slot_minutes * 60)
 }
