@@ -3,7 +3,10 @@
 import ./src/battery { Battery, Conditions }
 import ./src/budget { Budget }
 import ./src/charging { Slot, charge_before, plan_charging }
-import ./src/ranking { Appliance, are_followed, place_in_order, total_watts }
+import ./src/outlook { Demand, Outlook, outlook_of }
+import ./src/ranking {
+  Appliance, are_followed, get_all_they_can, left_by, place_in_order, total_watts,
+}
 import ./src/schedule { Schedule }
 import ./src/timeline { Period, Time, Timeline }
 import ./src/units { Minutes, WattHours }
@@ -64,12 +67,31 @@ export fn plan(request: Request) -> Plan {
   claim are_followed(request.essential, result.essential, request.timeline(), result.slots.size)
   claim are_followed(request.optional, result.optional, request.timeline(), result.slots.size)
 
+  // **Nothing is dropped that could have run** on what the more important loads leave, and every
+  // outcome and reason is true.
+  claim get_all_they_can(
+    request.essential,
+    result.essential,
+    result.with_no_loads(request),
+    request.timeline(),
+  )
+  claim get_all_they_can(
+    request.optional,
+    result.optional,
+    result.left_for_optional(request),
+    request.timeline(),
+  )
+
   timeline = request.timeline()
   (essential, remaining) =
     place_essentials(request.essential, request.battery, request.conditions(), timeline)
   var budget = remaining
+  spec left = budget.outlook()
   optional = place_in_order(request.optional, edit budget, timeline)
-  Plan { slots: plan_charging(budget, timeline), essential, optional }
+  planned = Plan { slots: plan_charging(budget, timeline), essential, optional }
+  prove planned.with_no_loads(request) == outlook_of(battery, request.conditions())
+  prove planned.left_for_optional(request) == left
+  planned
 }
 
 // **Essentials first.** Whatever the optional loads are, the essential ones get the same schedules.
@@ -81,6 +103,27 @@ pub proof fn optional_loads_cost_essentials_nothing(request: Request, others: Li
   }
 }
 
+// The request's battery, cuts and sun, over the plan's slots.
+spec fn Plan.with_no_loads(self, request: Request) -> Outlook {
+  slots = range_list(0, @slots.size).map(at => Demand {
+    minutes: request.slot_minutes,
+    is_cut: request.timeline().overlaps(at, request.outages),
+    solar_wh: request.solar_wh.get(at) else 0,
+    load_w: 0,
+    kept_wh: 0,
+  })
+
+  Outlook { battery: request.battery, slots }
+}
+
+spec fn Plan.with_essentials_alone(self, request: Request) -> Outlook {
+  left_by(@essential, @with_no_loads(request))
+}
+
+spec fn Plan.left_for_optional(self, request: Request) -> Outlook {
+  @with_essentials_alone(request).keeping(@slots.map(slot => slot.kept_wh))
+}
+
 // Returns the essentials' schedules, and the budget that they leave for optional loads.
 fn place_essentials(
   appliances: [Appliance],
@@ -88,6 +131,12 @@ fn place_essentials(
   conditions: [Conditions],
   timeline: Timeline,
 ) -> (List<Schedule>, Budget) {
+  spec unloaded = outlook_of(battery, conditions)
+  spec left = result.1.outlook()
+
+  claim get_all_they_can(appliances, result.0, unloaded, timeline)
+  claim left == left_by(result.0, unloaded).keeping(left.slots.map(slot => slot.kept_wh))
+
   var budget = Budget.new(battery, conditions)
   schedules = place_in_order(appliances, edit budget, timeline)
   is_short = List.filled_by(

@@ -57,6 +57,13 @@ pub spec fn Outlook.plus(self, first: Int, watts: [Int]) -> Outlook {
   Outlook { ..self, slots }
 }
 
+// The same, with these charges to be left at the slots' ends.
+pub spec fn Outlook.keeping(self, kept_wh: [Int]) -> Outlook {
+  slots =
+    range_list(0, @slots.size).map(at => Demand { ..@slots[at], kept_wh: kept_wh.get(at) else 0 })
+  Outlook { ..self, slots }
+}
+
 // The most that the battery can hold after the first `count` slots.
 pub spec fn Outlook.fullest(self, count: Int) -> Int {
   slot = @slots.get(count - 1) else return @battery.charge_wh

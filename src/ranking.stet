@@ -2,6 +2,7 @@
 
 import ./budget { Budget }
 import ./cycle { Cycle }
+import ./outlook { Outlook }
 import ./schedule { Schedule }
 import ./steady { Steady }
 import ./timeline { Timeline }
@@ -16,6 +17,22 @@ pub spec fn Appliance.is_followed_by(self, schedule: Schedule, timeline: Timelin
   }
 }
 
+// Whether nothing of it is shed or dropped that could have run on what's left, and its outcome and
+// its reasons are true.
+spec fn Appliance.gets_all_it_can(
+  self,
+  schedule: Schedule,
+  left: Outlook,
+  timeline: Timeline,
+) -> Bool {
+  opaque
+
+  match self {
+    :steady(load) => load.gets_all_it_can(schedule, left)
+    :cycle(job) => job.gets_all_it_can(schedule, left, timeline)
+  }
+}
+
 fn Appliance.place(self, edit budget: Budget, timeline: Timeline) -> Schedule {
   spec before = old budget.slots
 
@@ -23,6 +40,7 @@ fn Appliance.place(self, edit budget: Budget, timeline: Timeline) -> Schedule {
   claim result.slots.size == budget.slots.size == before.size
   claim every at, slot in budget.slots { slot.adds_to(before[at], result.watts_at(at)) }
   claim @is_followed_by(result, timeline)
+  claim @gets_all_it_can(result, (old budget).outlook(), timeline)
 
   match self {
     :steady(load) => load.place(edit budget, timeline)
@@ -34,6 +52,11 @@ pub spec fn total_watts(schedules: [Schedule], slot: Int) -> Int {
   schedules.sum(schedule => schedule.watts_at(slot))
 }
 
+// What's left once these schedules have run.
+pub spec fn left_by(schedules: [Schedule], outlook: Outlook) -> Outlook {
+  outlook.plus(0, range_list(0, outlook.slots.size).map(at => total_watts(schedules, at)))
+}
+
 // Each appliance gets what it can of what the ones before it have left.
 pub fn place_in_order(
   appliances: [Appliance],
@@ -41,13 +64,21 @@ pub fn place_in_order(
   timeline: Timeline,
 ) -> List<Schedule> {
   spec before = old budget.slots
+  spec outlook = (old budget).outlook()
 
   claim budget.battery == old budget.battery and budget.slots.size == before.size
   claim every at, slot in budget.slots { slot.adds_to(before[at], total_watts(result, at)) }
   claim are_followed(appliances, result, timeline, before.size)
+  claim get_all_they_can(appliances, result, outlook, timeline)
+  claim budget.outlook() == left_by(result, outlook)
 
   var schedules = List<Schedule>()
-  for appliance in appliances { schedules.push(appliance.place(edit budget, timeline)) }
+  for appliance in appliances {
+    invariant budget.outlook() == left_by(schedules, outlook)
+    invariant get_all_they_can(appliances, schedules, outlook, timeline)
+
+    schedules.push(appliance.place(edit budget, timeline))
+  }
 
   schedules
 }
@@ -60,5 +91,17 @@ pub spec fn are_followed(
 ) -> Bool {
   schedules.size == appliances.size and every rank, schedule in schedules {
     schedule.slots.size == slot_count and appliances[rank].is_followed_by(schedule, timeline)
+  }
+}
+
+// Each schedule is judged by what the ones before it leave, so a lower rank is never an excuse.
+pub spec fn get_all_they_can(
+  appliances: [Appliance],
+  schedules: [Schedule],
+  outlook: Outlook,
+  timeline: Timeline,
+) -> Bool {
+  schedules.size <= appliances.size and every rank, schedule in schedules {
+    appliances[rank].gets_all_it_can(schedule, left_by(schedules[..rank], outlook), timeline)
   }
 }
