@@ -3,7 +3,7 @@
 part proofs/budget
 
 import ./battery { Battery, Conditions }
-import ./outlook { Demand, Outlook, demand_of, outlook_of }
+import ./outlook { Demand, Outlook, demand_of, outlook_of, same_start }
 import ./reason { Reason }
 import ./units { Watts }
 
@@ -97,20 +97,41 @@ pub fn Budget.refusal(edit self, first: Size, watts: [Watts]) -> Reason? {
 // energy, it sets aside all that the battery can hold by then, so that no later load deepens the
 // shortage.
 pub fn Budget.keep_for_essentials(edit self, is_short: [Bool]) {
+  spec outlook = (old self).outlook()
   require is_short.size == @slots.size
+  proved require every slot in @slots { slot.kept_wh == 0 }
 
   claim every at, slot in @slots {
     slot == Conditions { ..(old @slots)[at], kept_wh: slot.kept_wh }
+      and outlook.keeping_all_in(is_short).is_least_after(at, slot.kept_wh)
   }
 
   for at, short in is_short {
+    invariant every other, slot in @slots {
+      slot == Conditions { ..(old @slots)[other], kept_wh: slot.kept_wh }
+        and slot.kept_wh
+          == if other < at and is_short[other] { outlook.fullest(other + 1) } else { 0 }
+    }
+
     if not short { continue }
     @seek(at + 1)
+    prove @levels[at + 1] == outlook.fullest(at + 1) by {
+      level_is_fullest(self, at + 1)
+      same_start(@outlook(), outlook, at + 1)
+    }
+
     @keep_level_after(at)
   }
 
   @rewind()
-  for at in 0..@slots.size { @keep_level_after(at) }
+  prove @outlook() == outlook.keeping_all_in(is_short)
+  proof levels_are_least(self)
+  spec levels = @levels
+  for at in 0..@slots.size {
+    invariant @levels == levels and every done in 0..at { @slots[done].kept_wh == levels[done + 1] }
+
+    @keep_level_after(at)
+  }
 }
 
 fn Budget.keep_level_after(edit self, slot: Size) { @slots[slot].kept_wh = @levels[slot + 1] }

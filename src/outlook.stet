@@ -70,6 +70,11 @@ pub spec fn Outlook.fullest(self, count: Int) -> Int {
   slot.charge_after(@battery, @fullest(count - 1))
 }
 
+// The same, but the battery has to end each of these slots as full as it can be.
+pub spec fn Outlook.keeping_all_in(self, is_short: [Bool]) -> Outlook {
+  @keeping(range_list(0, is_short.size).map(at => if is_short[at] { @fullest(at + 1) } else { 0 }))
+}
+
 // The first limit that a slot breaks, even if the battery is as full as it can be by then.
 pub spec fn Outlook.broken_limit(self, at: Int) -> Reason? {
   (try @slots.get(at)).broken_limit(@battery, @fullest(at))
@@ -91,6 +96,13 @@ pub spec fn Outlook.lasts(self) -> Bool { @lasts_from(0, @battery.charge_wh) }
 pub spec fn Outlook.is_enough_after(self, at: Int, charge: Int) -> Bool {
   slot = @slots.get(at) else return false
   charge >= slot.kept_wh and @lasts_from(at + 1, charge)
+}
+
+// Whether `least` is enough after the slot, as is any more, but no less is.
+pub spec fn Outlook.is_least_after(self, at: Int, least: Int) -> Bool {
+  0 <= least <= @battery.capacity_wh and every charge in 0..=@battery.capacity_wh {
+    @is_enough_after(at, charge) == (charge >= least)
+  }
 }
 
 // What stands in a new load's way in one of its slots. `loaded` is this outlook with that load.
@@ -120,6 +132,16 @@ pub proof fn lasts_in_two_parts(outlook: Outlook, count: Int) {
   claim outlook.lasts()
     == ((every at in 0..count { outlook.broken_limit(at) is none })
       and outlook.lasts_from(count, outlook.fullest(count)))
+}
+
+// Where a load goes short, the least that's enough is all that the battery can hold by then.
+pub proof fn short_slots_keep_all(outlook: Outlook, is_short: [Bool], at: Int, least: Int) {
+  require 0 <= at < outlook.slots.size == is_short.size
+  require outlook.keeping_all_in(is_short).is_least_after(at, least)
+
+  claim if is_short[at] { least >= outlook.fullest(at + 1) }
+
+  prove outlook.keeping_all_in(is_short).is_enough_after(at, least)
 }
 
 // A later slot has no say in how full the battery can be.

@@ -2,7 +2,7 @@
 
 part of budget
 
-import ../outlook { lasts_in_two_parts, lasts_without, same_end, same_start }
+import ../outlook { lasts_in_two_parts, lasts_without, same_end }
 
 // The battery lasts from any boundary at which it holds that boundary's level.
 proof fn level_lasts(budget: Budget, at: Int, charge: Int) {
@@ -37,6 +37,18 @@ proof fn level_is_least(budget: Budget, at: Int, charge: Int) {
       at + 1,
       demand_of(budget.slots[at + 1]).charge_after(budget.battery, charge),
     )
+  }
+}
+
+proof fn levels_are_least(budget: Budget) {
+  claim every at in budget.cursor..budget.slots.size {
+    budget.outlook().is_least_after(at, budget.levels[at + 1])
+  } by {
+    prove every charge in 0..=budget.battery.capacity_wh {
+      budget.outlook().is_enough_after(at, charge) == (charge >= budget.levels[at + 1])
+    } by {
+      level_is_least(budget, at, charge)
+    }
   }
 }
 
