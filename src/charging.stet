@@ -2,7 +2,7 @@
 
 import ./battery { Battery, Conditions }
 import ./budget { Budget }
-import ./outlook { demand_of }
+import ./outlook { Demand, Outlook, demand_of, lasts_in_two_parts }
 import ./timeline { Timeline }
 import ./units { Minutes, energy_allowed, energy_used }
 
@@ -54,15 +54,50 @@ pub spec fn Slot.respects(self, battery: Battery, minutes: Minutes, before: Int)
     and @discharged_wh * 60 <= battery.max_discharge_w * minutes
 }
 
-spec fn Slot.meets(self, conditions: Conditions) -> Bool {
-  @is_cut == conditions.is_cut
-    and @load_w == conditions.load_w
-    and @kept_wh == conditions.kept_wh
-    and @solar_used_wh + @solar_unused_wh == conditions.solar_wh
+spec fn Slot.meets(self, demand: Demand) -> Bool {
+  @is_cut == demand.is_cut
+    and @load_w == demand.load_w
+    and @kept_wh == demand.kept_wh
+    and @solar_used_wh + @solar_unused_wh == demand.solar_wh
 }
 
 pub spec fn charge_before(battery: Battery, slots: [Slot], at: Int) -> Int {
   if at == 0 { battery.charge_wh } else { slots[at - 1].battery_wh }
+}
+
+// **"The battery wouldn't last" means that no way of charging would do.** If any timetable at all
+// supplies an outlook's loads within the limits, the outlook lasts, and its `fullest` isn't beaten.
+pub proof fn no_timetable_does_better(outlook: Outlook, rival: [Slot]) {
+  require is_timetable_for(outlook, rival)
+
+  claim outlook.lasts()
+  claim every at, slot in rival { slot.battery_wh <= outlook.fullest(at + 1) }
+
+  prove every at, slot in rival {
+    slot.battery_wh <= outlook.fullest(at + 1) and outlook.broken_limit(at) is none
+  } by {
+    keeps_up_with(outlook, rival, at)
+  }
+
+  lasts_in_two_parts(outlook, rival.size)
+}
+
+spec fn is_timetable_for(outlook: Outlook, slots: [Slot]) -> Bool {
+  slots.size == outlook.slots.size and every at, slot in slots {
+    demand = outlook.slots[at]
+    slot.meets(demand)
+      and slot.is_balanced(demand.minutes)
+      and slot.respects(outlook.battery, demand.minutes, charge_before(outlook.battery, slots, at))
+  }
+}
+
+proof fn keeps_up_with(outlook: Outlook, rival: [Slot], at: Int) {
+  require is_timetable_for(outlook, rival), 0 <= at < rival.size
+  decreases at
+
+  claim rival[at].battery_wh <= outlook.fullest(at + 1) and outlook.broken_limit(at) is none
+
+  if at > 0 { keeps_up_with(outlook, rival, at - 1) }
 }
 
 pub fn plan_charging(take budget: Budget, timeline: Timeline) -> List<Slot> {
@@ -71,7 +106,7 @@ pub fn plan_charging(take budget: Budget, timeline: Timeline) -> List<Slot> {
 
   claim result.size == conditions.size
   claim every at, slot in result {
-    slot.meets(conditions[at])
+    slot.meets(demand_of(conditions[at]))
       and slot.start == timeline.start_of(at)
       and slot.is_balanced(conditions[at].minutes)
       and slot.respects(battery, conditions[at].minutes, charge_before(battery, result, at))
@@ -105,7 +140,9 @@ fn plan_slot(
   proved require demand_of(conditions).can_cross(battery, charge, needed)
   proved require max(charge, needed) <= battery.capacity_wh
 
-  claim result.meets(conditions) and result.start == start and result.battery_wh >= needed
+  claim result.meets(demand_of(conditions))
+    and result.start == start
+    and result.battery_wh >= needed
   claim result.is_balanced(conditions.minutes)
   claim result.respects(battery, conditions.minutes, charge)
 
