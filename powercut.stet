@@ -46,6 +46,8 @@ export fn plan(request: Request) -> Plan {
     outage.end <= request.start + result.slots.size * request.slot_minutes * 60
   }
 
+  claim request.has_room_for_essentials(result.slots.size)
+
   claim every at, slot in result.slots {
     slot.start == request.start + at * request.slot_minutes * 60
       and slot.is_cut == request.timeline().overlaps(at, request.outages)
@@ -127,6 +129,21 @@ pub proof fn optional_loads_cost_essentials_nothing(request: Request, others: Li
   }
 }
 
+// Whether the plan's end rules out no start of an essential cycle that's in or before an outage.
+spec fn Request.has_room_for_essentials(self, slot_count: Int) -> Bool {
+  every appliance in @essential {
+    if appliance is :cycle(job) {
+      every first: Size {
+        start = @start + first * @slot_minutes * 60
+        is_by_last_outage = first == 0 or any outage in @outages { start <= outage.end }
+        if is_by_last_outage and job.fits_window(first, @timeline()) {
+          job.may_start(first, @timeline(), slot_count)
+        }
+      }
+    }
+  }
+}
+
 // The request's battery, cuts and sun, over the plan's slots.
 spec fn Plan.with_no_loads(self, request: Request) -> Outlook {
   slots = range_list(0, @slots.size).map(at => Demand {
@@ -194,6 +211,7 @@ fn Request.timeline(self) -> Timeline { Timeline { start: @start, slot_minutes: 
 fn Request.slot_count(self) -> Size {
   claim result >= @solar_wh.size
   claim every outage in @outages { outage.end <= @start + result * @slot_minutes * 60 }
+  claim @has_room_for_essentials(result)
 
   last_end = max(@outages.map(outage => outage.end).max() else @start, @start)
   after_cuts = @timeline().slots_before(last_end)
@@ -201,7 +219,14 @@ fn Request.slot_count(self) -> Size {
 
   // If the plan's end cut an essential cycle off, optional loads would get the energy that it
   // needs.
-  for appliance in @essential {
+  for rank, appliance in @essential {
+    invariant every earlier in @essential[..rank] {
+      if earlier is :cycle(job) and job.window.start <= last_end {
+        count >= after_cuts + job.load(@slot_minutes).size
+          or @start + count * @slot_minutes * 60 >= job.window.end
+      }
+    }
+
     if appliance is :cycle(job) and job.window.start <= last_end {
       finished = after_cuts + job.slot_count(@slot_minutes)
       count = max(count, min(finished, @timeline().slots_before(job.window.end)))

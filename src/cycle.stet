@@ -59,12 +59,14 @@ pub spec fn Cycle.is_followed_by(self, schedule: Schedule, timeline: Timeline) -
   any first in 0..schedule.slots.size { @runs_whole(schedule, timeline, first) }
 }
 
+pub spec fn Cycle.fits_window(self, first: Int, timeline: Timeline) -> Bool {
+  start = timeline.start + first * timeline.slot_minutes * 60
+  @window.start <= start and start + @stages.sum(stage => stage.minutes) * 60 <= @window.end
+}
+
 // Whether a cycle that starts with this slot lies inside both its window and the plan.
 pub spec fn Cycle.may_start(self, first: Int, timeline: Timeline, plan_size: Int) -> Bool {
-  start = timeline.start + first * timeline.slot_minutes * 60
-  @window.start <= start
-    and start + @stages.sum(stage => stage.minutes) * 60 <= @window.end
-    and 0 <= first <= plan_size - @load(timeline.slot_minutes).size
+  @fits_window(first, timeline) and 0 <= first <= plan_size - @load(timeline.slot_minutes).size
 }
 
 spec fn Cycle.runs_whole(self, schedule: Schedule, timeline: Timeline, first: Int) -> Bool {
