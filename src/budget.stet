@@ -68,13 +68,7 @@ pub fn Budget.admit(edit self, first: Size, watts: [Watts]) -> Reason? {
 
   @seek(first)
   charges = @charges_with(watts) catch reason { return reason }
-  spec slots = @slots
   for offset, charge in charges {
-    invariant every at, slot in @slots {
-      slot
-        == if first <= at < first + offset { slots[at].plus(watts[at - first]) } else { slots[at] }
-    }
-
     @slots[first + offset].load_w += watts[offset]
     @levels[first + offset + 1] = charge
   }

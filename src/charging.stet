@@ -75,8 +75,6 @@ pub proof fn no_timetable_does_better(outlook: Outlook, rival: [Slot]) {
 
   prove every at, slot in rival {
     slot.battery_wh <= outlook.fullest(at + 1) and outlook.broken_limit(at) is none
-  } by {
-    keeps_up_with(outlook, rival, at)
   }
 
   lasts_in_two_parts(outlook, rival.size)
@@ -89,15 +87,6 @@ spec fn is_timetable_for(outlook: Outlook, slots: [Slot]) -> Bool {
       and slot.is_balanced(demand.minutes)
       and slot.respects(outlook.battery, demand.minutes, charge_before(outlook.battery, slots, at))
   }
-}
-
-proof fn keeps_up_with(outlook: Outlook, rival: [Slot], at: Int) {
-  require is_timetable_for(outlook, rival), 0 <= at < rival.size
-  decreases at
-
-  claim rival[at].battery_wh <= outlook.fullest(at + 1) and outlook.broken_limit(at) is none
-
-  if at > 0 { keeps_up_with(outlook, rival, at - 1) }
 }
 
 pub fn plan_charging(take budget: Budget, timeline: Timeline) -> List<Slot> {

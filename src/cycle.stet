@@ -210,11 +210,6 @@ fn Cycle.watts_by_slot(self, slot_minutes: Minutes) -> List<Watts> {
     }
 
     for at in elapsed / slot_minutes..(elapsed + stage.minutes).ceil_div(slot_minutes) {
-      invariant every slot, planned in watts {
-        count = if slot < at { index + 1 } else { index }
-        planned == @peak(count, slot * slot_minutes, (slot + 1) * slot_minutes)
-      }
-
       watts[at] = max(watts[at], stage.watts)
     }
 

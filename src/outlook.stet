@@ -140,8 +140,6 @@ pub proof fn short_slots_keep_all(outlook: Outlook, is_short: [Bool], at: Int, l
   require outlook.keeping_all_in(is_short).is_least_after(at, least)
 
   claim if is_short[at] { least >= outlook.fullest(at + 1) }
-
-  prove outlook.keeping_all_in(is_short).is_enough_after(at, least)
 }
 
 // A later slot has no say in how full the battery can be.

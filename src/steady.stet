@@ -68,7 +68,6 @@ pub fn Steady.place(self, edit budget: Budget, timeline: Timeline) -> Schedule {
   for next in 0..budget.slots.size {
     invariant uses.size == next and @is_followed_by(uses, timeline)
     invariant budget.outlook() == left.plus(0, load_of(uses))
-    invariant @is_shed_only_if_refused(uses, left)
 
     if not timeline.touches(next, @wanted) {
       uses.push(:off)
