@@ -100,15 +100,20 @@ pub spec fn Cycle.gets_all_it_can(
     :dropped(:outside_window) => every at, use in schedule.slots {
       use is :off and not @may_start(at, timeline, count)
     }
-    :dropped(reason) => any usual in 0..count {
+    :dropped(reason) => @can_run_nowhere(left, timeline, count) and any usual in 0..count {
       @is_nearest_start(usual, timeline, count)
         and is_shed_whole(schedule, usual, load.size, reason)
         and left.refuses(usual, load, reason)
     }
-      and every first in 0..count {
-        if @may_start(first, timeline, count) { not left.plus(first, load).lasts() }
-      }
     :shortened(_) => false
+  }
+}
+
+spec fn Cycle.can_run_nowhere(self, left: Outlook, timeline: Timeline, plan_size: Int) -> Bool {
+  every first in 0..plan_size {
+    if @may_start(first, timeline, plan_size) {
+      not left.plus(first, @load(timeline.slot_minutes)).lasts()
+    }
   }
 }
 
