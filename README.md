@@ -68,20 +68,31 @@ Each appliance in turn takes the best of what's left, and is never moved again f
 
 ## What's proved
 
-For every plan that's returned:
-- It covers the whole forecast and every outage.
+These are claims on `plan`, in [powercut.stet](powercut.stet). For every plan that's returned:
+- It covers the whole forecast and every outage. Its end rules out no start of an essential cycle up to the end of the last outage.
 - In every slot, the sun, the grid and the battery supply exactly the whole watt-hours of the charging and of the appliances that are on. None comes from the grid during a cut, and no more from the sun than was forecast.
 - The charge changes by just what goes in or out. It's never discharged below the reserve or charged past the capacity, and neither goes faster than its limit over a slot.
+- A cycle is either reported as dropped and never on, or is on for its full length, without a gap, starting and finishing inside its window. Each of its slots has the highest power of the stages in it, so no minute is planned short. A steady load is on or shed in just the slots where it's wanted, and is on at its full power.
 - The essential appliances get the same schedules whatever optional ones you list. So an optional load never costs an essential one a slot.
-- A cycle is either reported as dropped and never on, or is on for its full length, without a gap, starting and finishing inside its window. A steady load is on only in slots where it's wanted, at its full power.
+- Where an essential load is shed for lack of energy, the battery ends the slot as full as the essentials alone could leave it. Optional loads don't take even the remainder that was too small to run it.
+- `kept_wh` is the least charge from which the essentials get all that's planned for them, and those remainders. The battery never ends a slot below it.
+- A steady load is shed in a slot only if no way of charging could carry it there, beside the higher ranks and its own earlier slots. A cycle is dropped only if none could carry it beside the higher ranks, from any start inside its window and the plan. For an optional load, `kept_wh` has to be left too.
+- Every outcome is true. `as_wanted` means that no slot was shed, or that a cycle runs from the slot boundary nearest to its preferred start. A load that couldn't run is given the first obstacle in its way, and `spares_battery` is given only if the cycle could have run when it was preferred.
+
+### Where the proofs stop
+- They're about the plan, in whole slots and watt-hours, and not about a real battery or a wrong forecast.
+- "Could carry it" takes the higher ranks' schedules as they are, and looks only at the plan's slots. It isn't proved, or true, that no other arrangement would fit more.
+- They cover calls that return. It isn't proved that every valid request gets a plan.
 
 ## What's only tested
 
-These are tested by examples, and against a slow model on random households:
-- A load is shed only when it has to be, ranks are respected within each list, and the reason is the right one.
-- Where an essential load goes short, optional ones don't take even the remainder that was too small to run it.
-- A cycle gets the best start, and each of its slots the right power.
+[tests/model.tests](tests/model.tests) has a slow model that works out the whole plan by itself, with times to the second. Every field has to match on ten thousand fixed households, and on random ones. That and examples are all that check:
+- Which of its possible starts a cycle gets, and so that one moved for `spares_battery` does spare it.
+- That the sun is used first, that the battery rests while the grid is on, when and how far the grid charges it beyond what the loads need, and `battery_action`.
+- That the plan is no longer than it should be.
 
-Examples alone test each appliance's overall outcome, and when the grid charges the battery. [hosts/c/tests.c](hosts/c/tests.c) tests the C interface, up to 30 appliances over a year of one-minute slots, which takes about 2 seconds and 340 MB.
+Generated requests test that a valid one gets a plan. [hosts/c/tests.c](hosts/c/tests.c) tests the C interface, up to 30 appliances over a year of one-minute slots, which takes about 2 seconds and 340 MB. The demo's output tests some of the reasons' wording.
 
-A request's ranges are checked on every call. Overflow and indexes are checked at run time where they aren't proved, and a failure there would also come back as a status.
+## What's checked at run time
+
+A request's ranges are checked on every call. Overflow and indexes are checked where they aren't proved, and a failure there would also come back as a status.
