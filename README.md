@@ -91,7 +91,7 @@ These are claims on `plan`, in [powercut.stet](powercut.stet). For every plan th
 - That the sun is used first, that the battery rests while the grid is on, when and how far the grid charges it beyond what the loads need, and `battery_action`.
 - That the plan is no longer than it should be.
 
-Generated requests test that a valid one gets a plan. [hosts/c/tests.c](hosts/c/tests.c) tests the C interface, up to 30 appliances over a year of one-minute slots, which takes about 2 seconds and 340 MB. The demo's output tests some of the reasons' wording.
+Generated requests test that a valid one gets a plan. [hosts/c/tests.c](hosts/c/tests.c) tests the C interface, up to 30 appliances over a year of one-minute slots, which takes about 3 seconds and 340 MB. Every start of a cycle is tried, so a day-long one that may start at any minute of that year takes about 5 seconds by itself. The demo's output tests some of the reasons' wording.
 
 ## What's checked at run time
 

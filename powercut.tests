@@ -102,6 +102,8 @@ test "a cut that's already over doesn't cost an essential cycle its place" {
 test "any valid request gets a plan, in which no steady load is shed while the grid is on" (
   request: Request,
 ) {
+  // A long search can draw a day-long cycle with a year of starts, which is slow unoptimized.
+  set_time_limit(5m)
   result = plan(request)
   appliances = request.essential + request.optional
   for rank, schedule in result.essential + result.optional {

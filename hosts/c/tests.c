@@ -154,10 +154,35 @@ static void test_a_year_by_the_minute(void) {
   EXPECT(powercut_try_plan(&small, &request, &plan) == powercut_OUT_OF_MEMORY);
 }
 
+// Every start of a cycle is tried, so the time goes up with its length times its window's.
+static void test_a_day_long_cycle_at_any_minute_of_a_year(void) {
+  powercut_Period cut[] = {{.start = 0, .end = powercut_max_outage_lead_seconds}};
+  powercut_Stage stages[] = {{.watts = 1, .minutes = 1383}, {.watts = 0, .minutes = 37}};
+  powercut_Appliance job[] = {
+    {.kind = powercut_Appliance_cycle, .cycle = {.stages = LIST(stages), .window = cut[0]}},
+  };
+
+  powercut_Request request = {
+    .slot_minutes = 1,
+    .outages = LIST(cut),
+    .battery = evening().battery,
+    .optional = LIST(job),
+  };
+  request.battery.charge_wh = 0;
+
+  powercut_Heap heap = {0};
+  powercut_Plan plan;
+  EXPECT(powercut_try_plan(&heap, &request, &plan) == powercut_RETURNED);
+  EXPECT(plan.optional.data[0].outcome.kind == powercut_Outcome_dropped);
+  EXPECT(plan.optional.data[0].outcome.dropped == powercut_Reason_battery_too_low);
+  powercut_free_heap(&heap);
+}
+
 int main(void) {
   test_bad_requests_are_refused();
   test_plan_reaches_c();
   test_a_year_by_the_minute();
+  test_a_day_long_cycle_at_any_minute_of_a_year();
   test_threads_plan_at_once();
   puts("The C tests passed.");
 }
