@@ -206,7 +206,12 @@ fn place_essentials(
   (schedules, budget)
 }
 
-fn Request.timeline(self) -> Timeline { Timeline { start: @start, slot_minutes: @slot_minutes } }
+fn Request.timeline(self) -> Timeline {
+  // The plan's claims call this too, so they wouldn't notice a slip in it.
+  claim result.start == @start and result.slot_minutes == @slot_minutes
+
+  Timeline { start: @start, slot_minutes: @slot_minutes }
+}
 
 fn Request.slot_count(self) -> Size {
   claim result >= @solar_wh.size
