@@ -13,6 +13,12 @@ fn dialysis(from: Int, to: Int) -> Appliance {
   :cycle(Cycle { stages, window: hours(from, to), preferred_start: from * 3600 })
 }
 
+// It takes an hour. The arguments are in hours too.
+fn wash(watts: Watts, from: Int, preferred: Int, to: Int) -> Appliance {
+  stages: List<Stage> = [Stage { watts, minutes: 60 }]
+  :cycle(Cycle { stages, window: hours(from, to), preferred_start: preferred * 3600 })
+}
+
 // Six dark hours, and a full battery that has 1,000 Wh above its reserve.
 fn evening(outages: [Period], essential: [Appliance], optional: [Appliance]) -> Request {
   battery = Battery {
@@ -97,6 +103,24 @@ test "a cut that's already over doesn't cost an essential cycle its place" {
   request = evening(outages, [dialysis(each(2, 3), 6)], [])
   result = plan(Request { ..request, start: 3 * 3600, solar_wh: [0] })
   expect result.slots.size == 3 and result.essential[0].outcome is not :dropped(_)
+}
+
+test "a wash that's wanted after the cut isn't moved into it for lack of a forecast" {
+  request = evening([hours(0, 3)], [], [wash(600, 0, 4, 6), steady(300, 0, 3)])
+  result = plan(Request { ..request, solar_wh: [] })
+  expect result.optional.map(schedule => schedule.outcome) == [:as_wanted, :as_wanted]
+  expect result.optional[0].slots == [:off, :off, :off, :off, :on(600)]
+}
+
+test "a wash that's too much for the battery waits for the grid, even past the forecast" {
+  result = plan(evening([hours(0, 6)], [], [wash(2000, 0, 1, 9)]))
+  expect result.optional[0].outcome == :moved(:over_power_limit)
+  expect result.optional[0].slots.find(:on(2000)) == 6
+}
+
+test "an essential cycle that's wanted after the forecast and the cuts runs as wanted" {
+  result = plan(evening([hours(0, 2)], [wash(600, each(0, 8), 8, 12)], []))
+  expect result.essential[0].outcome == :as_wanted
 }
 
 test "any valid request gets a plan, in which no steady load is shed while the grid is on" (
