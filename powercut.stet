@@ -3,6 +3,7 @@
 import ./src/battery { Battery, Conditions }
 import ./src/budget { Budget }
 import ./src/charging { Slot, charge_before, plan_charging }
+import ./src/cycle { Cycle }
 import ./src/outlook { Demand, Outlook, outlook_of, short_slots_keep_all }
 import ./src/ranking {
   Appliance, are_followed, get_all_they_can, left_by, place_in_order, total_watts,
@@ -47,6 +48,11 @@ export fn plan(request: Request) -> Plan {
   }
 
   claim request.has_room_for_essentials(result.slots.size)
+
+  // The plan's end is never why a cycle is moved, dropped or run on the battery.
+  claim every appliance in request.essential + request.optional {
+    if appliance is :cycle(job) { request.has_room_for(job, result.slots.size) }
+  }
 
   claim every at, slot in result.slots {
     slot.start == request.start + at * request.slot_minutes * 60
@@ -140,6 +146,22 @@ spec fn Request.has_room_for_essentials(self, slot_count: Int) -> Bool {
           job.may_start(first, @timeline(), slot_count)
         }
       }
+    }
+  }
+}
+
+// Whether the plan holds each of the cycle's starts in the next 366 days, or else ends with one
+// that's better, since it's after every outage and nearer to the preferred start.
+spec fn Request.has_room_for(self, job: Cycle, slot_count: Int) -> Bool {
+  (timeline, slot_seconds) = (@timeline(), @slot_minutes * 60)
+  last = slot_count - job.load(@slot_minutes).size
+  ends_with_better = job.may_start(last, timeline, slot_count)
+    and last >= job.preferred_slot(timeline)
+    and every outage in @outages { outage.end <= @start + last * slot_seconds }
+
+  every first: Size {
+    if first * slot_seconds <= max_outage_lead_seconds and job.fits_window(first, timeline) {
+      job.may_start(first, timeline, slot_count) or ends_with_better
     }
   }
 }

@@ -1,4 +1,4 @@
-import ./src/cycle { Cycle, Stage }
+import ./src/cycle { Stage }
 import ./src/steady { Steady }
 import ./src/units { Watts }
 

@@ -77,7 +77,7 @@ spec fn Cycle.runs_whole(self, schedule: Schedule, timeline: Timeline, first: In
   }
 }
 
-spec fn Cycle.preferred_slot(self, timeline: Timeline) -> Int {
+pub spec fn Cycle.preferred_slot(self, timeline: Timeline) -> Int {
   slot_seconds = timeline.slot_minutes * 60
   (@preferred_start - timeline.start + slot_seconds / 2).floor_div(slot_seconds)
 }

@@ -11,6 +11,7 @@ import /src/reason { Reason }
 import /src/schedule { Outcome, Schedule, Use }
 import /src/steady { Steady }
 import /src/timeline { Period, Time }
+import /src/units { WattHours }
 
 type Model {
   request: Request,
@@ -336,5 +337,19 @@ test "ten thousand fixed households agree with the model, and meet every outcome
     expect outcomes.has(:moved(reason))
     expect outcomes.has(:dropped(reason)) == (reason != :spares_battery)
     expect outcomes.has(:shortened(reason)) == (reason is not :spares_battery | :outside_window)
+  }
+}
+
+// This asks nothing of the model, so it would notice a wrong rule for the plan's length in both.
+test "adding dark slots to the forecast only adds slots to the plan" (seed: u64) {
+  request = random_request(seed)
+  short = plan(request)
+  long = plan(Request { ..request, solar_wh: request.solar_wh + List.filled(40, WattHours(0)) })
+  expect long.slots[..short.slots.size] == short.slots
+
+  (appliances, longer) = (request.essential + request.optional, long.essential + long.optional)
+  for rank, schedule in short.essential + short.optional {
+    expect longer[rank].slots[..short.slots.size] == schedule.slots
+    if appliances[rank] is :cycle(_) { expect longer[rank].outcome == schedule.outcome }
   }
 }
