@@ -60,6 +60,7 @@ int main(void) {
 
 - **Use `powercut_try_plan`, with a new heap each time.** It returns a status for a bad request, such as a charge above the capacity, where plain `powercut_plan` aborts.
 - **Appliances** go in `essential` or `optional`, most important first. A *steady* load, such as a lamp, can be shed slot by slot. A *cycle*, such as a wash or a meal, runs whole somewhere in its window, or not at all.
+- **The plan can be longer than the forecast,** since it goes on for the outages and the cycles. Read its length from `slots.size`. With no panels, leave `solar_wh` empty.
 - **In each slot,** switch on the appliances whose schedule says `powercut_Use_on`, and let the battery take `charged_wh`.
 - **Look at the essentials' outcomes.** If the battery is too small even for them, some are shortened or dropped.
 - **Plan again** whenever the measurements drift or the timetable changes. Pass what's left of a running cycle as an essential one, with a window from `start` that's just long enough, or the new plan may move it.
@@ -69,11 +70,11 @@ Each appliance in turn takes the best of what's left, and is never moved again f
 ## What's proved
 
 These are claims on `plan`, in [powercut.stet](powercut.stet). For every plan that's returned:
-- It covers the whole forecast and every outage. Its end rules out no start of an essential cycle up to the end of the last outage.
+- It covers the whole forecast and every outage. Its end is never why a cycle is moved, dropped or run on the battery, as long as the start in question is within 366 days.
 - In every slot, the sun, the grid and the battery supply exactly the whole watt-hours of the charging and of the appliances that are on. None comes from the grid during a cut, and no more from the sun than was forecast.
 - The charge changes by just what goes in or out. It's never discharged below the reserve or charged past the capacity, and neither goes faster than its limit over a slot.
 - A cycle is either reported as dropped and never on, or is on for its full length, without a gap, starting and finishing inside its window. Each of its slots has the highest power of the stages in it, so no minute is planned short. A steady load is on or shed in just the slots where it's wanted, and is on at its full power.
-- The essential appliances get the same schedules whatever optional ones you list. So an optional load never costs an essential one a slot.
+- In plans of the same length, the essential appliances get the same schedules whatever optional ones you list. So an optional load never costs an essential one a slot.
 - Where an essential load is shed for lack of energy, the battery ends the slot as full as the essentials alone could leave it. Optional loads don't take even the remainder that was too small to run it.
 - `kept_wh` is the least charge from which the essentials get all that's planned for them, and those remainders. The battery never ends a slot below it.
 - A steady load is shed in a slot only if no way of charging could carry it there, beside the higher ranks and its own earlier slots. A cycle is dropped only if none could carry it beside the higher ranks, from any start inside its window and the plan. For an optional load, `kept_wh` has to be left too.
@@ -91,7 +92,7 @@ These are claims on `plan`, in [powercut.stet](powercut.stet). For every plan th
 - That the sun is used first, that the battery rests while the grid is on, when and how far the grid charges it beyond what the loads need, and `battery_action`.
 - That the plan is no longer than it should be.
 
-Generated requests test that a valid one gets a plan. [hosts/c/tests.c](hosts/c/tests.c) tests the C interface, up to 30 appliances over a year of one-minute slots, which takes about 3 seconds and 340 MB. Every start of a cycle is tried, so a day-long one that may start at any minute of that year takes about 5 seconds by itself. The demo's output tests some of the reasons' wording.
+Generated requests test that a valid one gets a plan, and that lengthening a plan, by dark slots or an optional cycle, changes none of the essentials' earlier slots. [hosts/c/tests.c](hosts/c/tests.c) tests the C interface, up to 30 appliances over a year of one-minute slots, which takes about 3 seconds and 340 MB. Every start of a cycle is tried, so a day-long one that may start at any minute of that year takes about 5 seconds by itself. The demo's output tests some of the reasons' wording.
 
 ## What's checked at run time
 

@@ -12,7 +12,8 @@ import ./src/schedule { Schedule }
 import ./src/timeline { Period, Time, Timeline }
 import ./src/units { Minutes, WattHours }
 
-// The plan reaches to the last outage, so one mistyped year could otherwise fill the memory.
+// No outage may end later than this after the start, and the plan doesn't go on for a cycle to
+// start any later. One mistyped year could otherwise fill the memory.
 export const max_outage_lead_seconds = 366 * 24 * 60 * 60
 
 pub data Request {
@@ -20,7 +21,7 @@ pub data Request {
   start: Time,
   slot_minutes: Minutes,
   // The expected solar output in each slot. The plan has at least this many slots, and goes on with
-  // no sun until the last outage is over, and any essential cycle that may start by then.
+  // no sun until the last outage is over, and as far as any cycle needs.
   solar_wh: List<WattHours>,
   // In any order. A slot that an outage touches is planned without the grid.
   outages: List<Period>,
@@ -46,8 +47,6 @@ export fn plan(request: Request) -> Plan {
   claim every outage in request.outages {
     outage.end <= request.start + result.slots.size * request.slot_minutes * 60
   }
-
-  claim request.has_room_for_essentials(result.slots.size)
 
   // The plan's end is never why a cycle is moved, dropped or run on the battery.
   claim every appliance in request.essential + request.optional {
@@ -127,25 +126,17 @@ export fn plan(request: Request) -> Plan {
 }
 
 // **Essentials first.** Whatever the optional loads are, the essential ones get the same schedules.
-pub proof fn optional_loads_cost_essentials_nothing(request: Request, others: List<Appliance>) {
-  claim if plan(request) returns first {
-    if plan(Request { ..request, optional: others }) returns second {
-      first.essential == second.essential
-    }
-  }
-}
+// An optional cycle can lengthen the plan, so the other forecast may be padded to match.
+pub proof fn optional_loads_cost_essentials_nothing(
+  request: Request,
+  others: List<Appliance>,
+  padded: List<WattHours>,
+) {
+  require every at: Int { (padded.get(at) else 0) == (request.solar_wh.get(at) else 0) }
 
-// Whether the plan's end rules out no start of an essential cycle that's in or before an outage.
-spec fn Request.has_room_for_essentials(self, slot_count: Int) -> Bool {
-  every appliance in @essential {
-    if appliance is :cycle(job) {
-      every first: Size {
-        start = @start + first * @slot_minutes * 60
-        is_by_last_outage = first == 0 or any outage in @outages { start <= outage.end }
-        if is_by_last_outage and job.fits_window(first, @timeline()) {
-          job.may_start(first, @timeline(), slot_count)
-        }
-      }
+  claim if plan(request) returns first {
+    if plan(Request { ..request, optional: others, solar_wh: padded }) returns second {
+      if first.slots.size == second.slots.size { first.essential == second.essential }
     }
   }
 }
@@ -238,29 +229,37 @@ fn Request.timeline(self) -> Timeline {
 fn Request.slot_count(self) -> Size {
   claim result >= @solar_wh.size
   claim every outage in @outages { outage.end <= @start + result * @slot_minutes * 60 }
-  claim @has_room_for_essentials(result)
+  claim every appliance in @essential + @optional {
+    if appliance is :cycle(job) { @has_room_for(job, result) }
+  }
 
-  last_end = max(@outages.map(outage => outage.end).max() else @start, @start)
-  after_cuts = @timeline().slots_before(last_end)
+  after_cuts = @timeline().slots_before(@outages.map(outage => outage.end).max() else @start)
   var count: Size = max(@solar_wh.size, after_cuts)
-
-  // If the plan's end cut an essential cycle off, optional loads would get the energy that it
-  // needs.
-  for rank, appliance in @essential {
-    invariant every earlier in @essential[..rank] {
-      if earlier is :cycle(job) and job.window.start <= last_end {
-        count >= after_cuts + job.load(@slot_minutes).size
-          or @start + count * @slot_minutes * 60 >= job.window.end
-      }
+  appliances = @essential + @optional
+  for rank, appliance in appliances {
+    invariant every earlier in appliances[..rank] {
+      if earlier is :cycle(job) { @has_room_for(job, count) }
     }
 
-    if appliance is :cycle(job) and job.window.start <= last_end {
-      finished = after_cuts + job.slot_count(@slot_minutes)
-      count = max(count, min(finished, @timeline().slots_before(job.window.end)))
-    }
+    if appliance is :cycle(job) { count = max(count, @slots_needed(job, after_cuts)) }
   }
 
   count
+}
+
+// Returns how long the plan has to be to hold every start of the cycle that's worth trying. Once
+// the cuts are over, a start is only worse for being further past the preferred one.
+fn Request.slots_needed(self, job: Cycle, after_cuts: Size) -> Int {
+  proved require every outage in @outages { outage.end <= @start + after_cuts * @slot_minutes * 60 }
+
+  claim every count: Size {
+    if count >= result { @has_room_for(job, count) }
+  }
+
+  length = job.slot_count(@slot_minutes)
+  furthest = max_outage_lead_seconds.ceil_div(@slot_minutes * 60)
+  (earliest, latest) = job.start_range(@timeline(), furthest + length) else return 0
+  max(after_cuts, @timeline().nearest_slot(job.preferred_start)).clamp(earliest, latest) + length
 }
 
 fn Request.conditions(self) -> List<Conditions> {

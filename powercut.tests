@@ -123,6 +123,19 @@ test "an essential cycle that's wanted after the forecast and the cuts runs as w
   expect result.essential[0].outcome == :as_wanted
 }
 
+test "the plan goes on 366 days for a cycle, but a mistyped year costs only that cycle" {
+  day = each(366, 367, 2_000_000)
+  request = evening([], [], [wash(600, day * 24, day * 24, day * 24 + 1), steady(10, 0, 1)])
+  result = plan(request)
+  expect result.slots.size == if day == 366 { 366 * 24 + 1 } else { 6 }
+  expect result.optional.map(schedule => schedule.outcome)
+    == [if day == 366 { :as_wanted } else { :dropped(:outside_window) }, :as_wanted]
+}
+
+test "a window that never closes doesn't lengthen the plan" {
+  expect plan(evening([hours(0, 7)], [], [wash(600, 0, 0, 70_000_000)])).slots.size == 8
+}
+
 test "any valid request gets a plan, in which no steady load is shed while the grid is on" (
   request: Request,
 ) {

@@ -185,7 +185,7 @@ fn Cycle.minutes(self) -> Int {
 pub fn Cycle.slot_count(self, slot_minutes: Minutes) -> Int { @minutes().ceil_div(slot_minutes) }
 
 // Returns the first and the last slot from which the cycle fits both its window and the plan.
-fn Cycle.start_range(self, timeline: Timeline, plan_size: Size) -> (Int, Int)? {
+pub fn Cycle.start_range(self, timeline: Timeline, plan_size: Size) -> (Int, Int)? {
   claim if result is some((first, last)) {
     0 <= first <= last <= plan_size - @slot_count(timeline.slot_minutes)
   }

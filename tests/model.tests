@@ -26,22 +26,26 @@ fn Model.new(request: Request) -> Model {
   Model { request, watts: zeros, essential_watts: zeros, floors: zeros }
 }
 
-// Adds slots until the forecast and the outages are over, and then the essential cycles.
+// Adds slots until the forecast and the outages are over. Then it goes through each cycle's starts,
+// until one is after the outages and no later one could be nearer to the preferred start.
 fn plan_size(request: Request) -> Int {
   slot_seconds = request.slot_minutes * 60
-  var cuts_over: Int = request.start, boundary: Int = request.start
+  var cuts_over: Int = request.start
   for outage in request.outages { cuts_over = max(cuts_over, outage.end) }
-  while boundary < cuts_over { boundary += slot_seconds }
 
-  var size = request.solar_wh.size
-  while request.start + size * slot_seconds < boundary { size += 1 }
-  for appliance in request.essential {
-    if appliance is :cycle(cycle) and cycle.window.start <= cuts_over {
-      finished = boundary + cycle.stages.sum(stage => stage.minutes * 60)
-      while request.start + size * slot_seconds < min(finished, cycle.window.end) { size += 1 }
+  var needed_until = cuts_over
+  for appliance in request.essential + request.optional {
+    :cycle(cycle) = appliance else continue
+    seconds = cycle.stages.sum(stage => stage.minutes * 60)
+    for start in request.start..=cycle.window.end - seconds by slot_seconds {
+      if start < cycle.window.start { continue }
+      needed_until = max(needed_until, start + seconds)
+      if start >= cuts_over and cycle.preferred_start - start < slot_seconds / 2 { break }
     }
   }
 
+  var size = request.solar_wh.size
+  while request.start + size * slot_seconds < needed_until { size += 1 }
   size
 }
 
@@ -351,5 +355,16 @@ test "adding dark slots to the forecast only adds slots to the plan" (seed: u64)
   for rank, schedule in short.essential + short.optional {
     expect longer[rank].slots[..short.slots.size] == schedule.slots
     if appliances[rank] is :cycle(_) { expect longer[rank].outcome == schedule.outcome }
+  }
+}
+
+test "optional loads change nothing for the essentials, even if they lengthen the plan" (
+  seed: u64,
+) {
+  request = random_request(seed)
+  (result, alone) = (plan(request), plan(Request { ..request, optional: [] }))
+  for rank, schedule in alone.essential {
+    expect result.essential[rank].slots[..alone.slots.size] == schedule.slots
+    expect result.essential[rank].slots[alone.slots.size..].all(use => use is not :shed(_))
   }
 }
