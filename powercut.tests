@@ -136,6 +136,15 @@ test "a window that never closes doesn't lengthen the plan" {
   expect plan(evening([hours(0, 7)], [], [wash(600, 0, 0, 70_000_000)])).slots.size == 8
 }
 
+test "a wash isn't moved to spare the battery if that would leave it emptier" {
+  // At first the battery is full, so the sun is free. Two hours on, it would refill the battery.
+  optional = [wash(310, 0, 0, 3), steady(500, 3, 4)]
+  request = evening([hours(0, 4)], [steady(700, 1, 2)], optional)
+  result = plan(Request { ..request, solar_wh: [300, 0, 310, 0] })
+  expect result.optional.map(schedule => schedule.outcome) == [:as_wanted, :as_wanted]
+  expect result.charges() == [1190, 490, 790, 290]
+}
+
 test "any valid request gets a plan, in which no steady load is shed while the grid is on" (
   request: Request,
 ) {
