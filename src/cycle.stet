@@ -97,6 +97,7 @@ pub spec fn Cycle.gets_all_it_can(
     :moved(reason) => @may_start(preferred, timeline, count)
       and not @runs_whole(schedule, timeline, preferred)
       and left.answers(preferred, load, if reason is :spares_battery { none } else { reason })
+      and if reason is :spares_battery { @costs_battery_no_more(schedule, left, timeline) }
     :dropped(:outside_window) => every at, use in schedule.slots {
       use is :off and not @may_start(at, timeline, count)
     }
@@ -106,6 +107,19 @@ pub spec fn Cycle.gets_all_it_can(
         and left.refuses(usual, load, reason)
     }
     :shortened(_) => false
+  }
+}
+
+// Whether the cycle leaves the battery no emptier than it would from its preferred start.
+spec fn Cycle.costs_battery_no_more(
+  self,
+  schedule: Schedule,
+  left: Outlook,
+  timeline: Timeline,
+) -> Bool {
+  any first in 0..schedule.slots.size {
+    @runs_whole(schedule, timeline, first)
+      and left.leaves_as_much(@load(timeline.slot_minutes), first, @preferred_slot(timeline))
   }
 }
 

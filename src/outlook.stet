@@ -107,6 +107,14 @@ pub spec fn Outlook.is_least_after(self, at: Int, least: Int) -> Bool {
   }
 }
 
+// Whether a load leaves at least as much charge by starting at `first` as at `other`, at every
+// boundary from when both would be over.
+pub spec fn Outlook.leaves_as_much(self, watts: [Int], first: Int, other: Int) -> Bool {
+  every count in max(first, other) + watts.size..=@slots.size {
+    @plus(first, watts).fullest(count) >= @plus(other, watts).fullest(count)
+  }
+}
+
 // What stands in a new load's way in one of its slots. `loaded` is this outlook with that load.
 pub spec fn Outlook.obstacle(self, loaded: Outlook, at: Int) -> Reason? {
   if loaded.broken_limit(at) is some(limit) { return limit }
