@@ -26,5 +26,5 @@
 - A steady load that can't have all of its slots gets the earliest that fit. It may go off and on again.
 - Where an essential load is shed for lack of energy, the battery ends that slot as full as the essentials alone could leave it. Nothing is kept for one that's shed for the power limit.
 - A cycle starts on a slot boundary, and its preferred start rounds to the nearest. Each slot is planned at the highest power of the stages in it.
-- A cycle takes the start that drains the battery least, then the one with the least load in cuts, then the nearest to its preferred start, and then the earlier. So it moves out of a cut even if the battery could carry it. To hold it in place, narrow its window.
+- A cycle takes the start that drains the battery least, then the one with the least load in cuts, then the nearest to its preferred start, and then the earlier. So it moves out of a cut even if the battery could carry it. But if it could run at the allowed start nearest its preferred one, it stays there where moving would leave the battery emptier. To hold it in place, narrow its window.
 - A moved or dropped cycle's reason is the first obstacle at its preferred start. If that start is outside its window or the plan, a dropped cycle's is that of the nearest start inside them.

@@ -145,6 +145,13 @@ test "a wash isn't moved to spare the battery if that would leave it emptier" {
   expect result.charges() == [1190, 490, 790, 290]
 }
 
+test "a wash does move within a cut to sun that the battery has no room for" {
+  request = evening([hours(0, 3)], [], [wash(400, 0, each(0, 2), 3)])
+  result = plan(Request { ..request, solar_wh: [0, 400, 0] })
+  expect result.optional[0].outcome == :moved(:spares_battery)
+  expect result.charges() == [1200, 1200, 1200]
+}
+
 test "any valid request gets a plan, in which no steady load is shed while the grid is on" (
   request: Request,
 ) {

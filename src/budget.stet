@@ -3,7 +3,7 @@
 part proofs/budget
 
 import ./battery { Battery, Conditions }
-import ./outlook { Demand, Outlook, demand_of, outlook_of, same_start }
+import ./outlook { Demand, Outlook, demand_of, lead_is_kept, outlook_of, same_start }
 import ./reason { Reason }
 import ./units { Watts }
 
@@ -85,6 +85,45 @@ pub fn Budget.refusal(edit self, first: Size, watts: [Watts]) -> Reason? {
   @seek(first)
   _ = @charges_with(watts) catch reason { return reason }
   none
+}
+
+// Whether a load would leave at least as much charge by starting at `first` as at `other`.
+pub fn Budget.leaves_as_much(self, watts: [Watts], first: Size, other: Size) -> Bool {
+  require max(first, other) + watts.size <= @slots.size
+
+  claim result == @outlook().leaves_as_much(watts, first, other)
+
+  both_over = max(first, other) + watts.size
+  if @fullest_with(first, watts, both_over) < @fullest_with(other, watts, both_over) {
+    return false
+  }
+
+  prove every count in both_over..=@slots.size {
+    @outlook().plus(first, watts).fullest(count) >= @outlook().plus(other, watts).fullest(count)
+  } by {
+    lead_is_kept(@outlook(), watts, first, other, count)
+  }
+
+  true
+}
+
+// The most that the battery could hold after the first `count` slots, with one more load.
+fn Budget.fullest_with(self, first: Size, watts: [Watts], count: Size) -> Int {
+  require count <= @slots.size
+
+  spec loaded = @outlook().plus(first, watts)
+  claim result == loaded.fullest(count)
+
+  var charge: Int = @battery.charge_wh
+  for at in 0..count {
+    invariant charge == loaded.fullest(at)
+
+    slot = @slots[at].plus(watts.get(at - first) else 0)
+    prove demand_of(slot) == loaded.slots[at]
+    charge = @battery.most_after(slot, charge)
+  }
+
+  charge
 }
 
 // Sets aside the charge that the loads admitted so far need. Where one of them went short of

@@ -167,7 +167,11 @@ pub fn Cycle.place(self, edit budget: Budget, timeline: Timeline) -> Schedule {
   prove watts == @load(timeline.slot_minutes) and preferred == @preferred_slot(timeline)
   prove @is_nearest_start(usual, timeline, count)
   usual_refusal = budget.refusal(usual, watts)
-  first = best_start(edit budget, watts, earliest, latest, usual) else usual
+  best = best_start(edit budget, watts, earliest, latest, usual) else usual
+
+  // A start that drains less can still cost more, by using sun that would have been stored.
+  stays = usual_refusal is none and not budget.leaves_as_much(watts, best, usual)
+  first = if stays { usual } else { best }
   end = first + watts.size
 
   if budget.admit(first, watts) is some(reason) {
@@ -238,8 +242,8 @@ fn Cycle.watts_by_slot(self, slot_minutes: Minutes) -> List<Watts> {
   watts
 }
 
-// Of the starts that the budget can carry, returns the one that's easiest on the battery, so that
-// the most is left for lower ranks. A tie goes to the nearest to `usual`, and then to the earlier.
+// Of the starts that the budget can carry, returns the one with the least strain. A tie goes to the
+// nearest to `usual`, and then to the earlier.
 fn best_start(
   edit budget: Budget,
   watts: [Watts],

@@ -127,6 +127,12 @@ fn Model.cost(self, first: Int, load: [Int], preferred: Int) -> (Int, Int, Int) 
   (drained, in_cuts, (first - preferred).abs())
 }
 
+fn Model.charges_with(self, first: Int, load: [Int]) -> List<Int> {
+  var watts = copy @watts
+  for offset, added in load { watts[first + offset] += added }
+  @replay(watts).0
+}
+
 fn Model.place_cycle(edit self, cycle: Cycle, edit uses: [Use]) -> Outcome {
   by_minute = cycle.stages.flat_map(stage => List.filled(stage.minutes, Int(stage.watts)))
   load = by_minute.chunks(@request.slot_minutes).map(chunk => chunk.max() else panic("no minutes"))
@@ -139,7 +145,14 @@ fn Model.place_cycle(edit self, cycle: Cycle, edit uses: [Use]) -> Outcome {
     else return :dropped(:outside_window)
   usual_objection = @objection(usual, load)
   possible = starts.filter(first => @objection(first, load) is none)
-  chosen = possible.min_by(first => @cost(first, load, usual)) else usual
+  var chosen = possible.min_by(first => @cost(first, load, usual)) else usual
+  if usual_objection is none {
+    (moved, stayed) = (@charges_with(chosen, load), @charges_with(usual, load))
+    for slot in max(chosen, usual) + load.size - 1..@watts.size {
+      if moved[slot] < stayed[slot] { chosen = usual }
+    }
+  }
+
   if @attempt(chosen, load, edit uses) is some(reason) { return :dropped(reason) }
 
   half_slot = @request.slot_minutes * 30
