@@ -5,6 +5,11 @@
 - **What if the essentials alone are too much?** They're served in rank order, and the plan says which go without and why. It's never refused for that.
 - **Should the battery also cut the bill?** The brief is only about outages, so the battery never discharges while the grid is on, and nothing is exported.
 - **Are there power limits besides the battery's?** None is given. The grid carries any load, and in a cut the sun adds to what the battery can give, as if it shone evenly through the slot.
+- **When replanning, which wins: a wash that's already running, or an essential load?** The library doesn't know that a cycle has begun, so the caller lists what's left of it as essential. Listed last, as README.md advises, it can be stopped partway. Listed first, it can take an essential load's energy.
+- **Should energy be kept for an essential load that can't run anyway?** It is, in case the forecast was too low. So a 2,200 Wh meal that a battery with 2,060 Wh to give can never cook leaves a 10 W optional lamp off, beside a full battery. The alternative is to keep only what's planned.
+- **Should a higher rank move to let a lower one run?** It never does. An essential kettle keeps its preferred time even if that sheds an essential lamp for the power limit, and another time would suit both.
+- **Should a cycle leave a sunny cut that costs the battery nothing?** It moves to the grid, as `spares_battery`, since the sun may fail. That pays for energy while sun goes unused.
+- **May optional loads use the sun while the battery is below its reserve?** They may, unless an essential load needs that charge later. The alternative is to refill the reserve first.
 
 ## Rules that must always hold
 1. In every slot, the sun, the grid and the battery supply exactly the whole watt-hours that my appliances and the charger use, and nothing comes from the grid during a cut.
@@ -14,8 +19,8 @@
 5. Nothing is dropped that could have run on what the more important loads leave, and whatever is moved or dropped comes with a reason.
 
 ## Other rules
-- A slot that an outage touches, even for a second, is planned without the grid. A steady load is planned for the whole of each slot that it's wanted in. Shorter slots waste less.
-- A slot's total load rounds up to a whole watt-hour, and the battery's limits round down. So a load exactly at the power limit can be refused.
+- A slot that an outage touches, even for a second, is planned without the grid. A steady load is planned for the whole of each slot that it's wanted in.
+- A slot's total load rounds up to a whole watt-hour, and the battery's limits round down. That costs up to a watt-hour a slot, which is nearly 60 W in one-minute slots. So a load somewhat under the power limit can be refused.
 - The plan goes on past the forecast, with no sun, until the last outage is over. It also goes on until each cycle could finish from its preferred start and from a start after the last outage, as far as its window allows. So adding dark slots to the forecast changes no cycle's start.
 - The plan doesn't go on for a start that's more than 366 days ahead, rounded up to a slot. A cycle that has no earlier one is dropped as `outside_window`, unless the forecast reaches it.
 - The plan doesn't go on for a steady load, whose outcome is about the plan's slots only. Energy is kept only for the times at which essentials are listed as wanted.

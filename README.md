@@ -60,10 +60,12 @@ int main(void) {
 
 - **Use `powercut_try_plan`, with a new heap each time.** It returns a status for a bad request, such as a charge above the capacity, where plain `powercut_plan` aborts.
 - **Appliances** go in `essential` or `optional`, most important first. A *steady* load, such as a lamp, can be shed slot by slot. A *cycle*, such as a wash or a meal, runs whole somewhere in its window, or not at all.
+- **Choose slots of 15 or 30 minutes.** Each slot's load rounds up to a whole watt-hour, so in one-minute slots a 15 W router is planned as 60 W.
+- **Leave a slot to spare in a cycle's window.** Cycles start only a whole number of slots after `start`. From a `start` of 16:07, an hour's cooking doesn't fit between 18:00 and 19:00, and is dropped.
 - **The plan can be longer than the forecast,** since it goes on for the outages and the cycles. Read its length from `slots.size`. With no panels, leave `solar_wh` empty.
 - **In each slot,** switch on the appliances whose schedule says `powercut_Use_on`, and let the battery take `charged_wh`.
 - **Look at the essentials' outcomes.** If the battery is too small even for them, some are shortened or dropped.
-- **Plan again** whenever the measurements drift or the timetable changes. Pass what's left of a running cycle as an essential one, with a window from `start` that's just long enough, or the new plan may move it.
+- **Plan again** whenever the measurements drift or the timetable changes. Pass what's left of a running cycle as the last essential one, with a window from `start` that's just long enough, or the new plan may move it. If the real essentials now need its energy, it's dropped partway.
 
 Each appliance in turn takes the best of what's left, and is never moved again for a lower rank. So another arrangement could sometimes fit more. Losses and start-up surges aren't modeled. [NOTES.md](NOTES.md) has the smaller rules.
 
@@ -72,7 +74,7 @@ Each appliance in turn takes the best of what's left, and is never moved again f
 These are claims on `plan`, in [powercut.stet](powercut.stet). For every plan that's returned:
 - It covers the whole forecast and every outage. Its end is never why a cycle is moved, dropped or run on the battery, as long as the start in question is within 366 days.
 - In every slot, the sun, the grid and the battery supply exactly the whole watt-hours of the charging and of the appliances that are on. None comes from the grid during a cut, and no more from the sun than was forecast.
-- The charge changes by just what goes in or out. It's never discharged below the reserve or charged past the capacity, and neither goes faster than its limit over a slot.
+- The charge changes by just what goes in or out. It's never discharged below the reserve or charged past the capacity, and neither goes faster than its limit, averaged over a slot.
 - A cycle is either reported as dropped and never on, or is on for its full length, without a gap, starting and finishing inside its window. Each of its slots has the highest power of the stages in it, so no minute is planned short. A steady load is on or shed in just the slots where it's wanted, and is on at its full power.
 - In plans of the same length, the essential appliances get the same schedules whatever optional ones you list. So an optional load never costs an essential one a slot.
 - Where an essential load is shed for lack of energy, the battery ends the slot as full as the essentials alone could leave it. Optional loads don't take even the remainder that was too small to run it.
@@ -84,6 +86,7 @@ These are claims on `plan`, in [powercut.stet](powercut.stet). For every plan th
 ### Where the proofs stop
 - They're about the plan, in whole slots and watt-hours, and not about a real battery or a wrong forecast.
 - "Could carry it" takes the higher ranks' schedules as they are, and looks only at the plan's slots. It isn't proved, or true, that no other arrangement would fit more.
+- A steady load's outcome is about the plan's slots only, so one that's only wanted later is `as_wanted`.
 - They cover calls that return. It isn't proved that every valid request gets a plan.
 
 ## What's only tested
