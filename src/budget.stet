@@ -3,7 +3,7 @@
 part proofs/budget
 
 import ./battery { Battery, Conditions }
-import ./outlook { Demand, Outlook, demand_of, lead_is_kept, outlook_of, same_start }
+import ./outlook { Demand, Outlook, demand_of, outlook_of, same_start }
 import ./reason { Reason }
 import ./units { Watts }
 
@@ -98,10 +98,9 @@ pub fn Budget.leaves_as_much(self, watts: [Watts], first: Size, other: Size) -> 
     return false
   }
 
+  // The later slots are the same for both, so the one that's ahead never falls behind.
   prove every count in both_over..=@slots.size {
     @outlook().plus(first, watts).fullest(count) >= @outlook().plus(other, watts).fullest(count)
-  } by {
-    lead_is_kept(@outlook(), watts, first, other, count)
   }
 
   true

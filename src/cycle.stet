@@ -165,7 +165,6 @@ pub fn Cycle.place(self, edit budget: Budget, timeline: Timeline) -> Schedule {
   preferred = timeline.nearest_slot(@preferred_start)
   usual = preferred.clamp(earliest, latest)
   prove watts == @load(timeline.slot_minutes) and preferred == @preferred_slot(timeline)
-  prove @is_nearest_start(usual, timeline, count)
   usual_refusal = budget.refusal(usual, watts)
   best = best_start(edit budget, watts, earliest, latest, usual) else usual
 

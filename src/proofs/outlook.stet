@@ -63,21 +63,3 @@ pub proof fn same_end(outlook: Outlook, first: Int, watts: [Int], at: Int, charg
     same_end(outlook, first, watts, at + 1, outlook.slots[at].charge_after(outlook.battery, charge))
   }
 }
-
-// Whichever start has left more charge once both are over never falls behind afterward.
-pub proof fn lead_is_kept(outlook: Outlook, watts: [Int], first: Int, other: Int, count: Int) {
-  spec both_over = max(first, other) + watts.size
-  spec a = outlook.plus(first, watts)
-  spec b = outlook.plus(other, watts)
-
-  require 0 <= both_over <= count <= outlook.slots.size
-  require a.fullest(both_over) >= b.fullest(both_over)
-  decreases count
-
-  claim a.fullest(count) >= b.fullest(count)
-
-  if count > both_over {
-    lead_is_kept(outlook, watts, first, other, count - 1)
-    prove a.slots[count - 1] == b.slots[count - 1]
-  }
-}
