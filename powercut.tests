@@ -1,4 +1,5 @@
 import ./src/cycle { Stage }
+import ./src/schedule { Use }
 import ./src/steady { Steady }
 import ./src/units { Watts }
 
@@ -33,7 +34,37 @@ fn evening(outages: [Period], essential: [Appliance], optional: [Appliance]) -> 
   Request { start: 0, slot_minutes: 60, solar_wh, outages, battery, essential, optional }
 }
 
+// A dark cut from 18:00 to 22:00, and a battery that has 2,060 Wh above its reserve when it's full.
+fn dinnertime(charge_wh: WattHours, essential: [Appliance], optional: [Appliance]) -> Request {
+  battery = Battery {
+    capacity_wh: 2560,
+    reserve_wh: 500,
+    charge_wh,
+    max_charge_w: 600,
+    max_discharge_w: 2400,
+  }
+
+  outages: List<Period> = [hours(18, 22)]
+  Request {
+    start: 18 * 3600,
+    slot_minutes: 60,
+    solar_wh: [],
+    outages,
+    battery,
+    essential,
+    optional,
+  }
+}
+
+fn meal() -> Appliance { wash(2200, 18, 20, 22) }
+
+fn lamp() -> Appliance { steady(10, 18, 22) }
+
+fn fridge() -> Appliance { steady(120, 18, 22) }
+
 fn Plan.charges(self) -> List<Int> { @slots.map(slot => Int(slot.battery_wh)) }
+
+fn Plan.kept(self) -> List<Int> { @slots.map(slot => Int(slot.kept_wh)) }
 
 test "the lowest rank goes without, even if it comes first in the day" {
   result = plan(evening([hours(0, 4)], [], [steady(400, 2, 4), steady(200, 0, 2)]))
@@ -65,7 +96,7 @@ test "an optional load leaves what an essential one needs in a later cut" {
   result = plan(evening([hours(0, 2), hours(3, 6)], [steady(300, 3, 6)], [steady(400, 0, 2)]))
   expect result.essential[0].outcome == :as_wanted
   expect result.optional[0].slots[..2] == [:on(400), :shed(:kept_for_essentials)]
-  expect result.slots.map(slot => slot.kept_wh) == [800, 800, 1100, 800, 500, 0]
+  expect result.kept() == [800, 800, 1100, 800, 500, 0]
 }
 
 test "an optional load may use what the grid will put back in time" {
@@ -84,6 +115,51 @@ test "nothing is kept for an essential load that the inverter could never carry"
   result = plan(evening([hours(0, 4)], [steady(1001, 1, 4)], [steady(10, 0, 1)]))
   expect result.essential[0].outcome == :dropped(:over_power_limit)
   expect result.optional[0].outcome == :as_wanted
+}
+
+test "nothing is kept for a meal that won't be cooked" {
+  result = plan(dinnertime(2560, [meal()], [lamp()]))
+  expect result.essential[0].outcome == :dropped(:battery_too_low)
+  expect result.essential[0].slots == [:off, :off, :shed(:battery_too_low), :off]
+  expect result.optional[0].outcome == :as_wanted
+  expect result.charges() == [2550, 2540, 2530, 2520]
+  expect result.kept() == [0, 0, 0, 0]
+}
+
+test "beside a dropped cycle, just what the other essentials use is kept" {
+  result = plan(dinnertime(1300, [fridge(), wash(600, 18, 19, 22)], [steady(100, 18, 22)]))
+  expect result.essential.map(schedule => schedule.outcome)
+    == [:as_wanted, :dropped(:battery_too_low)]
+  expect result.optional[0].slots == [:on(100), :on(100), :on(100), :shed(:battery_too_low)]
+  expect result.charges() == [1080, 860, 640, 520]
+  expect result.kept() == [860, 740, 620, 0]
+}
+
+test "the grid doesn't charge for a meal that won't be cooked" {
+  request = dinnertime(1560, [meal()], [lamp()])
+  battery = Battery { ..request.battery, solar_headroom_wh: 1000 }
+  result = plan(Request { ..request, start: 16 * 3600, battery })
+  expect result.slots[..2].map(slot => slot.battery_action) == [:idle, :idle]
+  expect result.optional[0].outcome == :as_wanted
+  expect result.charges() == [1560, 1560, 1550, 1540, 1530, 1520]
+}
+
+test "an essential steady load keeps its remainder, even if it never gets a whole slot" {
+  result = plan(dinnertime(2560, [steady(2200, 20, 21)], [lamp()]))
+  expect result.essential[0].outcome == :dropped(:battery_too_low)
+  expect result.optional[0].slots == List.filled(3, Use.shed(:kept_for_essentials)) + [:on(10)]
+  expect result.charges() == [2560, 2560, 2560, 2550]
+  expect result.kept() == [2560, 2560, 2560, 0]
+}
+
+test "an essential steady load keeps its remainder in a slot where a cycle is dropped too" {
+  result = plan(dinnertime(850, [meal(), fridge()], [lamp()]))
+  expect result.essential[0].outcome == :dropped(:battery_too_low)
+  expect result.essential[1].slots
+    == [:on(120), :on(120), :shed(:battery_too_low), :shed(:battery_too_low)]
+  expect result.optional[0].outcome == :dropped(:kept_for_essentials)
+  expect result.charges() == [730, 610, 610, 610]
+  expect result.kept() == [730, 610, 610, 610]
 }
 
 test "the plan runs on for an essential cycle that may start before the last cut is over" {
