@@ -75,24 +75,24 @@ export fn plan(request: Request) -> Plan {
   claim are_followed(request.optional, result.optional, request.timeline(), result.slots.size)
 
   // **What's kept** after a slot is the least charge from which the essentials get all that's
-  // planned for them, and the battery is as full as they alone could leave it wherever one goes
-  // short.
+  // planned for them, and the battery is as full as they alone could leave it wherever a steady one
+  // goes short. So a cycle that's dropped adds nothing to it.
   claim every at, slot in result.slots {
     needs = result.with_essentials_alone(request)
-      .keeping_all_in(shortages(result.essential, result.slots.size))
+      .keeping_all_in(shortages(request.essential, result.essential, result.slots.size))
     needs.is_least_after(at, slot.kept_wh) and slot.battery_wh >= slot.kept_wh
   }
 
-  // **No scraps.** Where an essential load goes short, optional ones haven't taken even a remainder
-  // that was too small to run it.
+  // **No scraps.** Where an essential steady load goes short, optional ones haven't taken even a
+  // remainder that was too small to run it.
   claim every at, slot in result.slots {
-    if goes_short(result.essential, at) {
+    if goes_short(request.essential, result.essential, at) {
       slot.battery_wh >= result.with_essentials_alone(request).fullest(at + 1)
     }
   } by {
     short_slots_keep_all(
       result.with_essentials_alone(request),
-      shortages(result.essential, result.slots.size),
+      shortages(request.essential, result.essential, result.slots.size),
       at,
       slot.kept_wh,
     )
@@ -178,16 +178,17 @@ spec fn Plan.left_for_optional(self, request: Request) -> Outlook {
   @with_essentials_alone(request).keeping(@slots.map(slot => slot.kept_wh))
 }
 
-// Whether any of these is shed in the slot for lack of energy, and not for the power limit.
-spec fn goes_short(schedules: [Schedule], at: Int) -> Bool {
-  any schedule in schedules {
-    schedule.slots.get(at)
-      is some(:shed(:battery_too_low | :kept_for_essentials | :kept_for_higher_rank))
+// Whether a steady load is shed in the slot for lack of energy, and not for the power limit.
+spec fn goes_short(appliances: [Appliance], schedules: [Schedule], at: Int) -> Bool {
+  any rank, schedule in schedules {
+    appliances.get(rank) is some(:steady(_))
+      and schedule.slots.get(at)
+        is some(:shed(:battery_too_low | :kept_for_essentials | :kept_for_higher_rank))
   }
 }
 
-spec fn shortages(schedules: [Schedule], slot_count: Int) -> [Bool] {
-  range_list(0, slot_count).map(at => goes_short(schedules, at))
+spec fn shortages(appliances: [Appliance], schedules: [Schedule], slot_count: Int) -> [Bool] {
+  range_list(0, slot_count).map(at => goes_short(appliances, schedules, at))
 }
 
 // Returns the essentials' schedules, and the budget that they leave for optional loads.
@@ -204,7 +205,7 @@ fn place_essentials(
   claim left == left_by(result.0, unloaded).keeping(left.slots.map(slot => slot.kept_wh))
   claim every at, slot in result.1.slots {
     left_by(result.0, unloaded)
-      .keeping_all_in(shortages(result.0, conditions.size))
+      .keeping_all_in(shortages(appliances, result.0, conditions.size))
       .is_least_after(at, slot.kept_wh)
   }
 
@@ -214,7 +215,7 @@ fn place_essentials(
     conditions.size,
     at => schedules.any(schedule => schedule.slots[at].lacks_energy()),
   )
-  prove is_short == shortages(schedules, conditions.size)
+  prove is_short == shortages(appliances, schedules, conditions.size)
   budget.keep_for_essentials(is_short)
   (schedules, budget)
 }

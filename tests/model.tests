@@ -188,11 +188,10 @@ fn Model.place(edit self, appliance: Appliance) -> Schedule {
 fn Model.finish_essentials(edit self, placed: [Schedule]) {
   @essential_watts = @watts
   (charges, _) = @replay(@watts)
-  for slot, charge in charges {
-    if placed.any(
-      schedule => schedule.slots[slot] is :shed(reason) and reason != :over_power_limit
-    ) {
-      @floors[slot] = charge
+  for rank, schedule in placed {
+    if @request.essential[rank] is :cycle(_) { continue }
+    for slot, use in schedule.slots {
+      if use is :shed(reason) and reason != :over_power_limit { @floors[slot] = charges[slot] }
     }
   }
 }
@@ -380,4 +379,38 @@ test "optional loads change nothing for the essentials, even if they lengthen th
     expect result.essential[rank].slots[..alone.slots.size] == schedule.slots
     expect result.essential[rank].slots[alone.slots.size..].all(use => use is not :shed(_))
   }
+}
+
+// Returns how many essential cycles were dropped. This too asks nothing of the model.
+fn expect_dropped_cycles_cost_nothing(request: Request) -> Int {
+  listed = plan(request)
+  var dropped = 0
+  for rank, appliance in request.essential {
+    if appliance is :steady(_) or listed.essential[rank].outcome is not :dropped(_) { continue }
+    dropped += 1
+    essential = request.essential[..rank] + request.essential[rank + 1..]
+    unlisted = plan(Request { ..request, essential })
+    shared = unlisted.slots.size
+    expect listed.slots[..shared] == unlisted.slots
+
+    others = listed.essential[..rank] + listed.essential[rank + 1..] + listed.optional
+    for index, schedule in unlisted.essential + unlisted.optional {
+      expect others[index].slots[..shared] == schedule.slots
+    }
+  }
+
+  dropped
+}
+
+test "an essential cycle that's dropped changes nothing for the battery or the others" (seed: u64) {
+  _ = expect_dropped_cycles_cost_nothing(random_request(seed))
+}
+
+test "nor does it in ten thousand fixed households, where thousands are dropped" {
+  var dropped = 0
+  for seed in 0..10_000 {
+    dropped += expect_dropped_cycles_cost_nothing(random_request(u64(seed)))
+  }
+
+  expect dropped >= 2000
 }
