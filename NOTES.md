@@ -6,7 +6,6 @@
 - **Should the battery also cut the bill?** The brief is only about outages, so the battery never discharges while the grid is on, and nothing is exported.
 - **Are there power limits besides the battery's?** None is given. The grid carries any load, and in a cut the sun adds to what the battery can give, as if it shone evenly through the slot.
 - **When replanning, which wins: a wash that's already running, or an essential load?** The library doesn't know that a cycle has begun, so the caller lists what's left of it as essential. Listed last, as README.md advises, it can be stopped partway. Listed first, it can take an essential load's energy.
-- **Should energy be kept for an essential load that can't run anyway?** It is, in case the forecast was too low. So a 2,200 Wh meal that a battery with 2,060 Wh to give can never cook leaves a 10 W optional lamp off, beside a full battery. The alternative is to keep only what's planned.
 - **Should a higher rank move to let a lower one run?** It never does. An essential kettle keeps its preferred time even if that sheds an essential lamp for the power limit, and another time would suit both.
 - **Should a cycle leave a sunny cut that costs the battery nothing?** It moves to the grid, as `spares_battery`, since the sun may fail. That pays for energy while sun goes unused.
 - **May optional loads use the sun while the battery is below its reserve?** They may, unless an essential load needs that charge later. The alternative is to refill the reserve first.
@@ -14,9 +13,11 @@
 ## Rules that must always hold
 1. In every slot, the sun, the grid and the battery supply exactly the whole watt-hours that my appliances and the charger use, and nothing comes from the grid during a cut.
 2. My battery is never drained below its reserve, filled past its capacity, or charged or drained faster than its limits.
-3. An optional load never uses energy that an essential one needs in a later outage.
+3. An optional load never uses energy that an essential one is planned to use, or the remainder left to an essential steady load that goes short.
 4. A wash runs from start to finish, without a gap and inside its window, or doesn't start.
 5. Nothing is dropped that could have run on what the more important loads leave, and whatever is moved or dropped comes with a reason.
+6. An essential cycle that's dropped costs nothing. In the slots of the first 366 days that both plans have, the battery and every other appliance do just what they would if I hadn't listed it.
+7. In those same shared slots, my optional loads never change what an essential one does.
 
 ## Other rules
 - A slot that an outage touches, even for a second, is planned without the grid. A steady load is planned for the whole of each slot that it's wanted in.
@@ -29,7 +30,8 @@
 - The grid charges the battery as early as it can, up to the capacity less `solar_headroom_wh`, and at least to the reserve. It charges above that only as far and as late as the cuts need.
 - A battery that starts below its reserve is accepted, and gives nothing until it's back above it.
 - A steady load that can't have all of its slots gets the earliest that fit. It may go off and on again.
-- Where an essential load is shed for lack of energy, the battery ends that slot as full as the essentials alone could leave it. Nothing is kept for one that's shed for the power limit.
+- Where an essential steady load is shed for lack of energy, the battery ends that slot as full as the essentials alone could leave it. That holds even if it never gets a whole slot, or a cycle is dropped there too. Nothing is kept for one that's shed for the power limit.
+- Nothing is kept for an essential cycle that's dropped, whatever the reason, though it may lengthen the plan.
 - A cycle starts on a slot boundary, and its preferred start rounds to the nearest. Each slot is planned at the highest power of the stages in it.
 - A cycle takes the start that drains the battery least, then the one with the least load in cuts, then the nearest to its preferred start, and then the earlier. So it moves out of a cut even if the battery could carry it. But if it could run at the allowed start nearest its preferred one, it stays there where moving would leave the battery emptier. To hold it in place, narrow its window.
 - A moved or dropped cycle's reason is the first obstacle at its preferred start. If that start is outside its window or the plan, a dropped cycle's is that of the nearest start inside them.

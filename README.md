@@ -77,8 +77,8 @@ These are claims on `plan`, in [powercut.stet](powercut.stet). For every plan th
 - The charge changes by just what goes in or out. It's never discharged below the reserve or charged past the capacity, and neither goes faster than its limit, averaged over a slot.
 - A cycle is either reported as dropped and never on, or is on for its full length, without a gap, starting and finishing inside its window. Each of its slots has the highest power of the stages in it, so no minute is planned short. A steady load is on or shed in just the slots where it's wanted, and is on at its full power.
 - In plans of the same length, the essential appliances get the same schedules whatever optional ones you list. So an optional load never costs an essential one a slot.
-- Where an essential load is shed for lack of energy, the battery ends the slot as full as the essentials alone could leave it. Optional loads don't take even the remainder that was too small to run it.
-- `kept_wh` is the least charge from which the essentials get all that's planned for them, and those remainders. The battery never ends a slot below it.
+- Where an essential steady load is shed for lack of energy, the battery ends the slot as full as the essentials alone could leave it. Optional loads don't take even the remainder that was too small to run it.
+- `kept_wh` is the least charge from which the essentials get all that's planned for them, and those remainders. So a dropped cycle adds nothing to it. The battery never ends a slot below it.
 - A steady load is shed in a slot only if no way of charging could carry it there, beside the higher ranks and its own earlier slots. A cycle is dropped only if none could carry it beside the higher ranks, from any start inside its window and the plan. For an optional load, `kept_wh` has to be left too.
 - Every outcome is true. `as_wanted` means that no slot was shed, or that a cycle runs from the slot boundary nearest to its preferred start. A load that couldn't run is given the first obstacle in its way.
 - A cycle is moved for `spares_battery` only if it could have run when it was preferred. Once both times are over, the battery can hold at least as much as if it had stayed.
@@ -96,7 +96,7 @@ These are claims on `plan`, in [powercut.stet](powercut.stet). For every plan th
 - That the sun is used first, that the battery rests while the grid is on, when and how far the grid charges it beyond what the loads need, and `battery_action`.
 - That the plan is no longer than it should be.
 
-Generated requests test that a valid one gets a plan, and that lengthening a plan, by dark slots or an optional cycle, changes none of the essentials' earlier slots. [hosts/c/tests.c](hosts/c/tests.c) tests the C interface, up to 30 appliances over a year of one-minute slots, which takes about 3 seconds and 340 MB. Every start of a cycle is tried, so a day-long one that may start at any minute of that year takes about 5 seconds by itself. The demo's output tests some of the reasons' wording.
+Generated requests test that a valid one gets a plan, and that lengthening a plan, by dark slots or an optional cycle, changes none of the essentials' earlier slots. They also test that taking a dropped essential cycle off the list changes nothing for the battery or the other appliances. [hosts/c/tests.c](hosts/c/tests.c) tests the C interface, up to 30 appliances over a year of one-minute slots, which takes about 3 seconds and 340 MB. Every start of a cycle is tried, so a day-long one that may start at any minute of that year takes about 5 seconds by itself. The demo's output tests some of the reasons' wording.
 
 ## What's checked at run time
 

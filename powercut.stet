@@ -211,13 +211,19 @@ fn place_essentials(
 
   var budget = Budget.new(battery, conditions)
   schedules = place_in_order(appliances, edit budget, timeline)
-  is_short = List.filled_by(
-    conditions.size,
-    at => schedules.any(schedule => schedule.slots[at].lacks_energy()),
-  )
+  is_short = List.filled_by(conditions.size, at => wants_remainder(appliances, schedules, at))
   prove is_short == shortages(appliances, schedules, conditions.size)
   budget.keep_for_essentials(is_short)
   (schedules, budget)
+}
+
+// A steady load can use a remainder for part of a slot, but a cycle runs whole or not at all.
+fn wants_remainder(appliances: [Appliance], schedules: [Schedule], at: Size) -> Bool {
+  claim result == goes_short(appliances, schedules, at)
+
+  any rank, schedule in schedules {
+    appliances[rank] is :steady(_) and schedule.slots[at].lacks_energy()
+  }
 }
 
 fn Request.timeline(self) -> Timeline {

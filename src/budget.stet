@@ -125,9 +125,8 @@ fn Budget.fullest_with(self, first: Size, watts: [Watts], count: Size) -> Int {
   charge
 }
 
-// Sets aside the charge that the loads admitted so far need. Where one of them went short of
-// energy, it sets aside all that the battery can hold by then, so that no later load deepens the
-// shortage.
+// Sets aside the charge that the loads admitted so far need. In a slot that's marked as short, it
+// sets aside all that the battery can hold by then, so that no later load deepens the shortage.
 pub fn Budget.keep_for_essentials(edit self, is_short: [Bool]) {
   spec outlook = (old self).outlook()
   require is_short.size == @slots.size
