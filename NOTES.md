@@ -1,15 +1,5 @@
 # Notes
 
-## Open questions
-- **Should the plan model losses?** The brief names none, so it doesn't. The caller gives the battery's energy as what reaches the sockets, and lists the inverter's own draw as an essential load.
-- **What if the essentials alone are too much?** They're served in rank order, and the plan says which go without and why. It's never refused for that.
-- **Should the battery also cut the bill?** The brief is only about outages, so the battery never discharges while the grid is on, and nothing is exported.
-- **Are there power limits besides the battery's?** None is given. The grid carries any load, and in a cut the sun adds to what the battery can give, as if it shone evenly through the slot.
-- **When replanning, which wins: a wash that's already running, or an essential load?** The library doesn't know that a cycle has begun, so the caller lists what's left of it as essential. Listed last, as README.md advises, it can be stopped partway. Listed first, it can take an essential load's energy.
-- **Should a higher rank move to let a lower one run?** It never does. An essential kettle keeps its preferred time even if that sheds an essential lamp for the power limit, and another time would suit both.
-- **Should a cycle leave a sunny cut that costs the battery nothing?** It moves to the grid, as `spares_battery`, since the sun may fail. That pays for energy while sun goes unused.
-- **May optional loads use the sun while the battery is below its reserve?** They may, unless an essential load needs that charge later. The alternative is to refill the reserve first.
-
 ## Rules that must always hold
 1. In every slot, the sun, the grid and the battery supply exactly the whole watt-hours that my appliances and the charger use, and nothing comes from the grid during a cut.
 2. My battery is never drained below its reserve, filled past its capacity, or charged or drained faster than its limits.
@@ -26,12 +16,16 @@
 - The plan doesn't go on for a start that's more than 366 days ahead, rounded up to a slot. A cycle that has no earlier one is dropped as `outside_window`, unless the forecast reaches it.
 - The plan doesn't go on for a steady load, whose outcome is about the plan's slots only. Energy is kept only for the times at which essentials are listed as wanted.
 - A request is refused if an outage ends more than 366 days after the start, a slot or a stage isn't from 1 to 1,440 minutes, a cycle has no stages, a period ends before it starts, or a power or an energy isn't from 0 to a billion.
-- The sun serves the loads first, and then the battery.
+- Losses are left to the caller, who gives the battery's energy as what reaches the sockets, and lists the inverter's own draw as an essential load.
+- The only power limits are the battery's. The grid carries any load, and in a cut the sun adds to what the battery can give, as if it shone evenly through the slot.
+- Essentials that are too much for the battery are served in rank order, and the request isn't refused for it.
+- The battery isn't used to cut the bill. It never discharges while the grid is on, and nothing is exported.
+- The sun serves the loads first, and then the battery. Optional loads may use it even while the battery is below its reserve, unless that charge is kept for an essential one.
 - The grid charges the battery as early as it can, up to the capacity less `solar_headroom_wh`, and at least to the reserve. It charges above that only as far and as late as the cuts need.
 - A battery that starts below its reserve is accepted, and gives nothing until it's back above it.
 - A steady load that can't have all of its slots gets the earliest that fit. It may go off and on again.
 - Where an essential steady load is shed for lack of energy, the battery ends that slot as full as the essentials alone could leave it. That holds even if it never gets a whole slot, or a cycle is dropped there too. Nothing is kept for one that's shed for the power limit.
 - Nothing is kept for an essential cycle that's dropped, whatever the reason, though it may lengthen the plan.
 - A cycle starts on a slot boundary, and its preferred start rounds to the nearest. Each slot is planned at the highest power of the stages in it.
-- A cycle takes the start that drains the battery least, then the one with the least load in cuts, then the nearest to its preferred start, and then the earlier. So it moves out of a cut even if the battery could carry it. But if it could run at the allowed start nearest its preferred one, it stays there where moving would leave the battery emptier. To hold it in place, narrow its window.
+- A cycle takes the start that drains the battery least, then the one with the least load in cuts, then the nearest to its preferred start, and then the earlier. So it moves out of a cut even if the battery or the sun could carry it. But if it could run at the allowed start nearest its preferred one, it stays there where moving would leave the battery emptier. To hold it in place, narrow its window.
 - A moved or dropped cycle's reason is the first obstacle at its preferred start. If that start is outside its window or the plan, a dropped cycle's is that of the nearest start inside them.
