@@ -208,6 +208,35 @@ test "the plan goes on 366 days for a cycle, but a mistyped year costs only that
     == [if day == 366 { :as_wanted } else { :dropped(:outside_window) }, :as_wanted]
 }
 
+test "an optional wash that lengthens the plan doesn't move an essential dinner" {
+  request = Request { ..dinnertime(2560, [wash(1000, 18, 19, 28)], []), outages: [hours(18, 20)] }
+  alone = plan(request)
+  expect alone.essential[0].outcome == :moved(:spares_battery)
+  expect alone.essential[0].slots == [:off, :off, :on(1000)]
+
+  result = plan(Request { ..request, optional: [wash(500, 18, 26, 28)] })
+  expect result.slots.size == 9 and result.optional[0].outcome == :as_wanted
+  expect result.essential[0].slots == alone.essential[0].slots + List.filled(6, Use.off)
+}
+
+test "a longer plan can move a cycle that's wanted after 366 days, but never into them" {
+  // The first is a whole number of slots in 366 days, and the second isn't.
+  slot_minutes = each(1440, 1439)
+  end = 366 * 24
+  request = Request {
+    ..evening([hours(0, end)], [wash(1, 0, end + 99, end + 200)], []),
+    slot_minutes,
+  }
+
+  stages: List<Stage> = List.filled(3, Stage { watts: 1, minutes: 1440 })
+  long = Cycle { stages, window: hours(end, end + 200), preferred_start: end * 3600 }
+  (alone, result) = (plan(request), plan(Request { ..request, optional: [:cycle(long)] }))
+
+  first = (end * 60).ceil_div(slot_minutes)
+  expect alone.essential[0].slots.find(:on(1)) == first
+  expect result.essential[0].slots.find(:on(1)) is some(moved) and moved > first
+}
+
 test "a window that never closes doesn't lengthen the plan" {
   expect plan(evening([hours(0, 7)], [], [wash(600, 0, 0, 70_000_000)])).slots.size == 8
 }
