@@ -81,6 +81,7 @@ These are claims on `plan`, in [powercut.stet](powercut.stet). For every plan th
 - `kept_wh` is the least charge from which the essentials get all that's planned for them, and those remainders. So a dropped cycle adds nothing to it. The battery never ends a slot below it.
 - A steady load is shed in a slot only if no way of charging could carry it there, beside the higher ranks and its own earlier slots. A cycle is dropped only if none could carry it beside the higher ranks, from any start inside its window and the plan. For an optional load, `kept_wh` has to be left too.
 - Every outcome is true. `as_wanted` means that no slot was shed, or that a cycle runs from the slot boundary nearest to its preferred start. A load that couldn't run is given the first obstacle in its way.
+- Of the starts that could be carried, a cycle that runs has the one that drains the battery least, then the one with the least load in cuts, then the nearest to its preferred start, and then the earlier. But it stays at the allowed start nearest its preferred one if it could run there, and moving would leave the battery emptier.
 - A cycle is moved for `spares_battery` only if it could have run when it was preferred. Once both times are over, the battery can hold at least as much as if it had stayed.
 
 ### Where the proofs stop
@@ -92,7 +93,6 @@ These are claims on `plan`, in [powercut.stet](powercut.stet). For every plan th
 ## What's only tested
 
 [tests/model.tests](tests/model.tests) has a slow model that works out the whole plan by itself, with times to the second. Every field has to match on ten thousand fixed households, and on random ones. That and examples are all that check:
-- Which of its possible starts a cycle gets, and so that it's moved for `spares_battery` only to drain less or to run less in cuts.
 - That the sun is used first, that the battery rests while the grid is on, when and how far the grid charges it beyond what the loads need, and `battery_action`.
 - That the plan is no longer than it should be.
 

@@ -110,6 +110,45 @@ pub spec fn Cycle.gets_all_it_can(
   }
 }
 
+// Whether a cycle that runs has the best start, unless it could stay at the usual one and the best
+// would leave the battery emptier.
+pub spec fn Cycle.has_right_start(
+  self,
+  schedule: Schedule,
+  left: Outlook,
+  timeline: Timeline,
+) -> Bool {
+  (load, count) = (@load(timeline.slot_minutes), schedule.slots.size)
+  schedule.outcome is :dropped(_) or any usual in 0..count {
+    @is_nearest_start(usual, timeline, count) and any best in 0..count {
+      stays = left.plus(usual, load).lasts() and not left.leaves_as_much(load, best, usual)
+      @is_best_start(best, usual, left, timeline)
+        and @runs_whole(schedule, timeline, if stays { usual } else { best })
+    }
+  }
+}
+
+// Whether the cycle could run from `best`, and from no start that's preferable.
+spec fn Cycle.is_best_start(
+  self,
+  best: Int,
+  usual: Int,
+  left: Outlook,
+  timeline: Timeline,
+) -> Bool {
+  (load, count) = (@load(timeline.slot_minutes), left.slots.size)
+  @may_start(best, timeline, count) and left.plus(best, load).lasts() and every other in 0..count {
+    if @may_start(other, timeline, count) and left.plus(other, load).lasts() {
+      start_cost(left, load, best, usual) <= start_cost(left, load, other, usual)
+    }
+  }
+}
+
+// The least strain is preferable, then the nearest to `usual`, and then the earlier.
+spec fn start_cost(left: Outlook, load: [Int], first: Int, usual: Int) -> ((Int, Int), Int, Int) {
+  (left.strain(first, load), (first - usual).abs(), first)
+}
+
 // Whether the cycle leaves the battery no emptier than it would from its preferred start.
 spec fn Cycle.costs_battery_no_more(
   self,
@@ -156,6 +195,7 @@ pub fn Cycle.place(self, edit budget: Budget, timeline: Timeline) -> Schedule {
   claim every at, slot in budget.slots { slot.adds_to(before[at], result.watts_at(at)) }
   claim @is_followed_by(result, timeline)
   claim @gets_all_it_can(result, left, timeline)
+  claim @has_right_start(result, left, timeline)
 
   count = budget.slots.size
   (earliest, latest) = @start_range(timeline, count)
@@ -167,6 +207,8 @@ pub fn Cycle.place(self, edit budget: Budget, timeline: Timeline) -> Schedule {
   prove watts == @load(timeline.slot_minutes) and preferred == @preferred_slot(timeline)
   usual_refusal = budget.refusal(usual, watts)
   best = best_start(edit budget, watts, earliest, latest, usual) else usual
+  prove @is_nearest_start(usual, timeline, count)
+  prove if left.plus(best, watts).lasts() { @is_best_start(best, usual, left, timeline) }
 
   // A start that drains less can still cost more, by using sun that would have been stored.
   stays = usual_refusal is none and not budget.leaves_as_much(watts, best, usual)
@@ -261,8 +303,27 @@ fn best_start(
     every first in earliest..=latest { not left.plus(first, watts).lasts() }
   }
 
+  claim if result is some(first) {
+    every other in earliest..=latest {
+      if left.plus(other, watts).lasts() {
+        start_cost(left, watts, first, usual) <= start_cost(left, watts, other, usual)
+      }
+    }
+  }
+
   var best: Int? = none, best_cost = ((0, 0), 0)
   for first in earliest..latest + 1 {
+    invariant if best is some(found) {
+      earliest <= found < first and best_cost == (left.strain(found, watts), (found - usual).abs())
+    }
+
+    invariant every other in earliest..first {
+      if left.plus(other, watts).lasts() {
+        best is some(found)
+          and start_cost(left, watts, found, usual) <= start_cost(left, watts, other, usual)
+      }
+    }
+
     cost = (strain(budget, first, watts), (first - usual).abs())
     if (best is none or cost < best_cost) and budget.refusal(first, watts) is none {
       (best, best_cost) = (first, cost)
@@ -275,8 +336,12 @@ fn best_start(
 // Returns the extra energy that a load would drain from the battery, and then how much of the load
 // falls in cuts, where even sun that it uses might have charged the battery.
 fn strain(budget: Budget, first: Size, watts: [Watts]) -> (Int, Int) {
+  claim result == budget.outlook().strain(first, watts)
+
   var drained_wh = 0, watts_in_cuts = 0
   for offset, added in watts {
+    invariant (drained_wh, watts_in_cuts) == budget.outlook().strain(first, watts[..offset])
+
     slot = budget.slots[first + offset]
     if not slot.is_cut { continue }
     drained_wh += min(budget.battery.best_gain(slot), 0)

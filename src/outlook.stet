@@ -115,6 +115,24 @@ pub spec fn Outlook.leaves_as_much(self, watts: [Int], first: Int, other: Int) -
   }
 }
 
+// How much more the battery has to give in a slot, with `watts` more load.
+pub spec fn Outlook.extra_drain(self, at: Int, watts: Int) -> Int {
+  slot = @slots.get(at) else return 0
+  loaded = Demand { ..slot, load_w: slot.load_w + watts }
+  max(-loaded.gain(@battery), 0) - max(-slot.gain(@battery), 0)
+}
+
+pub spec fn Outlook.is_cut(self, at: Int) -> Bool { @slots.get(at) is some(slot) and slot.is_cut }
+
+// How much more the battery has to give for a load, and how much of that load falls in cuts.
+pub spec fn Outlook.strain(self, first: Int, watts: [Int]) -> (Int, Int) {
+  offsets = range_list(0, watts.size)
+  (
+    offsets.sum(offset => @extra_drain(first + offset, watts[offset])),
+    offsets.sum(offset => if @is_cut(first + offset) { watts[offset] } else { 0 }),
+  )
+}
+
 // What stands in a new load's way in one of its slots. `loaded` is this outlook with that load.
 pub spec fn Outlook.obstacle(self, loaded: Outlook, at: Int) -> Reason? {
   if loaded.broken_limit(at) is some(limit) { return limit }

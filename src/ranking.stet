@@ -17,8 +17,8 @@ pub spec fn Appliance.is_followed_by(self, schedule: Schedule, timeline: Timelin
   }
 }
 
-// Whether nothing of it is shed or dropped that could have run on what's left, and its outcome and
-// its reasons are true.
+// Whether nothing of it is shed or dropped that could have run on what's left, its outcome and its
+// reasons are true, and a cycle has the start that it should.
 spec fn Appliance.gets_all_it_can(
   self,
   schedule: Schedule,
@@ -30,6 +30,7 @@ spec fn Appliance.gets_all_it_can(
   match self {
     :steady(load) => load.gets_all_it_can(schedule, left)
     :cycle(job) => job.gets_all_it_can(schedule, left, timeline)
+      and job.has_right_start(schedule, left, timeline)
   }
 }
 
