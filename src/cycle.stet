@@ -1,5 +1,7 @@
 // Jobs that can move but can't be interrupted, such as a wash or cooking dinner.
 
+part proofs/cycle
+
 import ./budget { Budget }
 import ./outlook { Outlook }
 import ./reason { Reason }

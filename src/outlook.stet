@@ -1,7 +1,7 @@
 // What it means for the battery to last. Only claims use this. It works from the battery's limits
 // alone, and calls none of the planner's code, so that a slip there can't change it too.
 
-part proofs/outlook
+part proofs/outlook, proofs/alike
 
 import ./battery { Battery, Conditions }
 import ./reason { Reason }

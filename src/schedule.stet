@@ -38,3 +38,8 @@ pub data Schedule {
 pub spec fn Schedule.watts_at(self, slot: Int) -> Int {
   if @slots.get(slot) is some(:on(watts)) { watts } else { 0 }
 }
+
+// Whether the appliance does the same in each slot that both have, of the first `count`.
+pub spec fn Schedule.agrees_with(self, other: Schedule, count: Int) -> Bool {
+  every at in 0..min(count, min(@slots.size, other.slots.size)) { @slots[at] == other.slots[at] }
+}

@@ -1,5 +1,7 @@
 // Loads that can be switched off and on again at any slot, such as lights or a television.
 
+part proofs/steady
+
 import ./budget { Budget }
 import ./outlook { Outlook }
 import ./reason { Reason }
@@ -20,16 +22,19 @@ pub spec fn Steady.is_followed_by(self, uses: [Use], timeline: Timeline) -> Bool
   }
 }
 
-// Whether the load is shed only where it can't run on what `left` and its own earlier slots leave,
+// Whether the load is shed just where it can't run on what `left` and its own earlier slots leave,
 // and the outcome says so.
 pub spec fn Steady.gets_all_it_can(self, schedule: Schedule, left: Outlook) -> Bool {
-  @is_shed_only_if_refused(schedule.slots, left) and sums_up(schedule.outcome, schedule.slots)
+  @is_shed_just_if_refused(schedule.slots, left) and sums_up(schedule.outcome, schedule.slots)
 }
 
-spec fn Steady.is_shed_only_if_refused(self, uses: [Use], left: Outlook) -> Bool {
+spec fn Steady.is_shed_just_if_refused(self, uses: [Use], left: Outlook) -> Bool {
   every at, use in uses {
-    if use is :shed(reason) {
-      left.plus(0, load_of(uses[..at])).refuses(at, [@watts], reason)
+    before = left.plus(0, load_of(uses[..at]))
+    match use {
+      :off => true
+      :on(_) => before.plus(at, [@watts]).lasts()
+      :shed(reason) => before.refuses(at, [@watts], reason)
     }
   }
 }
