@@ -72,11 +72,11 @@ Each appliance in turn takes the best of what's left, and is never moved again f
 ## What's proved
 
 These are claims on `plan`, in [powercut.stet](powercut.stet). For every plan that's returned:
-- It covers the whole forecast and every outage. Its end is never why a cycle is moved, dropped or run on the battery, as long as the start in question is within 366 days.
+- It covers the whole forecast and every outage. Its end is never why a cycle is moved, dropped or run on the battery, as long as the start in question is within 366 days, rounded up to a slot.
 - In every slot, the sun, the grid and the battery supply exactly the whole watt-hours of the charging and of the appliances that are on. None comes from the grid during a cut, and no more from the sun than was forecast.
 - The charge changes by just what goes in or out. It's never discharged below the reserve or charged past the capacity, and neither goes faster than its limit, averaged over a slot.
 - A cycle is either reported as dropped and never on, or is on for its full length, without a gap, starting and finishing inside its window. Each of its slots has the highest power of the stages in it, so no minute is planned short. A steady load is on or shed in just the slots where it's wanted, and is on at its full power.
-- In plans of the same length, the essential appliances get the same schedules whatever optional ones you list. So an optional load never costs an essential one a slot.
+- Whatever optional appliances you list, the essential ones do the same in every slot that both plans have and that starts less than 366 days ahead. In plans of the same length, they get the same whole schedules and outcomes.
 - Where an essential steady load is shed for lack of energy, the battery ends the slot as full as the essentials alone could leave it. Optional loads don't take even the remainder that was too small to run it.
 - `kept_wh` is the least charge from which the essentials get all that's planned for them, and those remainders. So a dropped cycle adds nothing to it. The battery never ends a slot below it.
 - A steady load is shed in a slot only if no way of charging could carry it there, beside the higher ranks and its own earlier slots. A cycle is dropped only if none could carry it beside the higher ranks, from any start inside its window and the plan. For an optional load, `kept_wh` has to be left too.

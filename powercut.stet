@@ -1,5 +1,7 @@
 // Fits a household's appliances around announced power cuts, so that the battery lasts.
 
+part src/proofs/powercut
+
 import ./src/battery { Battery, Conditions }
 import ./src/budget { Budget }
 import ./src/charging { Slot, charge_before, plan_charging }
@@ -125,8 +127,9 @@ export fn plan(request: Request) -> Plan {
   planned
 }
 
-// **Essentials first.** Whatever the optional loads are, the essential ones get the same schedules.
-// An optional cycle can lengthen the plan, so the other forecast may be padded to match.
+// **Essentials first.** Whatever the optional loads are, the essential ones do the same in the
+// slots of the first 366 days that both plans have. If the plans are as long as each other, they
+// get the same schedules and outcomes. The other forecast may be padded with dark slots.
 pub proof fn optional_loads_cost_essentials_nothing(
   request: Request,
   others: List<Appliance>,
@@ -139,10 +142,41 @@ pub proof fn optional_loads_cost_essentials_nothing(
       if first.slots.size == second.slots.size { first.essential == second.essential }
     }
   }
+
+  claim if plan(request) returns first {
+    if plan(Request { ..request, optional: others, solar_wh: padded }) returns second {
+      every rank in 0..request.essential.size {
+        first.essential[rank].agrees_with(second.essential[rank], request.furthest_slot())
+      }
+    }
+  }
+
+  other = Request { ..request, optional: others, solar_wh: padded }
+  if plan(request) returns first {
+    if plan(other) returns second {
+      essentials_are_placed(request, first)
+      essentials_are_placed(other, second)
+      (a, b) = (first.with_no_loads(request), second.with_no_loads(other))
+      prove a.is_like(b)
+      ranks_do_the_same(
+        request.essential,
+        a,
+        b,
+        first.essential,
+        second.essential,
+        request.timeline(),
+        request.furthest_slot(),
+        request.essential.size,
+      )
+    }
+  }
 }
 
-// Whether the plan holds each of the cycle's starts in the next 366 days, or else ends with one
-// that's better, since it's after every outage and nearer to the preferred start.
+// How many slots start less than 366 days ahead, which is also the number of the next one.
+spec fn Request.furthest_slot(self) -> Int { max_outage_lead_seconds.ceil_div(@slot_minutes * 60) }
+
+// Whether the plan holds each of the cycle's starts up to that slot, or else ends with one that's
+// better, since it's after every outage and nearer to the preferred start.
 spec fn Request.has_room_for(self, job: Cycle, slot_count: Int) -> Bool {
   (timeline, slot_seconds) = (@timeline(), @slot_minutes * 60)
   last = slot_count - job.load(@slot_minutes).size
@@ -151,7 +185,7 @@ spec fn Request.has_room_for(self, job: Cycle, slot_count: Int) -> Bool {
     and every outage in @outages { outage.end <= @start + last * slot_seconds }
 
   every first: Size {
-    if first * slot_seconds <= max_outage_lead_seconds and job.fits_window(first, timeline) {
+    if first <= @furthest_slot() and job.fits_window(first, timeline) {
       job.may_start(first, timeline, slot_count) or ends_with_better
     }
   }

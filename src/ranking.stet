@@ -1,5 +1,7 @@
 // Shares the battery among the appliances, in order of importance.
 
+part proofs/ranking
+
 import ./budget { Budget }
 import ./cycle { Cycle }
 import ./outlook { Outlook }

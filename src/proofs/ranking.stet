@@ -1,0 +1,89 @@
+// Why a list of appliances does the same in two plans, whatever their lengths.
+
+part of ranking
+
+import ../cycle { cycle_does_the_same }
+import ../steady { steady_does_the_same }
+
+// Whether these are the appliances' schedules, in a plan with room for their cycles' starts up to
+// the slot `furthest`, where the cuts are over.
+pub spec fn are_placed(
+  appliances: [Appliance],
+  schedules: [Schedule],
+  outlook: Outlook,
+  timeline: Timeline,
+  furthest: Int,
+) -> Bool {
+  are_followed(appliances, schedules, timeline, outlook.slots.size)
+    and get_all_they_can(appliances, schedules, outlook, timeline)
+    and outlook.has_no_cut_from(furthest)
+    and every appliance in appliances {
+      if appliance is :cycle(job) { job.has_room_in(outlook, timeline, furthest) }
+    }
+}
+
+// The first `count` ranks do the same in both, and so leave the same to the next.
+pub proof fn ranks_do_the_same(
+  appliances: [Appliance],
+  a: Outlook,
+  b: Outlook,
+  in_a: [Schedule],
+  in_b: [Schedule],
+  timeline: Timeline,
+  furthest: Int,
+  count: Int,
+) {
+  require a.is_like(b), 0 <= count <= appliances.size
+  require are_placed(appliances, in_a, a, timeline, furthest)
+  require are_placed(appliances, in_b, b, timeline, furthest)
+  decreases count
+
+  claim every rank in 0..count { in_a[rank].agrees_with(in_b[rank], furthest) }
+  claim left_by(in_a[..count], a).is_like(left_by(in_b[..count], b))
+
+  if count > 0 {
+    last = count - 1
+    ranks_do_the_same(appliances, a, b, in_a, in_b, timeline, furthest, last)
+    appliance_does_the_same(
+      appliances[last],
+      left_by(in_a[..last], a),
+      left_by(in_b[..last], b),
+      in_a[last],
+      in_b[last],
+      timeline,
+      furthest,
+    )
+  }
+
+  prove every at in 0..min(furthest, min(a.slots.size, b.slots.size)) {
+    total_watts(in_a[..count], at) == total_watts(in_b[..count], at)
+  } by {
+    prove every rank in 0..count { in_a[rank].watts_at(at) == in_b[rank].watts_at(at) }
+  }
+}
+
+proof fn appliance_does_the_same(
+  appliance: Appliance,
+  a: Outlook,
+  b: Outlook,
+  in_a: Schedule,
+  in_b: Schedule,
+  timeline: Timeline,
+  furthest: Int,
+) {
+  require a.is_like(b), a.has_no_cut_from(furthest)
+  require in_a.slots.size == a.slots.size, in_b.slots.size == b.slots.size
+  require appliance.is_followed_by(in_a, timeline), appliance.gets_all_it_can(in_a, a, timeline)
+  require appliance.is_followed_by(in_b, timeline), appliance.gets_all_it_can(in_b, b, timeline)
+  require if appliance is :cycle(job) {
+    job.has_room_in(a, timeline, furthest) and job.has_room_in(b, timeline, furthest)
+  }
+
+  claim in_a.agrees_with(in_b, furthest)
+
+  match appliance {
+    :steady(load) =>
+      steady_does_the_same(load, a, b, in_a, in_b, timeline, min(a.slots.size, b.slots.size))
+    :cycle(job) => cycle_does_the_same(job, a, b, in_a, in_b, timeline, furthest)
+  }
+}
