@@ -79,6 +79,7 @@ These are claims on `plan`, in [powercut.stet](powercut.stet). For every plan th
 - Whatever optional appliances you list, the essential ones do the same in every slot that both plans have and that starts less than 366 days ahead. In plans of the same length, they get the same whole schedules and outcomes.
 - Where an essential steady load is shed for lack of energy, the battery ends the slot as full as the essentials alone could leave it. Optional loads don't take even the remainder that was too small to run it.
 - `kept_wh` is the least charge from which the essentials get all that's planned for them, and those remainders. So a dropped cycle adds nothing to it. The battery never ends a slot below it.
+- The battery takes all the spare sun that it can. The grid charges it as fast as it can up to the headroom or the reserve, and above those only as far as the loads that are on and `kept_wh` need. So it never charges for a dropped cycle.
 - A steady load is shed in a slot only if no way of charging could carry it there, beside the higher ranks and its own earlier slots. A cycle is dropped only if none could carry it beside the higher ranks, from any start inside its window and the plan. For an optional load, `kept_wh` has to be left too.
 - Every outcome is true. `as_wanted` means that no slot was shed, or that a cycle runs from the slot boundary nearest to its preferred start. A load that couldn't run is given the first obstacle in its way.
 - Of the starts that could be carried, a cycle that runs has the one that drains the battery least, then the one with the least load in cuts, then the nearest to its preferred start, and then the earlier. But it stays at the allowed start nearest its preferred one if it could run there, and moving would leave the battery emptier.
@@ -93,7 +94,7 @@ These are claims on `plan`, in [powercut.stet](powercut.stet). For every plan th
 ## What's only tested
 
 [tests/model.tests](tests/model.tests) has a slow model that works out the whole plan by itself, with times to the second. Every field has to match on ten thousand fixed households, and on random ones. That and examples are all that check:
-- That the sun is used first, that the battery rests while the grid is on, when and how far the grid charges it beyond what the loads need, and `battery_action`.
+- That the sun is used before the grid, and `battery_action`.
 - That the plan is no longer than it should be.
 
 Generated requests test that a valid one gets a plan, and that lengthening a plan, by dark slots or an optional cycle, changes none of the essentials' earlier slots. They also test that taking a dropped essential cycle off the list changes nothing for the battery or the other appliances. [hosts/c/tests.c](hosts/c/tests.c) tests the C interface, up to 30 appliances over a year of one-minute slots, which takes about 3 seconds and 340 MB. Every start of a cycle is tried, so a day-long one that may start at any minute of that year takes about 5 seconds by itself. The demo's output tests some of the reasons' wording.

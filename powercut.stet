@@ -4,7 +4,7 @@ part src/proofs/powercut
 
 import ./src/battery { Battery, Conditions }
 import ./src/budget { Budget }
-import ./src/charging { Slot, charge_before, plan_charging }
+import ./src/charging { Slot, charge_before, is_charged_for, plan_charging }
 import ./src/cycle { Cycle }
 import ./src/outlook { Demand, Outlook, outlook_of, short_slots_keep_all }
 import ./src/ranking {
@@ -98,6 +98,11 @@ export fn plan(request: Request) -> Plan {
       at,
       slot.kept_wh,
     )
+  }
+
+  // **Charging.** The grid fills the headroom only for what's kept and for loads that are on.
+  claim every at in 0..result.slots.size {
+    is_charged_for(result.with_all_loads(request), result.slots, at)
   }
 
   // **Nothing is dropped that could have run** on what the more important loads leave, and every
@@ -210,6 +215,10 @@ spec fn Plan.with_essentials_alone(self, request: Request) -> Outlook {
 
 spec fn Plan.left_for_optional(self, request: Request) -> Outlook {
   @with_essentials_alone(request).keeping(@slots.map(slot => slot.kept_wh))
+}
+
+spec fn Plan.with_all_loads(self, request: Request) -> Outlook {
+  left_by(@optional, @left_for_optional(request))
 }
 
 // Whether a steady load is shed in the slot for lack of energy, and not for the power limit.

@@ -170,8 +170,10 @@ fn Budget.keep_level_after(edit self, slot: Size) { @slots[slot].kept_wh = @leve
 // Makes every level after the first the least that the admitted loads need.
 pub fn Budget.rewind(edit self) {
   claim @slots == old @slots
+  claim every at in 0..@slots.size { @outlook().is_least_after(at, @levels[at + 1]) }
 
   @seek(0)
+  proof levels_are_least(self)
 }
 
 // Returns the highest charge after each slot of a load that begins at the cursor.

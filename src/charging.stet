@@ -54,6 +54,25 @@ pub spec fn Slot.respects(self, battery: Battery, minutes: Minutes, before: Int)
     and @discharged_wh * 60 <= battery.max_discharge_w * minutes
 }
 
+// The charge after a slot. The battery takes what the sun spares, and the grid charges it only up
+// to the headroom, the reserve or what's `needed` later.
+spec fn right_charge(battery: Battery, demand: Demand, before: Int, needed: Int) -> Int {
+  spare_solar = max(demand.solar_wh - (demand.load_w * demand.minutes).ceil_div(60), 0)
+  target = max(battery.capacity_wh - battery.solar_headroom_wh, max(battery.reserve_wh, needed))
+  min(demand.charge_after(battery, before), max(before + spare_solar, target))
+}
+
+// Whether the slot ends with the right charge, where just the outlook's loads and what it keeps
+// decide what's needed.
+pub spec fn is_charged_for(outlook: Outlook, slots: [Slot], at: Int) -> Bool {
+  battery = outlook.battery
+  0 <= at < min(slots.size, outlook.slots.size) and any needed in 0..=battery.capacity_wh {
+    outlook.is_least_after(at, needed)
+      and slots[at].battery_wh
+        == right_charge(battery, outlook.slots[at], charge_before(battery, slots, at), needed)
+  }
+}
+
 spec fn Slot.meets(self, demand: Demand) -> Bool {
   @is_cut == demand.is_cut
     and @load_w == demand.load_w
@@ -92,6 +111,7 @@ spec fn is_timetable_for(outlook: Outlook, slots: [Slot]) -> Bool {
 pub fn plan_charging(take budget: Budget, timeline: Timeline) -> List<Slot> {
   spec battery = old budget.battery
   spec conditions = old budget.slots
+  spec outlook = (old budget).outlook()
 
   claim result.size == conditions.size
   claim every at, slot in result {
@@ -101,6 +121,8 @@ pub fn plan_charging(take budget: Budget, timeline: Timeline) -> List<Slot> {
       and slot.respects(battery, conditions[at].minutes, charge_before(battery, result, at))
   }
 
+  claim every at in 0..result.size { is_charged_for(outlook, result, at) }
+
   budget.rewind()
   var slots = List<Slot>(), charge: Int = budget.battery.charge_wh
   for next, faced in budget.slots {
@@ -108,6 +130,15 @@ pub fn plan_charging(take budget: Budget, timeline: Timeline) -> List<Slot> {
 
     // The battery always holds what the later slots need, even when it leaves headroom.
     invariant budget.levels[next] <= charge <= battery.capacity_wh
+
+    invariant every at, slot in slots {
+      slot.battery_wh == right_charge(
+        battery,
+        outlook.slots[at],
+        charge_before(battery, slots, at),
+        budget.levels[at + 1],
+      )
+    }
 
     needed = budget.levels[next + 1]
     planned = plan_slot(budget.battery, faced, timeline.start_of(next), charge, needed)
@@ -134,6 +165,7 @@ fn plan_slot(
     and result.battery_wh >= needed
   claim result.is_balanced(conditions.minutes)
   claim result.respects(battery, conditions.minutes, charge)
+  claim result.battery_wh == right_charge(battery, demand_of(conditions), charge, needed)
 
   load_wh = energy_used(conditions.load_w, conditions.minutes)
   spare_solar = max(conditions.solar_wh - load_wh, 0)
