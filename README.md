@@ -71,12 +71,13 @@ Each appliance in turn takes the best of what's left, and is never moved again f
 
 ## What's proved
 
-These are claims on `plan`, in [powercut.stet](powercut.stet). For every plan that's returned:
+These are claims on `plan` and on pairs of its results, in [powercut.stet](powercut.stet). For every plan that's returned:
 - It covers the whole forecast and every outage. Its end is never why a cycle is moved, dropped or run on the battery, as long as the start in question is within 366 days, rounded up to a slot.
 - In every slot, the sun, the grid and the battery supply exactly the whole watt-hours of the charging and of the appliances that are on. None comes from the grid during a cut, and no more from the sun than was forecast.
 - The charge changes by just what goes in or out. It's never discharged below the reserve or charged past the capacity, and neither goes faster than its limit, averaged over a slot.
 - A cycle is either reported as dropped and never on, or is on for its full length, without a gap, starting and finishing inside its window. Each of its slots has the highest power of the stages in it, so no minute is planned short. A steady load is on or shed in just the slots where it's wanted, and is on at its full power.
 - Whatever optional appliances you list, the essential ones do the same in every slot that both plans have and that starts less than 366 days ahead. In plans of the same length, they get the same whole schedules and outcomes.
+- A dropped essential cycle costs nothing. In the slots that both plans have and that start less than 366 days ahead, the battery's charge, `kept_wh` and every other appliance are just what they'd be if it weren't listed.
 - Where an essential steady load is shed for lack of energy, the battery ends the slot as full as the essentials alone could leave it. Optional loads don't take even the remainder that was too small to run it.
 - `kept_wh` is the least charge from which the essentials get all that's planned for them, and those remainders. So a dropped cycle adds nothing to it. The battery never ends a slot below it.
 - The battery takes all the spare sun that it can. The grid charges it as fast as it can up to the headroom or the reserve, and above those only as far as the loads that are on and `kept_wh` need. So it never charges for a dropped cycle.
@@ -89,6 +90,7 @@ These are claims on `plan`, in [powercut.stet](powercut.stet). For every plan th
 - They're about the plan, in whole slots and watt-hours, and not about a real battery or a wrong forecast.
 - "Could carry it" takes the higher ranks' schedules as they are, and looks only at the plan's slots. It isn't proved, or true, that no other arrangement would fit more.
 - A steady load's outcome is about the plan's slots only, so one that's only wanted later is `as_wanted`.
+- Past 366 days, a longer plan can give a cycle a start that's nearer to its preferred one.
 - They cover calls that return. It isn't proved that every valid request gets a plan.
 
 ## What's only tested
@@ -97,7 +99,7 @@ These are claims on `plan`, in [powercut.stet](powercut.stet). For every plan th
 - That the sun is used before the grid, and `battery_action`.
 - That the plan is no longer than it should be.
 
-Generated requests test that a valid one gets a plan, and that lengthening a plan, by dark slots or an optional cycle, changes none of the essentials' earlier slots. They also test that taking a dropped essential cycle off the list changes nothing for the battery or the other appliances. [hosts/c/tests.c](hosts/c/tests.c) tests the C interface, up to 30 appliances over a year of one-minute slots, which takes about 3 seconds and 340 MB. Every start of a cycle is tried, so a day-long one that may start at any minute of that year takes about 5 seconds by itself. The demo's output tests some of the reasons' wording.
+Generated requests test that a valid one gets a plan, that adding dark slots to the forecast changes nothing in the earlier ones, and that a dropped essential cycle changes no other field of a slot, such as `battery_action`. [hosts/c/tests.c](hosts/c/tests.c) tests the C interface, up to 30 appliances over a year of one-minute slots, which takes about 3 seconds and 340 MB. Every start of a cycle is tried, so a day-long one that may start at any minute of that year takes about 5 seconds by itself. The demo's output tests some of the reasons' wording.
 
 ## What's checked at run time
 

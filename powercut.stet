@@ -10,7 +10,7 @@ import ./src/outlook { Demand, Outlook, outlook_of, short_slots_keep_all }
 import ./src/ranking {
   Appliance, are_followed, get_all_they_can, left_by, place_in_order, total_watts,
 }
-import ./src/schedule { Schedule }
+import ./src/schedule { Schedule, all_agree }
 import ./src/timeline { Period, Time, Timeline }
 import ./src/units { Minutes, WattHours }
 
@@ -150,29 +150,43 @@ pub proof fn optional_loads_cost_essentials_nothing(
 
   claim if plan(request) returns first {
     if plan(Request { ..request, optional: others, solar_wh: padded }) returns second {
-      every rank in 0..request.essential.size {
-        first.essential[rank].agrees_with(second.essential[rank], request.furthest_slot())
-      }
+      all_agree(first.essential, second.essential, request.furthest_slot())
     }
   }
 
   other = Request { ..request, optional: others, solar_wh: padded }
   if plan(request) returns first {
-    if plan(other) returns second {
-      essentials_are_placed(request, first)
-      essentials_are_placed(other, second)
-      (a, b) = (first.with_no_loads(request), second.with_no_loads(other))
-      prove a.is_like(b)
-      ranks_do_the_same(
-        request.essential,
-        a,
-        b,
-        first.essential,
-        second.essential,
-        request.timeline(),
-        request.furthest_slot(),
-        request.essential.size,
-      )
+    if plan(other) returns second { essentials_agree(request, first, other, second) }
+  }
+}
+
+// **A dropped essential cycle costs nothing.** In the slots of the first 366 days that both plans
+// have, the battery and the other appliances do just what they would if it weren't listed.
+pub proof fn dropped_cycle_costs_nothing(request: Request, rank: Int, others: List<Appliance>) {
+  spec furthest = request.furthest_slot()
+  spec other = Request { ..request, essential: others }
+
+  require request.essential.get(rank) is some(:cycle(_)), others == request.essential.without(rank)
+
+  claim if plan(request) returns listed {
+    if plan(other) returns unlisted {
+      if listed.essential[rank].outcome is :dropped(_) {
+        all_agree(listed.essential.without(rank), unlisted.essential, furthest)
+          and all_agree(listed.optional, unlisted.optional, furthest)
+          and every at in 0..min(furthest, min(listed.slots.size, unlisted.slots.size)) {
+            listed.slots[at].battery_wh == unlisted.slots[at].battery_wh
+              and listed.slots[at].kept_wh == unlisted.slots[at].kept_wh
+          }
+      }
+    }
+  }
+
+  if plan(request) returns listed {
+    if plan(other) returns unlisted {
+      if listed.essential[rank].outcome is :dropped(_) {
+        essentials_agree_without(request, listed, other, unlisted, rank)
+        rest_agrees(request, listed, other, unlisted)
+      }
     }
   }
 }

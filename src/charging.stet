@@ -1,5 +1,7 @@
 // Once the loads are settled, decides where each slot's energy comes from and when to charge.
 
+part proofs/charging
+
 import ./battery { Battery, Conditions }
 import ./budget { Budget }
 import ./outlook { Demand, Outlook, demand_of, lasts_in_two_parts }

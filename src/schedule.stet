@@ -43,3 +43,7 @@ pub spec fn Schedule.watts_at(self, slot: Int) -> Int {
 pub spec fn Schedule.agrees_with(self, other: Schedule, count: Int) -> Bool {
   every at in 0..min(count, min(@slots.size, other.slots.size)) { @slots[at] == other.slots[at] }
 }
+
+pub spec fn all_agree(a: [Schedule], b: [Schedule], count: Int) -> Bool {
+  a.size == b.size and every rank, schedule in a { schedule.agrees_with(b[rank], count) }
+}

@@ -34,7 +34,7 @@ spec fn Steady.is_shed_just_if_refused(self, uses: [Use], left: Outlook) -> Bool
     match use {
       :off => true
       :on(_) => before.plus(at, [@watts]).lasts()
-      :shed(reason) => before.refuses(at, [@watts], reason)
+      :shed(reason) => left.is_cut(at) and before.refuses(at, [@watts], reason)
     }
   }
 }

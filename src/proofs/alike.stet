@@ -150,3 +150,48 @@ pub proof fn grid_is_easiest(outlook: Outlook, watts: [Int], first: Int, other: 
   lasts_without(outlook, other, watts, 0, charge, charge)
   alike_last_alike(outlook, outlook.plus(first, watts), 0, charge)
 }
+
+// Nothing is needed after the other outlook's end.
+pub proof fn alike_need_alike(a: Outlook, b: Outlook, at: Int, in_a: Int, in_b: Int) {
+  require a.is_like(b), 0 <= at < a.slots.size, a.is_least_after(at, in_a)
+  require if at < b.slots.size { b.is_least_after(at, in_b) } else { in_b == 0 }
+
+  claim in_a == in_b
+
+  alike_last_alike(a, b, at + 1, in_a)
+  alike_last_alike(a, b, at + 1, in_b)
+  prove a.is_enough_after(at, in_a)
+  if at < b.slots.size {
+    prove b.is_enough_after(at, in_b)
+    prove b.is_enough_after(at, in_a)
+  }
+
+  prove a.is_enough_after(at, in_b)
+}
+
+pub proof fn alike_keep_all_alike(a: Outlook, b: Outlook, in_a: [Bool], in_b: [Bool]) {
+  require a.is_like(b), in_a.size == a.slots.size, in_b.size == b.slots.size
+  require every at in 0..max(in_a.size, in_b.size) {
+    (in_a.get(at) else false) == (in_b.get(at) else false)
+  }
+
+  require every at, short in in_a {
+    if short { a.fullest(at + 1) >= 0 }
+  }
+
+  claim a.keeping_all_in(in_a).is_like(b.keeping_all_in(in_b))
+
+  prove every at in 0..min(a.slots.size, b.slots.size) {
+    a.fullest(at + 1) == b.fullest(at + 1)
+  } by {
+    alike_are_as_full(a, b, at + 1)
+  }
+}
+
+pub proof fn alike_keep_alike(a: Outlook, b: Outlook, in_a: [Int], in_b: [Int]) {
+  require a.is_like(b), in_a.size == a.slots.size, in_b.size == b.slots.size
+  require every at, kept_wh in in_a { 0 <= kept_wh == (in_b.get(at) else 0) }
+  require every at, kept_wh in in_b { 0 <= kept_wh == (in_a.get(at) else 0) }
+
+  claim a.keeping(in_a).is_like(b.keeping(in_b))
+}

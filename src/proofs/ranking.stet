@@ -40,6 +40,9 @@ pub proof fn ranks_do_the_same(
 
   claim every rank in 0..count { in_a[rank].agrees_with(in_b[rank], furthest) }
   claim left_by(in_a[..count], a).is_like(left_by(in_b[..count], b))
+  claim every at in 0..min(furthest, min(a.slots.size, b.slots.size)) {
+    total_watts(in_a[..count], at) == total_watts(in_b[..count], at)
+  }
 
   if count > 0 {
     last = count - 1
@@ -86,4 +89,68 @@ proof fn appliance_does_the_same(
       steady_does_the_same(load, a, b, in_a, in_b, timeline, min(a.slots.size, b.slots.size))
     :cycle(job) => cycle_does_the_same(job, a, b, in_a, in_b, timeline, furthest)
   }
+}
+
+// A schedule that's never on can be taken out, and the others are still right.
+pub proof fn placed_without(
+  appliances: [Appliance],
+  schedules: [Schedule],
+  outlook: Outlook,
+  timeline: Timeline,
+  furthest: Int,
+  dropped: Int,
+) {
+  spec others = schedules.without(dropped)
+
+  require are_placed(appliances, schedules, outlook, timeline, furthest),
+    0 <= dropped < appliances.size
+  require every use in schedules[dropped].slots { use is not :on(_) }
+
+  claim are_placed(appliances.without(dropped), others, outlook, timeline, furthest)
+  claim left_by(others, outlook) == left_by(schedules, outlook)
+
+  prove every rank in 0..=others.size {
+    left_by(others[..rank], outlook)
+      == left_by(schedules[..if rank < dropped { rank } else { rank + 1 }], outlook)
+  } by {
+    if rank < dropped {
+      prove others[..rank] == schedules[..rank]
+    } else {
+      prove others[..rank] == schedules[..rank + 1].without(dropped)
+      prove every at in 0..outlook.slots.size {
+        total_watts(others[..rank], at) == total_watts(schedules[..rank + 1], at)
+      } by {
+        prove schedules[dropped].watts_at(at) == 0
+      }
+    }
+  }
+
+  prove others[..others.size] == others and schedules[..others.size + 1] == schedules
+  prove left_by(others, outlook) == left_by(schedules, outlook)
+  prove every rank, schedule in others {
+    appliances.without(dropped)[rank]
+      .gets_all_it_can(schedule, left_by(others[..rank], outlook), timeline)
+  } by {
+    cases rank < dropped
+  }
+}
+
+pub proof fn steady_is_shed_only_in_cuts(
+  appliances: [Appliance],
+  schedules: [Schedule],
+  outlook: Outlook,
+  timeline: Timeline,
+  rank: Int,
+  at: Int,
+) {
+  require get_all_they_can(appliances, schedules, outlook, timeline), 0 <= rank < schedules.size
+  require appliances[rank] is :steady(_), schedules[rank].slots.get(at) is some(:shed(_))
+
+  claim outlook.is_cut(at)
+
+  prove appliances[rank].gets_all_it_can(
+    schedules[rank],
+    left_by(schedules[..rank], outlook),
+    timeline,
+  )
 }
