@@ -156,9 +156,9 @@ pub fn Budget.keep_for_essentials(edit self, is_short: [Bool]) {
 
   @rewind()
   prove @outlook() == outlook.keeping_all_in(is_short)
-  proof levels_are_least(self)
   spec levels = @levels
   for at in 0..@slots.size {
+    // Keeping a level that's already needed changes none of them.
     invariant @levels == levels and every done in 0..at { @slots[done].kept_wh == levels[done + 1] }
 
     @keep_level_after(at)

@@ -133,13 +133,10 @@ pub fn plan_charging(take budget: Budget, timeline: Timeline) -> List<Slot> {
     // The battery always holds what the later slots need, even when it leaves headroom.
     invariant budget.levels[next] <= charge <= battery.capacity_wh
 
+    // Each slot so far was charged for the next level, which is the least that's enough.
     invariant every at, slot in slots {
-      slot.battery_wh == right_charge(
-        battery,
-        outlook.slots[at],
-        charge_before(battery, slots, at),
-        budget.levels[at + 1],
-      )
+      before = charge_before(battery, slots, at)
+      slot.battery_wh == right_charge(battery, outlook.slots[at], before, budget.levels[at + 1])
     }
 
     needed = budget.levels[next + 1]

@@ -34,8 +34,6 @@ pub proof fn alike_are_as_full(a: Outlook, b: Outlook, count: Int) {
   require a.is_like(b), 0 <= count <= min(a.slots.size, b.slots.size)
 
   claim a.fullest(count) == b.fullest(count)
-
-  same_start(a, b, count)
 }
 
 pub proof fn alike_last_alike(a: Outlook, b: Outlook, at: Int, charge: Int) {
@@ -56,7 +54,6 @@ pub proof fn alike_carry_alike(a: Outlook, b: Outlook, first: Int, watts: [Int])
 
   claim a.plus(first, watts).lasts() == b.plus(first, watts).lasts()
 
-  alike_with_load(a, b, first, watts)
   alike_last_alike(a.plus(first, watts), b.plus(first, watts), 0, a.battery.charge_wh)
 }
 
@@ -74,13 +71,10 @@ pub proof fn alike_refuse_alike(
   claim x == y
 
   (loaded_a, loaded_b) = (a.plus(first, watts), b.plus(first, watts))
-  alike_with_load(a, b, first, watts)
   prove every at in first..first + watts.size {
     a.obstacle(loaded_a, at) == b.obstacle(loaded_b, at)
   } by {
     alike_are_as_full(loaded_a, loaded_b, at)
-    alike_are_as_full(loaded_a, loaded_b, at + 1)
-    prove loaded_a.broken_limit(at) == loaded_b.broken_limit(at)
     if loaded_a.broken_limit(at) is none {
       alike_last_alike(a, b, at + 1, loaded_a.fullest(at + 1))
     }
@@ -107,9 +101,7 @@ pub proof fn alike_leave_alike(a: Outlook, b: Outlook, watts: [Int], first: Int,
   claim a.leaves_as_much(watts, first, other) == b.leaves_as_much(watts, first, other)
 
   alike_with_load(a, b, first, watts)
-  alike_with_load(a, b, other, watts)
   alike_are_as_full(a.plus(first, watts), b.plus(first, watts), both_over)
-  alike_are_as_full(a.plus(other, watts), b.plus(other, watts), both_over)
   lead_is_kept(a, watts, first, other)
   lead_is_kept(b, watts, first, other)
 }
@@ -122,12 +114,6 @@ proof fn lead_is_kept(outlook: Outlook, watts: [Int], first: Int, other: Int) {
   require 0 <= both_over <= outlook.slots.size
 
   claim outlook.leaves_as_much(watts, first, other) == is_ahead
-
-  if is_ahead {
-    prove every count in both_over..=outlook.slots.size {
-      outlook.plus(first, watts).fullest(count) >= outlook.plus(other, watts).fullest(count)
-    }
-  }
 }
 
 // No start is easier on the battery than one after the last cut.
@@ -144,7 +130,6 @@ pub proof fn grid_is_easiest(outlook: Outlook, watts: [Int], first: Int, other: 
   }
 
   prove every offset in 0..watts.size { outlook.extra_drain(other + offset, watts[offset]) >= 0 }
-  prove outlook.strain(first, watts) == (0, 0)
 
   charge = outlook.battery.charge_wh
   lasts_without(outlook, other, watts, 0, charge, charge)
@@ -160,13 +145,6 @@ pub proof fn alike_need_alike(a: Outlook, b: Outlook, at: Int, in_a: Int, in_b: 
 
   alike_last_alike(a, b, at + 1, in_a)
   alike_last_alike(a, b, at + 1, in_b)
-  prove a.is_enough_after(at, in_a)
-  if at < b.slots.size {
-    prove b.is_enough_after(at, in_b)
-    prove b.is_enough_after(at, in_a)
-  }
-
-  prove a.is_enough_after(at, in_b)
 }
 
 pub proof fn alike_keep_all_alike(a: Outlook, b: Outlook, in_a: [Bool], in_b: [Bool]) {
@@ -181,11 +159,7 @@ pub proof fn alike_keep_all_alike(a: Outlook, b: Outlook, in_a: [Bool], in_b: [B
 
   claim a.keeping_all_in(in_a).is_like(b.keeping_all_in(in_b))
 
-  prove every at in 0..min(a.slots.size, b.slots.size) {
-    a.fullest(at + 1) == b.fullest(at + 1)
-  } by {
-    alike_are_as_full(a, b, at + 1)
-  }
+  prove every at in 0..min(a.slots.size, b.slots.size) { a.fullest(at + 1) == b.fullest(at + 1) }
 }
 
 pub proof fn alike_keep_alike(a: Outlook, b: Outlook, in_a: [Int], in_b: [Int]) {

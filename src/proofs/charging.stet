@@ -17,7 +17,6 @@ pub proof fn charges_are_the_same(a: Outlook, b: Outlook, in_a: [Slot], in_b: [S
   if count > 0 {
     last = count - 1
     charges_are_the_same(a, b, in_a, in_b, last)
-    prove is_charged_for(a, in_a, last) and is_charged_for(b, in_b, last)
     prove every x in 0..=a.battery.capacity_wh {
       every y in 0..=a.battery.capacity_wh {
         if a.is_least_after(last, x) and b.is_least_after(last, y) { x == y }
@@ -25,7 +24,5 @@ pub proof fn charges_are_the_same(a: Outlook, b: Outlook, in_a: [Slot], in_b: [S
     } by {
       alike_need_alike(a, b, last, x, y)
     }
-
-    prove in_a[last].battery_wh == in_b[last].battery_wh
   }
 }

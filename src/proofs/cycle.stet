@@ -43,6 +43,7 @@ pub proof fn cycle_does_the_same(
   }
 }
 
+// All that's claimed of a cycle's schedule, in a plan that has room for it.
 spec fn Cycle.is_placed(
   self,
   schedule: Schedule,
@@ -57,6 +58,8 @@ spec fn Cycle.is_placed(
     and @has_right_start(schedule, left, timeline)
 }
 
+// Where the cycle is on or shed in one plan, it's the same in the other. Both have the same usual
+// start, and the same best one or none.
 proof fn use_is_shared(
   job: Cycle,
   a: Outlook,
@@ -114,6 +117,8 @@ proof fn use_is_shared(
       stays = a.plus(usual, load).lasts() and not a.leaves_as_much(load, best, usual)
       first = if stays { usual } else { best }
       prove job.runs_whole(in_a, timeline, first)
+
+      // A usual start after the cuts would be the best too, and `at` would be before it.
       if usual >= furthest { grid_is_easiest(a, load, usual, best) }
       prove usual < furthest
       nearest_is_shared(job, a, b, timeline, furthest, usual)
@@ -156,7 +161,6 @@ proof fn nearest_is_unique(job: Cycle, timeline: Timeline, count: Int, first: In
   claim first == other
 
   nearest_has_no_nearer_neighbor(job, timeline, count, first)
-  nearest_has_no_nearer_neighbor(job, timeline, count, other)
 }
 
 proof fn nearest_is_shared(
@@ -173,7 +177,6 @@ proof fn nearest_is_shared(
   claim job.is_nearest_start(usual, timeline, b.slots.size)
 
   nearest_has_no_nearer_neighbor(job, timeline, a.slots.size, usual)
-  nearest_has_no_nearer_neighbor(job, timeline, b.slots.size, usual)
 }
 
 // A start that the other plan lacks would lose to that plan's last, which is after the cuts.
@@ -199,8 +202,6 @@ proof fn best_is_shared(
   if best > last {
     prove job.may_start(last, timeline, a.slots.size)
     prove job.may_start(last + 1, timeline, a.slots.size)
-    prove b.has_no_cut_from(last)
-    prove a.has_no_cut_from(last)
     grid_is_easiest(a, load, last, best)
     prove start_cost(a, load, last, usual) < start_cost(a, load, best, usual)
   }

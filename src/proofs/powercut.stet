@@ -98,6 +98,7 @@ proof fn essentials_leave_as_much(request: Request, planned: Plan, count: Int) {
   }
 }
 
+// A dropped cycle draws nothing and is left no remainder, so the other essentials don't notice it.
 proof fn essentials_agree_without(
   request: Request,
   listed: Plan,
@@ -121,7 +122,6 @@ proof fn essentials_agree_without(
     total_watts(listed.essential, at) == total_watts(unlisted.essential, at)
   } by {
     prove listed.essential[dropped].watts_at(at) == 0
-    prove total_watts(listed.essential, at) == total_watts(listed.essential.without(dropped), at)
   }
 
   claim listed.with_essentials_alone(request).is_like(unlisted.with_essentials_alone(other))
@@ -149,8 +149,6 @@ proof fn essentials_agree_without(
   prove others[..others.size] == others and unlisted.essential[..others.size] == unlisted.essential
   prove every at: Int {
     goes_short(request.essential, listed.essential, at) == goes_short(other.essential, others, at)
-  } by {
-    shortage_without(request.essential, listed.essential, dropped, at)
   }
 
   prove every at: Int {
@@ -161,21 +159,6 @@ proof fn essentials_agree_without(
       prove every rank in 0..others.size {
         others[rank].slots.get(at) == unlisted.essential[rank].slots.get(at)
       }
-    }
-  }
-}
-
-proof fn shortage_without(appliances: [Appliance], schedules: [Schedule], dropped: Int, at: Int) {
-  require 0 <= dropped < appliances.size == schedules.size, appliances[dropped] is :cycle(_)
-
-  claim goes_short(appliances, schedules, at)
-    == goes_short(appliances.without(dropped), schedules.without(dropped), at)
-
-  prove every rank in 0..schedules.size {
-    if rank != dropped {
-      moved = if rank < dropped { rank } else { rank - 1 }
-      schedules.without(dropped)[moved] == schedules[rank]
-        and appliances.without(dropped)[moved] == appliances[rank]
     }
   }
 }

@@ -60,8 +60,6 @@ pub proof fn ranks_do_the_same(
 
   prove every at in 0..min(furthest, min(a.slots.size, b.slots.size)) {
     total_watts(in_a[..count], at) == total_watts(in_b[..count], at)
-  } by {
-    prove every rank in 0..count { in_a[rank].watts_at(at) == in_b[rank].watts_at(at) }
   }
 }
 
@@ -113,9 +111,7 @@ pub proof fn placed_without(
     left_by(others[..rank], outlook)
       == left_by(schedules[..if rank < dropped { rank } else { rank + 1 }], outlook)
   } by {
-    if rank < dropped {
-      prove others[..rank] == schedules[..rank]
-    } else {
+    if rank >= dropped {
       prove others[..rank] == schedules[..rank + 1].without(dropped)
       prove every at in 0..outlook.slots.size {
         total_watts(others[..rank], at) == total_watts(schedules[..rank + 1], at)
@@ -126,13 +122,6 @@ pub proof fn placed_without(
   }
 
   prove others[..others.size] == others and schedules[..others.size + 1] == schedules
-  prove left_by(others, outlook) == left_by(schedules, outlook)
-  prove every rank, schedule in others {
-    appliances.without(dropped)[rank]
-      .gets_all_it_can(schedule, left_by(others[..rank], outlook), timeline)
-  } by {
-    cases rank < dropped
-  }
 }
 
 pub proof fn steady_is_shed_only_in_cuts(
@@ -147,10 +136,4 @@ pub proof fn steady_is_shed_only_in_cuts(
   require appliances[rank] is :steady(_), schedules[rank].slots.get(at) is some(:shed(_))
 
   claim outlook.is_cut(at)
-
-  prove appliances[rank].gets_all_it_can(
-    schedules[rank],
-    left_by(schedules[..rank], outlook),
-    timeline,
-  )
 }

@@ -2,7 +2,7 @@
 
 part of steady
 
-import ../outlook { alike_carry_alike, alike_refuse_alike, alike_with_load }
+import ../outlook { alike_carry_alike, alike_refuse_alike }
 
 pub proof fn steady_does_the_same(
   load: Steady,
@@ -25,14 +25,10 @@ pub proof fn steady_does_the_same(
     at = count - 1
     steady_does_the_same(load, a, b, in_a, in_b, timeline, at)
     earlier = load_of(in_a.slots[..at])
-    prove earlier == load_of(in_b.slots[..at])
     (left_a, left_b) = (a.plus(0, earlier), b.plus(0, earlier))
-    alike_with_load(a, b, 0, earlier)
     alike_carry_alike(left_a, left_b, at, [load.watts])
     if in_a.slots[at] is :shed(x) and in_b.slots[at] is :shed(y) {
       alike_refuse_alike(left_a, left_b, at, [load.watts], x, y)
     }
-
-    prove in_a.slots[at] == in_b.slots[at]
   }
 }
