@@ -102,6 +102,8 @@ pub proof fn alike_leave_alike(a: Outlook, b: Outlook, watts: [Int], first: Int,
 
   alike_with_load(a, b, first, watts)
   alike_are_as_full(a.plus(first, watts), b.plus(first, watts), both_over)
+
+  // In each outlook, the start that's ahead once both are over stays ahead.
   lead_is_kept(a, watts, first, other)
   lead_is_kept(b, watts, first, other)
 }

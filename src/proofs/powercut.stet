@@ -155,7 +155,6 @@ proof fn essentials_agree_without(
     goes_short(other.essential, others, at) == goes_short(other.essential, unlisted.essential, at)
   } by {
     if a.is_cut(at) or b.is_cut(at) {
-      prove 0 <= at < min(furthest, min(a.slots.size, b.slots.size))
       prove every rank in 0..others.size {
         others[rank].slots.get(at) == unlisted.essential[rank].slots.get(at)
       }

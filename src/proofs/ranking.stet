@@ -120,8 +120,6 @@ pub proof fn placed_without(
       }
     }
   }
-
-  prove others[..others.size] == others and schedules[..others.size + 1] == schedules
 }
 
 pub proof fn steady_is_shed_only_in_cuts(
