@@ -12,7 +12,7 @@
 ## Other rules
 - A slot that an outage touches, even for a second, is planned without the grid. A steady load is planned for the whole of each slot that it's wanted in.
 - A slot's total load rounds up to a whole watt-hour, and the battery's limits round down. That costs up to a watt-hour a slot, which is nearly 60 W in one-minute slots. So a load somewhat under the power limit can be refused.
-- The plan goes on past the forecast, with no sun, until the last outage is over. It also goes on until each cycle could finish from its preferred start and from a start after the last outage, as far as its window allows. So adding dark slots to the forecast changes no cycle's start.
+- The plan goes on past the forecast, with no sun, until the last outage is over. It also goes on until each cycle could finish from its preferred start and from a start after the last outage, as far as its window allows. So adding dark slots to the forecast changes no cycle's start in the first 366 days.
 - The plan doesn't go on for a start that's more than 366 days ahead, rounded up to a slot. A cycle that has no earlier one is dropped as `outside_window`, unless the forecast reaches it.
 - The plan doesn't go on for a steady load, whose outcome is about the plan's slots only. Energy is kept only for the times at which essentials are listed as wanted.
 - A request is refused if an outage ends more than 366 days after the start, a slot or a stage isn't from 1 to 1,440 minutes, a cycle has no stages, a period ends before it starts, or a power or an energy isn't from 0 to a billion.

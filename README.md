@@ -80,10 +80,10 @@ These are claims on `plan` and on pairs of its results, in [powercut.stet](power
 - A dropped essential cycle costs nothing. In the slots that both plans have and that start less than 366 days ahead, the battery's charge, `kept_wh` and every other appliance are just what they'd be if it weren't listed.
 - Where an essential steady load is shed for lack of energy, the battery ends the slot as full as the essentials alone could leave it. Optional loads don't take even the remainder that was too small to run it.
 - `kept_wh` is the least charge from which the essentials get all that's planned for them, and those remainders. So a dropped cycle adds nothing to it. The battery never ends a slot below it.
-- The battery takes all the spare sun that it can. The grid charges it as fast as it can up to the headroom or the reserve, and above those only as far as the loads that are on and `kept_wh` need. So it never charges for a dropped cycle.
+- Within its limits, the charge rises by all the sun that the loads leave. While the grid is on, it also rises as fast as it can up to the headroom or the reserve, and above those only as far as the loads that are on and `kept_wh` need. So the grid never charges for a dropped cycle.
 - A steady load is shed in a slot only if no way of charging could carry it there, beside the higher ranks and its own earlier slots. A cycle is dropped only if none could carry it beside the higher ranks, from any start inside its window and the plan. For an optional load, `kept_wh` has to be left too.
 - Every outcome is true. `as_wanted` means that no slot was shed, or that a cycle runs from the slot boundary nearest to its preferred start. A load that couldn't run is given the first obstacle in its way.
-- Of the starts that could be carried, a cycle that runs has the one that drains the battery least, then the one with the least load in cuts, then the nearest to its preferred start, and then the earlier. But it stays at the allowed start nearest its preferred one if it could run there, and moving would leave the battery emptier.
+- Of the starts that could be carried, a cycle that runs has the one that drains the battery least, then the one with the least load in cuts, then the fewest slots from its preferred start, and then the earlier. But it stays at the allowed start nearest its preferred one if it could run there, and moving would leave the battery emptier.
 - A cycle is moved for `spares_battery` only if it could have run when it was preferred. Once both times are over, the battery can hold at least as much as if it had stayed.
 
 ### Where the proofs stop
