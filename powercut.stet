@@ -14,8 +14,8 @@ import ./src/schedule { Schedule, all_agree }
 import ./src/timeline { Period, Time, Timeline }
 import ./src/units { Minutes, WattHours }
 
-// No outage may end later than this after the start, and the plan doesn't go on for a cycle to
-// start any later. One mistyped year could otherwise fill the memory.
+// No outage or quota's window may end later than this after the start, and the plan doesn't go on
+// for a cycle to start any later. One mistyped year could otherwise fill the memory.
 export const max_outage_lead_seconds = 366 * 24 * 60 * 60
 
 pub data Request {
@@ -23,7 +23,7 @@ pub data Request {
   start: Time,
   slot_minutes: Minutes,
   // The expected solar output in each slot. The plan has at least this many slots, and goes on with
-  // no sun until the last outage is over, and as far as any cycle needs.
+  // no sun until the last outage is over, and as far as any cycle or quota needs.
   solar_wh: List<WattHours>,
   // In any order. A slot that an outage touches is planned without the grid.
   outages: List<Period>,
@@ -31,7 +31,14 @@ pub data Request {
   // Both lists have the most important appliance first.
   essential: List<Appliance>,
   optional: List<Appliance>,
-} where outages.all(outage => outage.end - start <= max_outage_lead_seconds)
+}
+  where outages.all(outage => outage.end - start <= max_outage_lead_seconds),
+    quotas_end_by(essential, start + max_outage_lead_seconds),
+    quotas_end_by(optional, start + max_outage_lead_seconds)
+
+fn quotas_end_by(appliances: [Appliance], time: Int) -> Bool {
+  not appliances.any(appliance => appliance is :quota(load) and load.window.end > time)
+}
 
 pub data Plan {
   slots: List<Slot>,
@@ -274,7 +281,8 @@ fn place_essentials(
   (schedules, budget)
 }
 
-// A steady load can use a remainder for part of a slot, but a cycle runs whole or not at all.
+// A steady load can use a remainder for part of a slot, but a cycle runs whole or not at all, and
+// none is kept for a quota.
 fn wants_remainder(appliances: [Appliance], schedules: [Schedule], at: Size) -> Bool {
   claim result == goes_short(appliances, schedules, at)
 
@@ -305,7 +313,11 @@ fn Request.slot_count(self) -> Size {
       if earlier is :cycle(job) { @has_room_for(job, count) }
     }
 
-    if appliance is :cycle(job) { count = max(count, @slots_needed(job, after_cuts)) }
+    match appliance {
+      :steady(_) => {}
+      :cycle(job) => count = max(count, @slots_needed(job, after_cuts))
+      :quota(load) => count = max(count, load.slot_range(@timeline()).1)
+    }
   }
 
   count

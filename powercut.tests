@@ -257,7 +257,7 @@ test "a wash does move within a cut to sun that the battery has no room for" {
   expect result.charges() == [1200, 1200, 1200]
 }
 
-test "any valid request gets a plan, in which no steady load is shed while the grid is on" (
+test "any valid request gets a plan, in which only a cycle is shed while the grid is on" (
   request: Request,
 ) {
   // A long search can draw a day-long cycle with a year of starts, which is slow unoptimized.

@@ -5,17 +5,19 @@ part proofs/ranking
 import ./budget { Budget }
 import ./cycle { Cycle }
 import ./outlook { Outlook }
+import ./quota { Quota }
 import ./schedule { Schedule }
 import ./steady { Steady }
 import ./timeline { Timeline }
 
-pub type Appliance = steady(Steady) | cycle(Cycle)
+pub type Appliance = steady(Steady) | cycle(Cycle) | quota(Quota)
 
 // Whether the schedule runs the appliance only in the way that was asked for.
 pub spec fn Appliance.is_followed_by(self, schedule: Schedule, timeline: Timeline) -> Bool {
   match self {
     :steady(load) => load.is_followed_by(schedule.slots, timeline)
     :cycle(job) => job.is_followed_by(schedule, timeline)
+    :quota(load) => load.is_followed_by(schedule.slots, timeline)
   }
 }
 
@@ -33,6 +35,7 @@ spec fn Appliance.gets_all_it_can(
     :steady(load) => load.gets_all_it_can(schedule, left)
     :cycle(job) => job.gets_all_it_can(schedule, left, timeline)
       and job.has_right_start(schedule, left, timeline)
+    :quota(_) => true
   }
 }
 
@@ -48,6 +51,7 @@ fn Appliance.place(self, edit budget: Budget, timeline: Timeline) -> Schedule {
   match self {
     :steady(load) => load.place(edit budget, timeline)
     :cycle(job) => job.place(edit budget, timeline)
+    :quota(load) => load.place(edit budget, timeline)
   }
 }
 

@@ -1,10 +1,12 @@
 // Why a load doesn't run when it was wanted. If several apply in a slot, the first is given.
 pub type Reason =
-  // The cycle wouldn't start and finish inside both its window and the plan.
+  // The cycle wouldn't start and finish inside both its window and the plan, or the quota's window
+  // holds too few whole slots.
   | outside_window
   // With the loads that outrank it, it would drain the battery faster than `max_discharge_w`.
   | over_power_limit
-  // It would take the battery below its reserve.
+  // It would take the battery below its reserve, or leave too little for the quota's own later
+  // slots.
   | battery_too_low
   // It would use energy that an essential load needs.
   | kept_for_essentials

@@ -25,7 +25,8 @@ pub type Outcome =
   | as_wanted
   // A cycle runs whole, but not from its preferred start.
   | moved(Reason)
-  // A steady load is shed for some of its time. The reason is that of the first such slot.
+  // A steady load or a quota gets only some of its time. The reason is that of the first slot
+  // that's shed, or `outside_window` for a quota that has none.
   | shortened(Reason)
   | dropped(Reason)
 

@@ -6,6 +6,7 @@ import /powercut { Plan, Request, plan }
 import /src/battery { Battery }
 import /src/charging { BatteryAction, Slot }
 import /src/cycle { Cycle, Stage }
+import /src/quota { Quota }
 import /src/ranking { Appliance }
 import /src/reason { Reason }
 import /src/schedule { Outcome, Schedule, Use }
@@ -27,7 +28,8 @@ fn Model.new(request: Request) -> Model {
 }
 
 // Adds slots until the forecast and the outages are over. Then it goes through each cycle's starts,
-// until one is after the outages and no later one could be nearer to the preferred start.
+// until one is after the outages and no later one could be nearer to the preferred start, and
+// through all of each quota's slots.
 fn plan_size(request: Request) -> Int {
   slot_seconds = request.slot_minutes * 60
   var cuts_over: Int = request.start
@@ -35,6 +37,12 @@ fn plan_size(request: Request) -> Int {
 
   var needed_until = cuts_over
   for appliance in request.essential + request.optional {
+    if appliance is :quota(quota) {
+      for start in request.start..=quota.window.end - slot_seconds by slot_seconds {
+        if start >= quota.window.start { needed_until = max(needed_until, start + slot_seconds) }
+      }
+    }
+
     :cycle(cycle) = appliance else continue
     seconds = cycle.stages.sum(stage => stage.minutes * 60)
     for start in request.start..=cycle.window.end - seconds by slot_seconds {
@@ -175,11 +183,61 @@ fn Model.place_steady(edit self, load: Steady, edit uses: [Use]) -> Outcome {
   if objections.size == wanted { :dropped(reason) } else { :shortened(reason) }
 }
 
+fn Model.free_sun(self, quota: Quota, slot: Int) -> Int {
+  min(max(-@deficit(slot, @watts[slot]), 0), @energy(quota.watts))
+}
+
+// Goes through the plan once for each amount of free sun, with the grid and then without.
+fn Model.order_for(self, quota: Quota) -> List<Int> {
+  allowed = List.filled_by(@watts.size, slot => Int(slot)).filter(slot => {
+    quota.window.start <= @start_of(slot) and @start_of(slot + 1) <= quota.window.end
+  })
+
+  var order = List<Int>()
+  for is_cut in [false, true] {
+    alike = allowed.filter(slot => @is_in(slot, @request.outages) == is_cut)
+    for sun in reverse 0..@energy(quota.watts) + 1 {
+      order.append(alike.filter(slot => @free_sun(quota, slot) == sun))
+    }
+  }
+
+  order
+}
+
+fn Model.place_quota(edit self, quota: Quota, edit uses: [Use]) -> Outcome {
+  higher_ranks = copy @watts
+  var owed: Int = quota.minutes, refused = List<Int>()
+  for slot in @order_for(quota) {
+    if owed <= 0 { break }
+    if @objection(slot, [quota.watts]) is not none {
+      refused.push(slot)
+    } else {
+      uses[slot] = :on(quota.watts)
+      @watts[slot] += quota.watts
+      owed -= @request.slot_minutes
+    }
+  }
+
+  if owed <= 0 { return :as_wanted }
+
+  var reasons = List<Reason>()
+  for slot in refused.first_items(owed.ceil_div(@request.slot_minutes)).sorted() {
+    so_far = Model { ..self, watts: @watts[..slot] + higher_ranks[slot..] }
+    reason = so_far.objection(slot, [quota.watts]) else :battery_too_low
+    uses[slot] = :shed(reason)
+    reasons.push(reason)
+  }
+
+  reason = reasons.first() else :outside_window
+  if owed == quota.minutes { :dropped(reason) } else { :shortened(reason) }
+}
+
 fn Model.place(edit self, appliance: Appliance) -> Schedule {
   var uses = List.filled(@watts.size, Use.off)
   outcome = match appliance {
     :cycle(cycle) => @place_cycle(cycle, edit uses)
     :steady(load) => @place_steady(load, edit uses)
+    :quota(quota) => @place_quota(quota, edit uses)
   }
 
   Schedule { outcome, slots: uses }
@@ -189,7 +247,7 @@ fn Model.finish_essentials(edit self, placed: [Schedule]) {
   @essential_watts = @watts
   (charges, _) = @replay(@watts)
   for rank, schedule in placed {
-    if @request.essential[rank] is :cycle(_) { continue }
+    if @request.essential[rank] is not :steady(_) { continue }
     for slot, use in schedule.slots {
       if use is :shed(reason) and reason != :over_power_limit { @floors[slot] = charges[slot] }
     }
@@ -324,6 +382,26 @@ fn random_request(seed: u64) -> Request {
   }
 }
 
+// The same household, with up to four quotas at any ranks.
+fn random_request_with_quotas(seed: u64) -> Request {
+  request = random_request(seed)
+  var rng = random.new(~seed), essential = request.essential, optional = request.optional
+  for _ in 0..1 + rng.below(4) {
+    slot_minutes = request.slot_minutes
+    start = request.start - 3 * slot_minutes * 60 + random_seconds(edit rng, slot_minutes, 9)
+    quota = Quota {
+      watts: rng.below(60),
+      minutes: random_seconds(edit rng, slot_minutes, 8) / 60,
+      window: Period { start, end: start + random_seconds(edit rng, slot_minutes, 14) },
+    }
+
+    edit appliances = if rng.below(2) == 0 { essential } else { optional }
+    appliances.insert(rng.below(appliances.size + 1), :quota(quota))
+  }
+
+  Request { ..request, essential, optional }
+}
+
 // The parts are compared one by one, so that a failure shows where the plans first differ.
 fn expect_same_as_model(request: Request) {
   (result, expected) = (plan(request), model_plan(request))
@@ -335,6 +413,7 @@ fn expect_same_as_model(request: Request) {
 
 test "the plan is the model's, in every field" (seed: u64) {
   expect_same_as_model(random_request(seed))
+  expect_same_as_model(random_request_with_quotas(seed))
 }
 
 test "ten thousand fixed households agree with the model, and meet every outcome and action" {
@@ -356,9 +435,27 @@ test "ten thousand fixed households agree with the model, and meet every outcome
   }
 }
 
+test "so do ten thousand with quotas, which are shortened and dropped for every reason" {
+  var outcomes = Set<Outcome>()
+  for seed in 0..10_000 {
+    request = random_request_with_quotas(u64(seed))
+    expect_same_as_model(request)
+    for rank, schedule in plan(request).optional {
+      if request.optional[rank] is :quota(_) { outcomes.add(schedule.outcome) }
+    }
+  }
+
+  expect outcomes.has(:as_wanted)
+  for reason in Reason.all {
+    expect not outcomes.has(:moved(reason))
+    if reason == :spares_battery { continue }
+    expect outcomes.has(:shortened(reason)) and outcomes.has(:dropped(reason))
+  }
+}
+
 // This asks nothing of the model, so it would notice a wrong rule for the plan's length in both.
 test "adding dark slots to the forecast only adds slots to the plan" (seed: u64) {
-  request = random_request(seed)
+  request = each(random_request(seed), random_request_with_quotas(seed))
   short = plan(request)
   long = plan(Request { ..request, solar_wh: request.solar_wh + List.filled(40, WattHours(0)) })
   expect long.slots[..short.slots.size] == short.slots
@@ -366,14 +463,14 @@ test "adding dark slots to the forecast only adds slots to the plan" (seed: u64)
   (appliances, longer) = (request.essential + request.optional, long.essential + long.optional)
   for rank, schedule in short.essential + short.optional {
     expect longer[rank].slots[..short.slots.size] == schedule.slots
-    if appliances[rank] is :cycle(_) { expect longer[rank].outcome == schedule.outcome }
+    if appliances[rank] is not :steady(_) { expect longer[rank].outcome == schedule.outcome }
   }
 }
 
 test "optional loads change nothing for the essentials, even if they lengthen the plan" (
   seed: u64,
 ) {
-  request = random_request(seed)
+  request = each(random_request(seed), random_request_with_quotas(seed))
   (result, alone) = (plan(request), plan(Request { ..request, optional: [] }))
   for rank, schedule in alone.essential {
     expect result.essential[rank].slots[..alone.slots.size] == schedule.slots
@@ -381,8 +478,8 @@ test "optional loads change nothing for the essentials, even if they lengthen th
   }
 }
 
-// Returns how many essential cycles were dropped. This too asks nothing of the model.
-fn expect_dropped_cycles_cost_nothing(request: Request) -> Int {
+// Returns how many essential cycles and quotas were dropped. This too asks nothing of the model.
+fn expect_dropped_cost_nothing(request: Request) -> Int {
   listed = plan(request)
   var dropped = 0
   for rank, appliance in request.essential {
@@ -402,15 +499,17 @@ fn expect_dropped_cycles_cost_nothing(request: Request) -> Int {
   dropped
 }
 
-test "an essential cycle that's dropped changes nothing for the battery or the others" (seed: u64) {
-  _ = expect_dropped_cycles_cost_nothing(random_request(seed))
+test "a dropped essential cycle or quota changes nothing for the battery or the rest" (seed: u64) {
+  _ = expect_dropped_cost_nothing(random_request(seed))
+  _ = expect_dropped_cost_nothing(random_request_with_quotas(seed))
 }
 
 test "nor does it in ten thousand fixed households, where thousands are dropped" {
-  var dropped = 0
+  var dropped = 0, with_quotas = 0
   for seed in 0..10_000 {
-    dropped += expect_dropped_cycles_cost_nothing(random_request(u64(seed)))
+    dropped += expect_dropped_cost_nothing(random_request(u64(seed)))
+    with_quotas += expect_dropped_cost_nothing(random_request_with_quotas(u64(seed)))
   }
 
-  expect dropped >= 2000
+  expect dropped >= 2000 and with_quotas >= dropped + 2000
 }

@@ -103,6 +103,28 @@ static void test_bad_requests_are_refused(void) {
   EXPECT(is_refused(request, "max_outage_lead_seconds"));
 }
 
+static void test_bad_quotas_are_refused(void) {
+  for (int is_essential = 0; is_essential < 2; is_essential++) {
+    powercut_Period year = {.start = 12 * HOUR, .end = 12 * HOUR + 366 * DAY};
+    powercut_Appliance pump[] = {
+      {.kind = powercut_Appliance_quota, .quota = {.watts = 700, .minutes = 60, .window = year}},
+    };
+    powercut_Request request = {.start = year.start, .slot_minutes = 60, .battery = evening().battery};
+    *(is_essential ? &request.essential : &request.optional) = (powercut_ApplianceList)LIST(pump);
+    EXPECT(!is_refused(request, ""));
+
+    pump[0].quota.minutes = -1;
+    EXPECT(is_refused(request, "valid QuotaMinutes"));
+    pump[0].quota.minutes = 1000000001;
+    EXPECT(is_refused(request, "valid QuotaMinutes"));
+    pump[0].quota.minutes = 1000000000;
+    EXPECT(!is_refused(request, ""));
+
+    pump[0].quota.window.end++;
+    EXPECT(is_refused(request, "quotas_end_by"));
+  }
+}
+
 static void *plan_repeatedly(void *unused) {
   for (int i = 0; i < 1000; i++) test_plan_reaches_c();
   return unused;
@@ -180,6 +202,7 @@ static void test_a_day_long_cycle_at_any_minute_of_a_year(void) {
 
 int main(void) {
   test_bad_requests_are_refused();
+  test_bad_quotas_are_refused();
   test_plan_reaches_c();
   test_a_year_by_the_minute();
   test_a_day_long_cycle_at_any_minute_of_a_year();

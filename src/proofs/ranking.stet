@@ -86,6 +86,7 @@ proof fn appliance_does_the_same(
     :steady(load) =>
       steady_does_the_same(load, a, b, in_a, in_b, timeline, min(a.slots.size, b.slots.size))
     :cycle(job) => cycle_does_the_same(job, a, b, in_a, in_b, timeline, furthest)
+    :quota(_) => {}
   }
 }
 
