@@ -15,6 +15,8 @@ pub data Quota {
   minutes: QuotaMinutes,
   // It runs only in slots that lie wholly inside this.
   window: Period,
+  // If it's set, the quota runs in a cut only where the sun that the higher ranks leave covers it.
+  off_battery: Bool = false,
 }
 
 // Whether the slot lies wholly inside the window.
@@ -66,13 +68,17 @@ fn Quota.free_sun(self, slot: Conditions) -> Int {
   spare.clamp(0, energy_used(@watts, slot.minutes))
 }
 
+fn Quota.spares_battery_in(self, slot: Conditions) -> Bool {
+  @off_battery and slot.is_cut and @free_sun(slot) < energy_used(@watts, slot.minutes)
+}
+
 // Switches on the first `needed` slots that fit. They're tried on a copy of the budget, since a
 // shed slot's reason has to leave out those that are later in time.
 fn Quota.choose(self, order: [Int], needed: Int, take trial: Budget) -> List<Use> {
   var uses = List.filled(trial.slots.size, Use.off), taken = 0
   for at in order {
     if taken == needed { break }
-    if trial.admit(at, [@watts]) is none {
+    if not @spares_battery_in(trial.slots[at]) and trial.admit(at, [@watts]) is none {
       uses[at] = :on(@watts)
       taken += 1
     }
@@ -93,14 +99,18 @@ fn shed_first(missing: Int, order: [Int], edit uses: [Use]) {
   }
 }
 
-// Admits the chosen slots in the order of time, and gives a shed one the reason that a steady load
-// would get there, if any.
+// Admits the chosen slots in the order of time, and gives each shed one its reason. Unless it's
+// shed to spare the battery, that's the one that a steady load would get there, if any.
 fn Quota.settle(self, edit uses: [Use], edit budget: Budget) {
   for at in 0..uses.size {
     if uses[at] is :on(_) {
       if budget.admit(at, [@watts]) is not none { panic("a quota's chosen slots fit in any order") }
-    } else if uses[at] is :shed(_) and budget.refusal(at, [@watts]) is some(reason) {
-      uses[at] = :shed(reason)
+    } else if uses[at] is :shed(_) {
+      if @spares_battery_in(budget.slots[at]) {
+        uses[at] = :shed(:spares_battery)
+      } else if budget.refusal(at, [@watts]) is some(reason) {
+        uses[at] = :shed(reason)
+      }
     }
   }
 }

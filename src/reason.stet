@@ -12,7 +12,8 @@ pub type Reason =
   | kept_for_essentials
   // It would use energy that a load earlier in its own list needs later on.
   | kept_for_higher_rank
-  // The cycle could have run then, but another time is easier on the battery.
+  // The cycle could have run then, but another time is easier on the battery. Or the quota's
+  // `off_battery` rules the slot out, which is given before any other reason.
   | spares_battery
 
 // Returns the reason in words for the family. The text is a constant, so it isn't freed.

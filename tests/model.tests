@@ -206,10 +206,17 @@ fn Model.order_for(self, quota: Quota) -> List<Int> {
 
 fn Model.place_quota(edit self, quota: Quota, edit uses: [Use]) -> Outcome {
   higher_ranks = copy @watts
+  order = @order_for(quota)
+  ruled_out = order.filter(slot => {
+    quota.off_battery
+      and @is_in(slot, @request.outages)
+      and @free_sun(quota, slot) != @energy(quota.watts)
+  })
+
   var owed: Int = quota.minutes, refused = List<Int>()
-  for slot in @order_for(quota) {
+  for slot in order {
     if owed <= 0 { break }
-    if @objection(slot, [quota.watts]) is not none {
+    if ruled_out.has(slot) or @objection(slot, [quota.watts]) is not none {
       refused.push(slot)
     } else {
       uses[slot] = :on(quota.watts)
@@ -223,7 +230,8 @@ fn Model.place_quota(edit self, quota: Quota, edit uses: [Use]) -> Outcome {
   var reasons = List<Reason>()
   for slot in refused.first_items(owed.ceil_div(@request.slot_minutes)).sorted() {
     so_far = Model { ..self, watts: @watts[..slot] + higher_ranks[slot..] }
-    reason = so_far.objection(slot, [quota.watts]) else :battery_too_low
+    var reason = so_far.objection(slot, [quota.watts]) else :battery_too_low
+    if ruled_out.has(slot) { reason = :spares_battery }
     uses[slot] = :shed(reason)
     reasons.push(reason)
   }
@@ -393,6 +401,7 @@ fn random_request_with_quotas(seed: u64) -> Request {
       watts: rng.below(60),
       minutes: random_seconds(edit rng, slot_minutes, 8) / 60,
       window: Period { start, end: start + random_seconds(edit rng, slot_minutes, 14) },
+      off_battery: rng.below(3) == 0,
     }
 
     edit appliances = if rng.below(2) == 0 { essential } else { optional }
@@ -448,7 +457,6 @@ test "so do ten thousand with quotas, which are shortened and dropped for every 
   expect outcomes.has(:as_wanted)
   for reason in Reason.all {
     expect not outcomes.has(:moved(reason))
-    if reason == :spares_battery { continue }
     expect outcomes.has(:shortened(reason)) and outcomes.has(:dropped(reason))
   }
 }

@@ -115,6 +115,32 @@ test "nothing is kept for an essential quota that's dropped" {
   expect result.kept() == [0, 0, 0]
 }
 
+fn sunny_cut(quota: Quota) -> Plan {
+  from_noon([hours(12, 15)], [], [:quota(quota)], solar_wh: [0, 700, 699])
+}
+
+test "a quota that's off the battery doesn't take even a watt-hour from it" {
+  result = sunny_cut(Quota { watts: 700, minutes: 180, window: hours(12, 16), off_battery: true })
+  expect result.optional[0].outcome == :shortened(:spares_battery)
+  expect result.optional[0].slots == [:off, :on(700), :shed(:spares_battery), :on(700)]
+  expect result.charges() == List.filled(4, 2560)
+}
+
+test "a quota may use the battery unless it's told not to" {
+  result = sunny_cut(Quota { watts: 700, minutes: 180, window: hours(12, 16) })
+  expect result.optional[0].outcome == :as_wanted
+  expect result.optional[0].slots == [:off, :on(700), :on(700), :on(700)]
+  expect result.charges() == [2560, 2560, 2559, 2560]
+}
+
+test "even off the battery, a quota leaves the sun that has to be stored for an essential one" {
+  solar_pump = Quota { watts: 700, minutes: 60, window: hours(12, 13), off_battery: true }
+  result = from_noon([hours(12, 14)], [pump(60, hours(13, 14))], [:quota(solar_pump)], 600, [700])
+  expect result.essential[0].outcome == :as_wanted
+  expect result.optional[0].outcome == :dropped(:kept_for_essentials)
+  expect result.kept() == [1200, 0]
+}
+
 test "only the slots that lie wholly inside the window are allowed" {
   expect from_noon([], [], [pump(180, half_past(12, 15))]).optional[0]
     == Schedule { outcome: :shortened(:outside_window), slots: [:off, :on(700), :on(700)] }
