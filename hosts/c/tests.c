@@ -200,12 +200,57 @@ static void test_a_day_long_cycle_at_any_minute_of_a_year(void) {
   powercut_free_heap(&heap);
 }
 
+// Cuts take 20 hours of each day, and the sun changes by the minute, so that a quota tries its slots
+// far out of the order of time. Each wants more than it can get, so it tries them all.
+static void test_thirty_quotas_over_a_week_by_the_minute(void) {
+  enum { DAYS = 7, SLOTS = DAYS * DAY / MINUTE };
+  static int64_t solar_wh[SLOTS];
+  for (int at = 0; at < SLOTS; at++) solar_wh[at] = at * 37 % 101;
+  powercut_Period outages[DAYS];
+  for (int i = 0; i < DAYS; i++) {
+    outages[i] = (powercut_Period){.start = i * DAY, .end = i * DAY + 20 * HOUR};
+  }
+
+  powercut_Appliance quotas[30];
+  for (int i = 0; i < 30; i++) {
+    powercut_Quota quota = {.watts = 3600 - 100 * i, .minutes = SLOTS,
+                            .window = {.end = DAYS * DAY}, .off_battery = i % 3 == 0};
+    quotas[i] = (powercut_Appliance){.kind = powercut_Appliance_quota, .quota = quota};
+  }
+
+  powercut_Request request = {
+    .slot_minutes = 1,
+    .solar_wh = LIST(solar_wh),
+    .outages = LIST(outages),
+    .battery = evening().battery,
+    .essential = {.data = quotas, .size = 5},
+    .optional = {.data = quotas + 5, .size = 25},
+  };
+
+  powercut_Heap heap = {0};
+  powercut_Plan plan;
+  EXPECT(powercut_try_plan(&heap, &request, &plan) == powercut_RETURNED);
+  EXPECT(plan.slots.size == SLOTS);
+
+  // The first is off the battery, and uses 60 Wh in a slot.
+  powercut_Schedule first = plan.essential.data[0], last = plan.optional.data[24];
+  EXPECT(first.outcome.kind == powercut_Outcome_shortened);
+  EXPECT(first.outcome.shortened == powercut_Reason_spares_battery);
+  for (int at = 0; at < SLOTS; at++) {
+    bool is_cut = plan.slots.data[at].is_cut;
+    EXPECT((first.slots.data[at].kind == powercut_Use_on) == (!is_cut || solar_wh[at] >= 60));
+    EXPECT(is_cut || last.slots.data[at].kind == powercut_Use_on);
+  }
+  powercut_free_heap(&heap);
+}
+
 int main(void) {
   test_bad_requests_are_refused();
   test_bad_quotas_are_refused();
   test_plan_reaches_c();
   test_a_year_by_the_minute();
   test_a_day_long_cycle_at_any_minute_of_a_year();
+  test_thirty_quotas_over_a_week_by_the_minute();
   test_threads_plan_at_once();
   puts("The C tests passed.");
 }
