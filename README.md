@@ -5,13 +5,14 @@ A library for C that fits a household's appliances around announced power cuts. 
 This is part of what [hosts/c/demo.c](hosts/c/demo.c) prints:
 
     From        Load   Sun  Grid  Battery afterward (Wh)
-    15:00         60   160   200  2560 ################ topping up
+    15:00        410   160   550  2560 ################ topping up
     18:30 CUT    880     0     0  1270 #######          discharging
 
     Dinner           18:30-19:30
     Laundry          15:30-17:00 (moved: the energy is kept for essential loads)
     Television       17:00-19:00 21:00-22:00 (shortened: the energy is kept for essential loads)
     Geyser           (dropped: it needs more power than the battery can give)
+    Pool pump        14:30-17:00 21:00-22:00
 
 ## Build it, and run the demo
 
@@ -59,13 +60,15 @@ int main(void) {
 ```
 
 - **Use `powercut_try_plan`, with a new heap each time.** It returns a status for a bad request, such as a charge above the capacity, where plain `powercut_plan` aborts.
-- **Appliances** go in `essential` or `optional`, most important first. A *steady* load, such as a lamp, can be shed slot by slot. A *cycle*, such as a wash or a meal, runs whole somewhere in its window, or not at all.
+- **Appliances** go in `essential` or `optional`, most important first. A *steady* load, such as a lamp, can be shed slot by slot. A *cycle*, such as a wash or a meal, runs whole somewhere in its window, or not at all. A *quota*, such as a geyser or a pool pump, gets its `minutes` in any slots that lie wholly inside its window, with breaks if need be.
+- **A quota takes slots with the grid first,** and then those in a cut, each by the most sun that's free. Set `off_battery`, and it runs in a cut only where the sun that the higher ranks leave covers it. Its window has to end within 366 days of `start`, or the request is refused.
 - **Choose slots of 15 or 30 minutes.** Each slot's load rounds up to a whole watt-hour, so in one-minute slots a 15 W router is planned as 60 W.
 - **Leave a slot to spare in a cycle's window.** Cycles start only a whole number of slots after `start`. From a `start` of 16:07, an hour's cooking doesn't fit between 18:00 and 19:00, and is dropped.
 - **The plan can be longer than the forecast,** since it goes on for the outages and the cycles. Read its length from `slots.size`. With no panels, leave `solar_wh` empty.
 - **In each slot,** switch on the appliances whose schedule says `powercut_Use_on`, and let the battery take `charged_wh`.
 - **Look at the essentials' outcomes.** If the battery is too small even for them, some are shortened or dropped.
 - **Plan again** whenever the measurements drift or the timetable changes. Pass what's left of a running cycle as the last essential one, with a window from `start` that's just long enough, or the new plan may move it. If the real essentials now need its energy, it's dropped partway.
+- **When you plan again, pass a quota the minutes that are still owed.** The library doesn't know how long it has run, so the full minutes would be planned over again. Pass 0 if it has had more than its due, as it can when they round up to whole slots.
 
 Each appliance in turn takes the best of what's left, and is never moved again for a lower rank. So another arrangement could sometimes fit more. Losses and start-up surges aren't modeled. [NOTES.md](NOTES.md) has the smaller rules.
 

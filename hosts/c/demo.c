@@ -88,13 +88,17 @@ int main(void) {
                .preferred_start = at(18, 30)}},
   };
 
-  const char *optional_names[] = {"Laundry", "Television", "Geyser"};
+  const char *optional_names[] = {"Laundry", "Television", "Geyser", "Pool pump"};
   powercut_Appliance optional[] = {
     {.kind = powercut_Appliance_cycle,
      .cycle = {.stages = LIST(wash), .window = {.start = at(12, 0), .end = at(21, 0)},
                .preferred_start = at(17, 0)}},
     {.kind = powercut_Appliance_steady, .steady = {.watts = 150, .wanted = LIST(evening)}},
     {.kind = powercut_Appliance_steady, .steady = {.watts = 3000, .wanted = LIST(bath)}},
+    // When it plans again, a daemon passes only the minutes that are still owed.
+    {.kind = powercut_Appliance_quota,
+     .quota = {.watts = 700, .minutes = 210, .window = {.start = at(12, 0), .end = at(22, 0)},
+               .off_battery = true}},
   };
 
   powercut_Request request = {

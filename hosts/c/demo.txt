@@ -4,11 +4,11 @@ From        Load   Sun  Grid  Battery afterward (Wh)
 13:00 CUT     60   280     0  1600 ##########       charging from the sun
 13:30 CUT     60   260     0  1800 ###########      charging from the sun
 14:00 CUT     60   220     0  1960 ############     charging from the sun
-14:30         60   200   160  2260 ##############   topping up
-15:00         60   160   200  2560 ################ topping up
-15:30        960   120   840  2560 ################ idle
-16:00        210    90   120  2560 ################ idle
-16:30        210    60   150  2560 ################ idle
+14:30        410   200   510  2260 ##############   topping up
+15:00        410   160   550  2560 ################ topping up
+15:30       1310   120  1190  2560 ################ idle
+16:00        560    90   470  2560 ################ idle
+16:30        560    60   500  2560 ################ idle
 17:00 CUT    135    30     0  2455 ###############  discharging
 17:30 CUT    135    10     0  2330 ##############   discharging
 18:00 CUT    180     0     0  2150 #############    discharging
@@ -17,8 +17,8 @@ From        Load   Sun  Grid  Battery afterward (Wh)
 19:30 CUT    105     0     0   760 ####             discharging
 20:00 CUT    105     0     0   655 ####             discharging
 20:30 CUT    105     0     0   550 ###              discharging
-21:00        135     0   435   850 #####            topping up
-21:30        135     0   435  1150 #######          topping up
+21:00        485     0   785   850 #####            topping up
+21:30        485     0   785  1150 #######          topping up
 22:00 CUT     60     0     0  1090 ######           discharging
 22:30 CUT     60     0     0  1030 ######           discharging
 23:00 CUT     60     0     0   970 ######           discharging
@@ -30,3 +30,4 @@ Dinner           18:30-19:30
 Laundry          15:30-17:00 (moved: the energy is kept for essential loads)
 Television       17:00-19:00 21:00-22:00 (shortened: the energy is kept for essential loads)
 Geyser           (dropped: it needs more power than the battery can give)
+Pool pump        14:30-17:00 21:00-22:00
