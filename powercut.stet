@@ -62,6 +62,11 @@ export fn plan(request: Request) -> Plan {
     if appliance is :cycle(job) { request.has_room_for(job, result.slots.size) }
   }
 
+  // It has every slot that a quota is allowed.
+  claim every appliance in request.essential + request.optional {
+    if appliance is :quota(load) { load.ends_within(result.slots.size, request.timeline()) }
+  }
+
   claim every at, slot in result.slots {
     slot.start == request.start + at * request.slot_minutes * 60
       and slot.is_cut == request.timeline().overlaps(at, request.outages)
@@ -85,7 +90,7 @@ export fn plan(request: Request) -> Plan {
 
   // **What's kept** after a slot is the least charge from which the essentials get all that's
   // planned for them, and the battery is as full as they alone could leave it wherever a steady one
-  // goes short. So a cycle that's dropped adds nothing to it.
+  // goes short. So a cycle or a quota that's dropped adds nothing to it.
   claim every at, slot in result.slots {
     needs = result.with_essentials_alone(request)
       .keeping_all_in(shortages(request.essential, result.essential, result.slots.size))
@@ -113,7 +118,7 @@ export fn plan(request: Request) -> Plan {
   }
 
   // **Nothing is dropped that could have run** on what the more important loads leave, and every
-  // outcome and reason is true.
+  // outcome and reason is true. A quota takes the grid first, and heeds `off_battery`.
   claim get_all_they_can(
     request.essential,
     result.essential,
@@ -305,12 +310,20 @@ fn Request.slot_count(self) -> Size {
     if appliance is :cycle(job) { @has_room_for(job, result) }
   }
 
+  claim every appliance in @essential + @optional {
+    if appliance is :quota(load) { load.ends_within(result, @timeline()) }
+  }
+
   after_cuts = @timeline().slots_before(@outages.map(outage => outage.end).max() else @start)
   var count: Size = max(@solar_wh.size, after_cuts)
   appliances = @essential + @optional
   for rank, appliance in appliances {
     invariant every earlier in appliances[..rank] {
       if earlier is :cycle(job) { @has_room_for(job, count) }
+    }
+
+    invariant every earlier in appliances[..rank] {
+      if earlier is :quota(load) { load.ends_within(count, @timeline()) }
     }
 
     match appliance {

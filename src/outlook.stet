@@ -124,6 +124,20 @@ pub spec fn Outlook.extra_drain(self, at: Int, watts: Int) -> Int {
 
 pub spec fn Outlook.is_cut(self, at: Int) -> Bool { @slots.get(at) is some(slot) and slot.is_cut }
 
+// The energy that a load uses in a slot.
+pub spec fn Outlook.energy(self, at: Int, watts: Int) -> Int {
+  slot = @slots.get(at) else return 0
+  (watts * slot.minutes).ceil_div(60)
+}
+
+// The sun that the slot's loads leave, up to the energy of a new one.
+pub spec fn Outlook.free_sun(self, at: Int, watts: Int) -> Int {
+  opaque
+
+  slot = @slots.get(at) else return 0
+  min(max(slot.solar_wh - @energy(at, slot.load_w), 0), @energy(at, watts))
+}
+
 // How much more the battery has to give for a load, and how much of that load falls in cuts.
 pub spec fn Outlook.strain(self, first: Int, watts: [Int]) -> (Int, Int) {
   offsets = range_list(0, watts.size)

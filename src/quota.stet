@@ -1,9 +1,12 @@
 // Loads that need so many minutes in a window and don't mind a break, such as a geyser or a pump.
 
+part proofs/quota
+
 import ./battery { Conditions }
 import ./budget { Budget }
+import ./outlook { Outlook }
 import ./reason { Reason }
-import ./schedule { Outcome, Schedule, Use }
+import ./schedule { Outcome, Schedule, Use, is_first_shed_for, load_of }
 import ./timeline { Period, Timeline }
 import ./units { Watts, energy_used }
 
@@ -25,41 +28,218 @@ pub spec fn Quota.allows(self, at: Int, timeline: Timeline) -> Bool {
   at >= 0 and @window.start <= start and start + timeline.slot_minutes * 60 <= @window.end
 }
 
+// Whether every slot that it allows is among the first `count`.
+pub spec fn Quota.ends_within(self, count: Int, timeline: Timeline) -> Bool {
+  every at: Int { not @allows(at, timeline) or at < count }
+}
+
 spec fn Quota.needs(self, timeline: Timeline) -> Int { @minutes.ceil_div(timeline.slot_minutes) }
 
-spec fn count_on(uses: [Use]) -> Int { uses.count(use => use is :on(_)) }
+spec fn on_in(uses: [Use]) -> [Bool] { uses.map(use => use is :on(_)) }
+
+spec fn unused_in(uses: [Use]) -> [Bool] { uses.map(use => use is not :on(_)) }
+
+spec fn shed_in(uses: [Use]) -> [Bool] { uses.map(use => use is :shed(_)) }
+
+spec fn how_many(marks: [Bool]) -> Int { marks.count(is_marked => is_marked) }
 
 // Whether it's off outside its window, and is on at its full power for no more slots than it needs.
 pub spec fn Quota.is_followed_by(self, uses: [Use], timeline: Timeline) -> Bool {
-  count_on(uses) <= @needs(timeline) and every at, use in uses {
+  how_many(on_in(uses)) <= @needs(timeline) and every at, use in uses {
     (use is :off or @allows(at, timeline)) and if use is :on(watts) { watts == @watts }
   }
 }
 
+spec fn Quota.rules_out(self, at: Int, left: Outlook) -> Bool {
+  @off_battery and left.is_cut(at) and left.free_sun(at, @watts) != left.energy(at, @watts)
+}
+
+// Whether it goes short only if no other slot could be added, and the outcome is true.
+pub spec fn Quota.gets_all_it_can(
+  self,
+  schedule: Schedule,
+  left: Outlook,
+  timeline: Timeline,
+) -> Bool {
+  if how_many(on_in(schedule.slots)) == @needs(timeline) { return schedule.outcome is :as_wanted }
+  explains_shortfall(schedule.outcome, schedule.slots)
+    and @can_add_no_slot(schedule.slots, left, timeline)
+}
+
+spec fn Quota.can_add_no_slot(self, uses: [Use], left: Outlook, timeline: Timeline) -> Bool {
+  every at, use in uses {
+    if use is not :on(_) and @allows(at, timeline) and not @rules_out(at, left) {
+      not left.plus(0, load_of(uses).with_item_at(at, @watts)).lasts()
+    }
+  }
+}
+
+spec fn explains_shortfall(outcome: Outcome, uses: [Use]) -> Bool {
+  match outcome {
+    :shortened(reason) | :dropped(reason) => (outcome is :shortened(_))
+        == (any use in uses { use is :on(_) })
+      and (is_first_shed_for(reason, uses)
+        or (reason is :outside_window and every use in uses { use is not :shed(_) }))
+    :as_wanted | :moved(_) => false
+  }
+}
+
+// Whether it runs in a cut only if it has every allowed slot with the grid, and takes nothing from
+// the battery if it's to stay off it.
+pub spec fn Quota.spares_the_battery(self, uses: [Use], left: Outlook, timeline: Timeline) -> Bool {
+  every at, use in uses {
+    if use is :on(watts) and left.is_cut(at) {
+      (not @off_battery or left.extra_drain(at, watts) == 0) and every other in 0..uses.size {
+        if @allows(other, timeline) and not left.is_cut(other) { uses[other] is :on(_) }
+      }
+    }
+  }
+}
+
+// Whether it's on and shed in just the slots where it should be, and for the right reasons.
+pub spec fn Quota.has_right_slots(self, uses: [Use], left: Outlook, timeline: Timeline) -> Bool {
+  @takes_first_that_fit(on_in(uses), left, timeline)
+    and @sheds_first_refused(uses, left, timeline)
+    and @has_right_reasons(uses, left)
+}
+
+// A slot with the grid comes first, then the one with more free sun, and then the earlier.
+spec fn Quota.tries_before(self, at: Int, other: Int, left: Outlook) -> Bool {
+  if left.is_cut(at) != left.is_cut(other) { return left.is_cut(other) }
+  (sun, other_sun) = (left.free_sun(at, @watts), left.free_sun(other, @watts))
+  if sun != other_sun { sun > other_sun } else { at < other }
+}
+
+// The load of a slot, and of those that were taken before it was tried.
+spec fn Quota.load_when_trying(self, at: Int, taken: [Bool], left: Outlook) -> [Int] {
+  range_list(0, taken.size).map(other => {
+    if other == at or (taken[other] and @tries_before(other, at, left)) { Int(@watts) } else { 0 }
+  })
+}
+
+spec fn Quota.can_take(self, at: Int, taken: [Bool], left: Outlook) -> Bool {
+  opaque
+
+  not @rules_out(at, left) and left.plus(0, @load_when_trying(at, taken, left)).lasts()
+}
+
+// Whether `count` slots are marked, and they're all tried before this one.
+spec fn Quota.has_all_before(self, at: Int, marks: [Bool], count: Int, left: Outlook) -> Bool {
+  how_many(marks) == count and every other, is_marked in marks {
+    if is_marked { @tries_before(other, at, left) }
+  }
+}
+
+// Whether the marked slots are the first `count` to be tried of those that are allowed and
+// eligible, or all of them if there are fewer.
+spec fn Quota.marks_first(
+  self,
+  marks: [Bool],
+  count: Int,
+  eligible: [Bool],
+  left: Outlook,
+  timeline: Timeline,
+) -> Bool {
+  marks.size == eligible.size and how_many(marks) <= count and every at, is_marked in marks {
+    if @allows(at, timeline) and eligible[at] {
+      is_marked or @has_all_before(at, marks, count, left)
+    } else {
+      not is_marked
+    }
+  }
+}
+
+spec fn Quota.takable(self, taken: [Bool], left: Outlook) -> [Bool] {
+  range_list(0, taken.size).map(at => @can_take(at, taken, left))
+}
+
+spec fn Quota.takes_first_that_fit(self, taken: [Bool], left: Outlook, timeline: Timeline) -> Bool {
+  @marks_first(taken, @needs(timeline), @takable(taken, left), left, timeline)
+}
+
+spec fn Quota.sheds_first_refused(self, uses: [Use], left: Outlook, timeline: Timeline) -> Bool {
+  missing = @needs(timeline) - how_many(on_in(uses))
+  @marks_first(shed_in(uses), missing, unused_in(uses), left, timeline)
+}
+
+spec fn Quota.has_right_reasons(self, uses: [Use], left: Outlook) -> Bool {
+  every at, use in uses {
+    if use is :shed(reason) { @is_right_reason(reason, at, load_of(uses[..at]), left) }
+  }
+}
+
+// Unless the slot is ruled out, the reason is that of a steady load that has drawn `earlier`.
+spec fn Quota.is_right_reason(
+  self,
+  reason: Reason,
+  at: Int,
+  earlier: [Int],
+  left: Outlook,
+) -> Bool {
+  opaque
+
+  if @rules_out(at, left) { return reason is :spares_battery }
+  before = left.plus(0, earlier)
+  if before.plus(at, [@watts]).lasts() { return reason is :battery_too_low }
+  before.refuses(at, [@watts], reason)
+}
+
 // Gives the quota the best slots that the budget can carry, until it has enough.
 pub fn Quota.place(self, edit budget: Budget, timeline: Timeline) -> Schedule {
+  spec before = old budget.slots
+  spec left = (old budget).outlook()
+
+  claim budget.battery == old budget.battery
+  claim result.slots.size == budget.slots.size == before.size
+  claim every at, slot in budget.slots { slot.adds_to(before[at], result.watts_at(at)) }
+  claim @is_followed_by(result.slots, timeline)
+  claim @gets_all_it_can(result, left, timeline)
+  claim @spares_the_battery(result.slots, left, timeline)
+  claim @has_right_slots(result.slots, left, timeline)
+
   needed = @minutes.ceil_div(timeline.slot_minutes)
-  order = @slots_to_try(budget.slots, timeline)
-  var uses = @choose(order, needed, budget)
-  missing = needed - uses.count(use => use is :on(_))
-  shed_first(missing, order, edit uses)
-  @settle(edit uses, edit budget)
+  order = @slots_to_try(budget, timeline)
+  taken = @choose(order, needed, budget)
+  missing = needed - taken.count(is_taken => is_taken)
+  unused = taken.map(is_taken => not is_taken)
+  shed = mark_first(missing, order, unused)
+  uses = @settle(taken, shed, edit budget)
+
+  proof first_are_tried_first(self, taken, needed, order, @takable(taken, left), left, timeline)
+  proof first_are_tried_first(self, shed, missing, order, unused, left, timeline)
+  prove on_in(uses) == taken and shed_in(uses) == shed and unused_in(uses) == unused
+  prove @is_followed_by(uses, timeline)
+  proof no_slot_can_be_added(self, uses, left, timeline)
+  proof battery_is_spared(self, uses, left, timeline)
   Schedule { outcome: if missing == 0 { :as_wanted } else { shortfall(uses) }, slots: uses }
 }
 
 // Returns the first slot that lies wholly inside the window, and the one after the last. Both are 0
 // if there's none.
 pub fn Quota.slot_range(self, timeline: Timeline) -> (Size, Size) {
+  claim result.0 <= result.1
+  claim every at: Int { @allows(at, timeline) == (result.0 <= at < result.1) }
+
   (first, end) = (timeline.slots_before(@window.start), timeline.slot_at(@window.end))
   if first < end { (first, end) } else { (0, 0) }
 }
 
 // Returns the allowed slots: those with the grid first, then the most free sun, then the earlier.
-fn Quota.slots_to_try(self, slots: [Conditions], timeline: Timeline) -> List<Int> {
+fn Quota.slots_to_try(self, budget: Budget, timeline: Timeline) -> List<Int> {
+  require @slot_range(timeline).1 <= budget.slots.size
+
+  spec left = budget.outlook()
+  claim @tries_in(result, left, timeline)
+
+  slots = budget.slots
+  prove every at, slot in slots {
+    @free_sun(slot) == left.free_sun(at, @watts) and slot.is_cut == left.is_cut(at)
+  }
+
   (first, end) = @slot_range(timeline)
-  List
-    .filled_by(end - first, offset => first + offset)
-    .sorted_by(at => (slots[at].is_cut, -@free_sun(slots[at]), at))
+  allowed = List.filled_by(end - first, offset => first + offset)
+  prove every at in first..end { allowed.has(at) } by { prove allowed[at - first] == at }
+  allowed.sorted_by(at => (slots[at].is_cut, -@free_sun(slots[at]), at))
 }
 
 // The sun that the slot's loads leave, as far as the quota could use it.
@@ -72,47 +252,98 @@ fn Quota.spares_battery_in(self, slot: Conditions) -> Bool {
   @off_battery and slot.is_cut and @free_sun(slot) < energy_used(@watts, slot.minutes)
 }
 
-// Switches on the first `needed` slots that fit. They're tried on a copy of the budget, since a
-// shed slot's reason has to leave out those that are later in time.
-fn Quota.choose(self, order: [Int], needed: Int, take trial: Budget) -> List<Use> {
-  var uses = List.filled(trial.slots.size, Use.off), taken = 0
-  for at in order {
-    if taken == needed { break }
-    if not @spares_battery_in(trial.slots[at]) and trial.admit(at, [@watts]) is none {
-      uses[at] = :on(@watts)
-      taken += 1
+// Marks the first `needed` slots that fit. They're tried on a copy of the budget, since a shed
+// slot's reason has to leave out those that are later in time.
+fn Quota.choose(self, order: [Int], needed: Int, take trial: Budget) -> List<Bool> {
+  spec left = (old trial).outlook()
+
+  proved require needed >= 0, @is_in_order(order, left)
+
+  claim result.size == left.slots.size
+  claim are_first(result, needed, order, @takable(result, left))
+
+  var taken = List.filled(trial.slots.size, false), count = 0
+  spec var tried = 0
+  for turn, at in order {
+    invariant tried == turn and taken.size == left.slots.size
+    invariant count == how_many(taken) <= needed
+    invariant trial.outlook() == left.plus(0, @load_in(taken))
+    invariant are_all_in(taken, order, turn, @takable(taken, left))
+
+    if count == needed { break }
+    spec earlier = taken
+    proof next_is_judged(self, order, turn, taken, left)
+    prove trial.outlook().slots[at] == left.slots[at]
+    prove @spares_battery_in(trial.slots[at]) == @rules_out(at, left)
+    taken[at] = not @spares_battery_in(trial.slots[at]) and trial.admit(at, [@watts]) is none
+    if taken[at] { count += 1 }
+    prove taken == earlier.with_item_at(at, @can_take(at, earlier, left))
+    proof next_is_taken(self, order, turn, earlier, left)
+    spec tried += 1
+  }
+
+  taken
+}
+
+// Marks the first `wanted` slots that are eligible, or all of them if there are fewer.
+fn mark_first(wanted: Int, order: [Int], eligible: [Bool]) -> List<Bool> {
+  proved require wanted >= 0
+  proved require every later in 0..order.size {
+    every earlier in 0..later { order[earlier] != order[later] }
+  }
+
+  claim are_first(result, wanted, order, eligible)
+
+  var marks = List.filled(eligible.size, false), count = 0
+  spec var tried = 0
+  for turn, at in order {
+    invariant tried == turn and count == how_many(marks) <= wanted
+    invariant are_all_in(marks, order, turn, eligible)
+
+    if count == wanted { break }
+    marks[at] = eligible[at]
+    if marks[at] { count += 1 }
+    spec tried += 1
+  }
+
+  marks
+}
+
+// Admits the slots that were taken, in the order of time, and gives each shed one its reason.
+fn Quota.settle(self, taken: [Bool], shed: [Bool], edit budget: Budget) -> List<Use> {
+  spec left = (old budget).outlook()
+
+  proved require taken.size == shed.size == budget.slots.size
+
+  claim budget.battery == old budget.battery and result.size == budget.slots.size == taken.size
+  claim every at, slot in budget.slots { slot.adds_to((old budget.slots)[at], result[at].watts()) }
+  claim every at, use in result {
+    if taken[at] { use == :on(@watts) } else if shed[at] { use is :shed(_) } else { use is :off }
+  }
+
+  claim @has_right_reasons(result, left)
+
+  var uses = List<Use>()
+  for at in 0..budget.slots.size {
+    invariant uses.size == at and @has_right_reasons(uses, left)
+    invariant budget.outlook() == left.plus(0, load_of(uses))
+
+    prove budget.outlook().slots[at] == left.slots[at]
+    prove @spares_battery_in(budget.slots[at]) == @rules_out(at, left)
+    if taken[at] {
+      if budget.admit(at, [@watts]) is not none { panic("a quota's chosen slots fit in any order") }
+      uses.push(:on(@watts))
+    } else if not shed[at] {
+      uses.push(:off)
+    } else if @spares_battery_in(budget.slots[at]) {
+      uses.push(:shed(:spares_battery))
+    } else {
+      // If a steady load could run here, it's the quota's own later slots that need the energy.
+      uses.push(:shed(budget.refusal(at, [@watts]) else :battery_too_low))
     }
   }
 
   uses
-}
-
-// Sheds the first `missing` slots that were refused. `settle` may find them another reason.
-fn shed_first(missing: Int, order: [Int], edit uses: [Use]) {
-  var shed = 0
-  for at in order {
-    if shed == missing { break }
-    if uses[at] is :off {
-      uses[at] = :shed(:battery_too_low)
-      shed += 1
-    }
-  }
-}
-
-// Admits the chosen slots in the order of time, and gives each shed one its reason. Unless it's
-// shed to spare the battery, that's the one that a steady load would get there, if any.
-fn Quota.settle(self, edit uses: [Use], edit budget: Budget) {
-  for at in 0..uses.size {
-    if uses[at] is :on(_) {
-      if budget.admit(at, [@watts]) is not none { panic("a quota's chosen slots fit in any order") }
-    } else if uses[at] is :shed(_) {
-      if @spares_battery_in(budget.slots[at]) {
-        uses[at] = :shed(:spares_battery)
-      } else if budget.refusal(at, [@watts]) is some(reason) {
-        uses[at] = :shed(reason)
-      }
-    }
-  }
 }
 
 // The outcome of a quota that has fewer slots than it needs.

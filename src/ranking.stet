@@ -22,7 +22,7 @@ pub spec fn Appliance.is_followed_by(self, schedule: Schedule, timeline: Timelin
 }
 
 // Whether nothing of it is shed or dropped that could have run on what's left, its outcome and its
-// reasons are true, and a cycle has the start that it should.
+// reasons are true, and a cycle has the start that it should, and a quota the slots.
 spec fn Appliance.gets_all_it_can(
   self,
   schedule: Schedule,
@@ -35,7 +35,9 @@ spec fn Appliance.gets_all_it_can(
     :steady(load) => load.gets_all_it_can(schedule, left)
     :cycle(job) => job.gets_all_it_can(schedule, left, timeline)
       and job.has_right_start(schedule, left, timeline)
-    :quota(_) => true
+    :quota(load) => load.gets_all_it_can(schedule, left, timeline)
+      and load.spares_the_battery(schedule.slots, left, timeline)
+      and load.has_right_slots(schedule.slots, left, timeline)
   }
 }
 

@@ -21,6 +21,12 @@ pub spec fn Use.watts(self) -> Int {
 // The power that's drawn in each slot.
 pub spec fn load_of(uses: [Use]) -> [Int] { uses.map(use => use.watts()) }
 
+pub spec fn is_first_shed_for(reason: Reason, uses: [Use]) -> Bool {
+  any at, use in uses {
+    use == :shed(reason) and every earlier in 0..at { uses[earlier] is not :shed(_) }
+  }
+}
+
 pub type Outcome =
   | as_wanted
   // A cycle runs whole, but not from its preferred start.

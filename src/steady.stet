@@ -4,8 +4,7 @@ part proofs/steady
 
 import ./budget { Budget }
 import ./outlook { Outlook }
-import ./reason { Reason }
-import ./schedule { Outcome, Schedule, Use, load_of }
+import ./schedule { Outcome, Schedule, Use, is_first_shed_for, load_of }
 import ./timeline { Period, Timeline }
 import ./units { Watts }
 
@@ -46,12 +45,6 @@ spec fn sums_up(outcome: Outcome, uses: [Use]) -> Bool {
     :shortened(reason) => ever_runs and is_first_shed_for(reason, uses)
     :dropped(reason) => not ever_runs and is_first_shed_for(reason, uses)
     :moved(_) => false
-  }
-}
-
-spec fn is_first_shed_for(reason: Reason, uses: [Use]) -> Bool {
-  any at, use in uses {
-    use == :shed(reason) and every earlier in 0..at { uses[earlier] is not :shed(_) }
   }
 }
 

@@ -63,3 +63,21 @@ pub proof fn same_end(outlook: Outlook, first: Int, watts: [Int], at: Int, charg
     same_end(outlook, first, watts, at + 1, outlook.slots[at].charge_after(outlook.battery, charge))
   }
 }
+
+// If the battery lasts with one load, it lasts with any that's no heavier in the cuts.
+pub proof fn lasts_with_less(outlook: Outlook, light: [Int], heavy: [Int]) {
+  require light.size == heavy.size == outlook.slots.size
+  require every at, slot in outlook.slots { not slot.is_cut or light[at] <= heavy[at] }
+
+  claim if outlook.plus(0, heavy).lasts() { outlook.plus(0, light).lasts() }
+
+  (a, b) = (outlook.plus(0, light), outlook.plus(0, heavy))
+  prove every at in 0..a.slots.size { b.slots[at].gain(b.battery) <= a.slots[at].gain(a.battery) }
+  prove every count in 0..=a.slots.size { b.fullest(count) <= a.fullest(count) }
+  prove every at in 0..a.slots.size {
+    if b.broken_limit(at) is none { a.broken_limit(at) is none }
+  }
+
+  lasts_in_two_parts(a, a.slots.size)
+  lasts_in_two_parts(b, b.slots.size)
+}

@@ -1,0 +1,150 @@
+// Why going through a sorted list gives a quota the right slots, and why those do no harm.
+
+part of quota
+
+import ../outlook { lasts_with_less }
+
+spec fn Quota.is_in_order(self, order: [Int], left: Outlook) -> Bool {
+  (every at in order { 0 <= at < left.slots.size }) and every later in 0..order.size {
+    every earlier in 0..later { @tries_before(order[earlier], order[later], left) }
+  }
+}
+
+// Whether these are just the allowed slots, in the order that they're tried.
+spec fn Quota.tries_in(self, order: [Int], left: Outlook, timeline: Timeline) -> Bool {
+  @is_in_order(order, left)
+    and every at in 0..left.slots.size { @allows(at, timeline) == order.has(at) }
+}
+
+// Whether the marked slots are just the eligible ones among the first `tried` of `order`.
+spec fn are_all_in(marks: [Bool], order: [Int], tried: Int, eligible: [Bool]) -> Bool {
+  0 <= tried <= order.size and marks.size == eligible.size and every at, is_marked in marks {
+    is_marked == (eligible[at] and any turn in 0..tried { order[turn] == at })
+  }
+}
+
+// Whether the marked slots are the first `count` eligible ones in `order`, or all if it has fewer.
+spec fn are_first(marks: [Bool], count: Int, order: [Int], eligible: [Bool]) -> Bool {
+  how_many(marks) <= count and any tried in 0..=order.size {
+    are_all_in(marks, order, tried, eligible) and (tried == order.size or how_many(marks) == count)
+  }
+}
+
+spec fn Quota.load_in(self, taken: [Bool]) -> [Int] {
+  taken.map(is_taken => if is_taken { Int(@watts) } else { 0 })
+}
+
+// All the slots that are taken so far were tried before the next.
+proof fn next_is_judged(quota: Quota, order: [Int], turn: Int, taken: [Bool], left: Outlook) {
+  require 0 <= turn < order.size, taken.size == left.slots.size, quota.is_in_order(order, left)
+  require are_all_in(taken, order, turn, quota.takable(taken, left))
+
+  spec at = order[turn]
+  claim not taken[at]
+  claim left.plus(0, quota.load_in(taken)).plus(at, [quota.watts])
+    == left.plus(0, quota.load_when_trying(at, taken, left))
+
+  prove every other in 0..taken.size {
+    if taken[other] { quota.tries_before(other, at, left) }
+  }
+}
+
+// Taking a slot doesn't change whether those that were tried before it could be taken.
+proof fn next_is_taken(quota: Quota, order: [Int], turn: Int, taken: [Bool], left: Outlook) {
+  require 0 <= turn < order.size, taken.size == left.slots.size, quota.is_in_order(order, left)
+  require are_all_in(taken, order, turn, quota.takable(taken, left))
+
+  spec next = taken.with_item_at(order[turn], quota.can_take(order[turn], taken, left))
+  claim are_all_in(next, order, turn + 1, quota.takable(next, left))
+
+  prove every done in 0..=turn {
+    quota.can_take(order[done], next, left) == quota.can_take(order[done], taken, left)
+  } by {
+    prove not quota.tries_before(order[turn], order[done], left)
+    prove quota.load_when_trying(order[done], next, left)
+      == quota.load_when_trying(order[done], taken, left)
+  }
+}
+
+proof fn first_are_tried_first(
+  quota: Quota,
+  marks: [Bool],
+  count: Int,
+  order: [Int],
+  eligible: [Bool],
+  left: Outlook,
+  timeline: Timeline,
+) {
+  require quota.tries_in(order, left, timeline), marks.size == left.slots.size
+  require are_first(marks, count, order, eligible)
+
+  claim quota.marks_first(marks, count, eligible, left, timeline)
+
+  prove every tried in 0..=order.size {
+    if are_all_in(marks, order, tried, eligible)
+        and (tried == order.size or how_many(marks) == count) {
+      quota.marks_first(marks, count, eligible, left, timeline)
+    }
+  } by {
+    prove every turn in tried..order.size { quota.has_all_before(order[turn], marks, count, left) }
+  }
+}
+
+// A slot that didn't fit beside some of the quota's others doesn't fit beside them all.
+proof fn no_slot_can_be_added(quota: Quota, uses: [Use], left: Outlook, timeline: Timeline) {
+  require uses.size == left.slots.size, quota.is_followed_by(uses, timeline)
+  require quota.takes_first_that_fit(on_in(uses), left, timeline)
+
+  claim how_many(on_in(uses)) == quota.needs(timeline)
+    or quota.can_add_no_slot(uses, left, timeline)
+
+  prove every at in 0..uses.size {
+    if left.plus(0, load_of(uses).with_item_at(at, quota.watts)).lasts() {
+      quota.rules_out(at, left) or quota.takable(on_in(uses), left)[at]
+    }
+  } by {
+    lasts_with_less(
+      left,
+      quota.load_when_trying(at, on_in(uses), left),
+      load_of(uses).with_item_at(at, quota.watts),
+    )
+  }
+}
+
+proof fn battery_is_spared(quota: Quota, uses: [Use], left: Outlook, timeline: Timeline) {
+  require uses.size == left.slots.size, quota.is_followed_by(uses, timeline)
+  require quota.takes_first_that_fit(on_in(uses), left, timeline)
+
+  claim quota.spares_the_battery(uses, left, timeline)
+
+  taken = on_in(uses)
+  prove every at in 0..uses.size {
+    if taken[at] and left.is_cut(at) {
+      (not quota.off_battery or left.extra_drain(at, quota.watts) == 0)
+        and every other in 0..uses.size {
+          if quota.allows(other, timeline) and not left.is_cut(other) { taken[other] }
+        }
+    }
+  } by {
+    prove quota.can_take(at, taken, left)
+    if quota.off_battery { free_sun_spares_battery(left, at, quota.watts) }
+    prove every other in 0..uses.size {
+      if quota.allows(other, timeline) and not left.is_cut(other) { taken[other] }
+    } by {
+      lasts_with_less(
+        left,
+        quota.load_when_trying(other, taken, left),
+        quota.load_when_trying(at, taken, left),
+      )
+      prove quota.can_take(other, taken, left)
+      prove not quota.tries_before(at, other, left)
+    }
+  }
+}
+
+// Two energies that are each rounded up are at least their total, rounded up.
+proof fn free_sun_spares_battery(left: Outlook, at: Int, watts: Int) {
+  require watts >= 0, left.free_sun(at, watts) == left.energy(at, watts)
+
+  claim left.extra_drain(at, watts) == 0
+}
