@@ -154,6 +154,9 @@ pub proof fn optional_loads_cost_essentials_nothing(
 ) {
   require every at: Int { (padded.get(at) else 0) == (request.solar_wh.get(at) else 0) }
 
+  // Otherwise the other request would be refused.
+  require quotas_end_by(others, request.start + max_outage_lead_seconds)
+
   claim if plan(request) returns first {
     if plan(Request { ..request, optional: others, solar_wh: padded }) returns second {
       if first.slots.size == second.slots.size { first.essential == second.essential }
@@ -168,17 +171,26 @@ pub proof fn optional_loads_cost_essentials_nothing(
 
   other = Request { ..request, optional: others, solar_wh: padded }
   if plan(request) returns first {
-    if plan(other) returns second { essentials_agree(request, first, other, second) }
+    if plan(other) returns second {
+      prove if first.slots.size == second.slots.size { request.conditions() == other.conditions() }
+      essentials_agree(request, first, other, second)
+    }
   }
 }
 
-// **A dropped essential cycle costs nothing.** In the slots of the first 366 days that both plans
-// have, the battery and the other appliances do just what they would if it weren't listed.
-pub proof fn dropped_cycle_costs_nothing(request: Request, rank: Int, others: List<Appliance>) {
+// **A dropped essential cycle or quota costs nothing.** In the slots of the first 366 days that
+// both plans have, the battery and the other appliances do just what they would if it weren't
+// listed.
+pub proof fn dropped_cycle_or_quota_costs_nothing(
+  request: Request,
+  rank: Int,
+  others: List<Appliance>,
+) {
   spec furthest = request.furthest_slot()
   spec other = Request { ..request, essential: others }
 
-  require request.essential.get(rank) is some(:cycle(_)), others == request.essential.without(rank)
+  require request.essential.get(rank) is some(:cycle(_) | :quota(_)),
+    others == request.essential.without(rank)
 
   claim if plan(request) returns listed {
     if plan(other) returns unlisted {

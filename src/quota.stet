@@ -1,6 +1,6 @@
 // Loads that need so many minutes in a window and don't mind a break, such as a geyser or a pump.
 
-part proofs/quota
+part proofs/quota, proofs/quota_alike
 
 import ./battery { Conditions }
 import ./budget { Budget }

@@ -20,6 +20,14 @@ spec fn Outlook.is_matched_by(self, other: Outlook) -> Bool {
   }
 }
 
+// Whether even the loads on the grid are the same in each slot that both have, of the first
+// `count`.
+pub spec fn Outlook.agrees_with(self, other: Outlook, count: Int) -> Bool {
+  count >= 0 and every at in 0..min(count, min(@slots.size, other.slots.size)) {
+    @slots[at] == other.slots[at]
+  }
+}
+
 pub spec fn Outlook.has_no_cut_from(self, first: Int) -> Bool {
   every at, slot in @slots { at < first or not slot.is_cut }
 }

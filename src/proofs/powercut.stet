@@ -4,7 +4,9 @@ part of powercut
 
 import ../charging { charges_are_the_same }
 import ../outlook { alike_keep_alike, alike_keep_all_alike, alike_need_alike }
-import ../ranking { are_placed, placed_without, ranks_do_the_same, steady_is_shed_only_in_cuts }
+import ../ranking {
+  are_placed, dropped_is_never_on, placed_without, ranks_do_the_same, steady_is_shed_only_in_cuts,
+}
 
 // What `plan`'s claims say of one plan, in the terms that are used to compare two.
 proof fn all_are_placed(request: Request, planned: Plan) {
@@ -53,6 +55,10 @@ proof fn all_are_placed(request: Request, planned: Plan) {
     if appliance is :cycle(job) { job.has_room_in(outlook, timeline, furthest) }
   }
 
+  prove every appliance in request.essential + request.optional {
+    if appliance is :quota(load) { load.ends_within(furthest, timeline) }
+  }
+
   prove every first: Int {
     if outlook.has_no_cut_from(first) { planned.left_for_optional(request).has_no_cut_from(first) }
   }
@@ -98,7 +104,8 @@ proof fn essentials_leave_as_much(request: Request, planned: Plan, count: Int) {
   }
 }
 
-// A dropped cycle draws nothing and is left no remainder, so the other essentials don't notice it.
+// A dropped cycle or quota draws nothing and is left no remainder, so the other essentials don't
+// notice it.
 proof fn essentials_agree_without(
   request: Request,
   listed: Plan,
@@ -115,7 +122,8 @@ proof fn essentials_agree_without(
   require other == Request { ..request, essential: other.essential }
   require 0 <= dropped < request.essential.size,
     other.essential == request.essential.without(dropped)
-  require request.essential[dropped] is :cycle(_), listed.essential[dropped].outcome is :dropped(_)
+  require request.essential[dropped] is :cycle(_) | :quota(_),
+    listed.essential[dropped].outcome is :dropped(_)
 
   claim all_agree(listed.essential.without(dropped), unlisted.essential, furthest)
   claim every at in 0..min(furthest, min(listed.slots.size, unlisted.slots.size)) {
@@ -135,6 +143,7 @@ proof fn essentials_agree_without(
   all_are_placed(request, listed)
   all_are_placed(other, unlisted)
   unloaded_are_alike(request, listed, other, unlisted)
+  dropped_is_never_on(request.essential, listed.essential, a, request.timeline(), furthest, dropped)
   placed_without(request.essential, listed.essential, a, request.timeline(), furthest, dropped)
   ranks_do_the_same(
     other.essential,

@@ -3,10 +3,11 @@
 part of ranking
 
 import ../cycle { cycle_does_the_same }
+import ../quota { quota_does_the_same }
 import ../steady { steady_does_the_same }
 
 // Whether these are the appliances' schedules, in a plan with room for their cycles' starts up to
-// the slot `furthest`, where the cuts are over.
+// the slot `furthest`, where the cuts and the quotas' windows are over.
 pub spec fn are_placed(
   appliances: [Appliance],
   schedules: [Schedule],
@@ -17,9 +18,15 @@ pub spec fn are_placed(
   are_followed(appliances, schedules, timeline, outlook.slots.size)
     and get_all_they_can(appliances, schedules, outlook, timeline)
     and outlook.has_no_cut_from(furthest)
-    and every appliance in appliances {
-      if appliance is :cycle(job) { job.has_room_in(outlook, timeline, furthest) }
-    }
+    and every appliance in appliances { appliance.has_room_in(outlook, timeline, furthest) }
+}
+
+pub spec fn Appliance.has_room_in(self, left: Outlook, timeline: Timeline, furthest: Int) -> Bool {
+  match self {
+    :steady(_) => true
+    :cycle(job) => job.has_room_in(left, timeline, furthest)
+    :quota(load) => load.ends_within(min(furthest, left.slots.size), timeline)
+  }
 }
 
 // The first `count` ranks do the same in both, and so leave the same to the next.
@@ -33,7 +40,7 @@ pub proof fn ranks_do_the_same(
   furthest: Int,
   count: Int,
 ) {
-  require a.is_like(b), 0 <= count <= appliances.size
+  require a.is_like(b), a.agrees_with(b, furthest), 0 <= count <= appliances.size
   require are_placed(appliances, in_a, a, timeline, furthest)
   require are_placed(appliances, in_b, b, timeline, furthest)
   decreases count
@@ -72,22 +79,34 @@ proof fn appliance_does_the_same(
   timeline: Timeline,
   furthest: Int,
 ) {
-  require a.is_like(b), a.has_no_cut_from(furthest)
+  require a.is_like(b), a.agrees_with(b, furthest), a.has_no_cut_from(furthest)
   require in_a.slots.size == a.slots.size, in_b.slots.size == b.slots.size
   require appliance.is_followed_by(in_a, timeline), appliance.gets_all_it_can(in_a, a, timeline)
   require appliance.is_followed_by(in_b, timeline), appliance.gets_all_it_can(in_b, b, timeline)
-  require if appliance is :cycle(job) {
-    job.has_room_in(a, timeline, furthest) and job.has_room_in(b, timeline, furthest)
-  }
+  require appliance.has_room_in(a, timeline, furthest), appliance.has_room_in(b, timeline, furthest)
 
   claim in_a.agrees_with(in_b, furthest)
 
+  shared = min(a.slots.size, b.slots.size)
   match appliance {
-    :steady(load) =>
-      steady_does_the_same(load, a, b, in_a, in_b, timeline, min(a.slots.size, b.slots.size))
+    :steady(load) => steady_does_the_same(load, a, b, in_a, in_b, timeline, shared)
     :cycle(job) => cycle_does_the_same(job, a, b, in_a, in_b, timeline, furthest)
-    :quota(_) => {}
+    :quota(load) => quota_does_the_same(load, a, b, in_a, in_b, timeline, min(furthest, shared))
   }
+}
+
+pub proof fn dropped_is_never_on(
+  appliances: [Appliance],
+  schedules: [Schedule],
+  outlook: Outlook,
+  timeline: Timeline,
+  furthest: Int,
+  rank: Int,
+) {
+  require are_placed(appliances, schedules, outlook, timeline, furthest)
+  require 0 <= rank < schedules.size, schedules[rank].outcome is :dropped(_)
+
+  claim every use in schedules[rank].slots { use is not :on(_) }
 }
 
 // A schedule that's never on can be taken out, and the others are still right.
