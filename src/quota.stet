@@ -3,7 +3,7 @@
 part proofs/quota, proofs/quota_alike
 
 import ./battery { Conditions }
-import ./budget { Budget }
+import ./budget { Budget, budget_lasts }
 import ./outlook { Outlook }
 import ./reason { Reason }
 import ./schedule { Outcome, Schedule, Use, is_first_shed_for, load_of }
@@ -261,6 +261,7 @@ fn Quota.choose(self, order: [Int], needed: Int, take trial: Budget) -> List<Boo
 
   claim result.size == left.slots.size
   claim are_first(result, needed, order, @takable(result, left))
+  claim left.plus(0, @load_in(result)).lasts()
 
   var taken = List.filled(trial.slots.size, false), count = 0
   spec var tried = 0
@@ -282,6 +283,7 @@ fn Quota.choose(self, order: [Int], needed: Int, take trial: Budget) -> List<Boo
     spec tried += 1
   }
 
+  proof budget_lasts(trial)
   taken
 }
 
@@ -314,6 +316,7 @@ fn Quota.settle(self, taken: [Bool], shed: [Bool], edit budget: Budget) -> List<
   spec left = (old budget).outlook()
 
   proved require taken.size == shed.size == budget.slots.size
+  proved require left.plus(0, @load_in(taken)).lasts()
 
   claim budget.battery == old budget.battery and result.size == budget.slots.size == taken.size
   claim every at, slot in budget.slots { slot.adds_to((old budget.slots)[at], result[at].watts()) }
@@ -327,11 +330,17 @@ fn Quota.settle(self, taken: [Bool], shed: [Bool], edit budget: Budget) -> List<
   for at in 0..budget.slots.size {
     invariant uses.size == at and @has_right_reasons(uses, left)
     invariant budget.outlook() == left.plus(0, load_of(uses))
+    invariant load_of(uses) == @load_in(taken)[..at]
 
     prove budget.outlook().slots[at] == left.slots[at]
     prove @spares_battery_in(budget.slots[at]) == @rules_out(at, left)
     if taken[at] {
-      if budget.admit(at, [@watts]) is not none { panic("a quota's chosen slots fit in any order") }
+      // The slots fit all together, so none of them is refused.
+      prove budget.outlook().plus(at, [@watts]).lasts() by {
+        earlier_slots_fit(self, taken, load_of(uses), left)
+      }
+
+      _ = budget.admit(at, [@watts])
       uses.push(:on(@watts))
     } else if not shed[at] {
       uses.push(:off)

@@ -16,6 +16,12 @@ proof fn level_lasts(budget: Budget, at: Int, charge: Int) {
   }
 }
 
+pub proof fn budget_lasts(budget: Budget) {
+  claim budget.outlook().lasts()
+
+  level_lasts(budget, 0, budget.battery.charge_wh)
+}
+
 proof fn level_is_fullest(budget: Budget, boundary: Int) {
   require 0 <= boundary <= budget.cursor
   decreases boundary

@@ -90,6 +90,20 @@ proof fn first_are_tried_first(
   }
 }
 
+// If the taken slots fit together, each fits beside those that are earlier in time.
+proof fn earlier_slots_fit(quota: Quota, taken: [Bool], earlier: [Int], left: Outlook) {
+  spec at = earlier.size
+
+  require at < taken.size == left.slots.size, taken[at], earlier == quota.load_in(taken)[..at]
+  require left.plus(0, quota.load_in(taken)).lasts()
+
+  claim left.plus(0, earlier).plus(at, [quota.watts]).lasts()
+
+  so_far = quota.load_in(range_list(0, taken.size).map(slot => slot <= at and taken[slot]))
+  prove left.plus(0, earlier).plus(at, [quota.watts]) == left.plus(0, so_far)
+  lasts_with_less(left, so_far, quota.load_in(taken))
+}
+
 // A slot that didn't fit beside some of the quota's others doesn't fit beside them all.
 proof fn no_slot_can_be_added(quota: Quota, uses: [Use], left: Outlook, timeline: Timeline) {
   require uses.size == left.slots.size, quota.is_followed_by(uses, timeline)
