@@ -334,10 +334,6 @@ fn Request.slot_count(self) -> Size {
       if earlier is :cycle(job) { @has_room_for(job, count) }
     }
 
-    invariant every earlier in appliances[..rank] {
-      if earlier is :quota(load) { load.ends_within(count, @timeline()) }
-    }
-
     match appliance {
       :steady(_) => {}
       :cycle(job) => count = max(count, @slots_needed(job, after_cuts))

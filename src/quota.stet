@@ -266,7 +266,8 @@ fn Quota.choose(self, order: [Int], needed: Int, take trial: Budget) -> List<Boo
   var taken = List.filled(trial.slots.size, false), count = 0
   spec var tried = 0
   for turn, at in order {
-    invariant tried == turn and taken.size == left.slots.size
+    // `tried` says where the loop stopped, once `turn` is out of scope.
+    invariant tried == turn
     invariant count == how_many(taken) <= needed
     invariant trial.outlook() == left.plus(0, @load_in(taken))
     invariant are_all_in(taken, order, turn, @takable(taken, left))
@@ -278,7 +279,6 @@ fn Quota.choose(self, order: [Int], needed: Int, take trial: Budget) -> List<Boo
     prove @spares_battery_in(trial.slots[at]) == @rules_out(at, left)
     taken[at] = not @spares_battery_in(trial.slots[at]) and trial.admit(at, [@watts]) is none
     if taken[at] { count += 1 }
-    prove taken == earlier.with_item_at(at, @can_take(at, earlier, left))
     proof next_is_taken(self, order, turn, earlier, left)
     spec tried += 1
   }

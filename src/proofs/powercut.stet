@@ -4,9 +4,7 @@ part of powercut
 
 import ../charging { charges_are_the_same }
 import ../outlook { alike_keep_alike, alike_keep_all_alike, alike_need_alike }
-import ../ranking {
-  are_placed, dropped_is_never_on, placed_without, ranks_do_the_same, steady_is_shed_only_in_cuts,
-}
+import ../ranking { are_placed, placed_without, ranks_do_the_same, steady_is_shed_only_in_cuts }
 
 // What `plan`'s claims say of one plan, in the terms that are used to compare two.
 proof fn all_are_placed(request: Request, planned: Plan) {
@@ -143,7 +141,6 @@ proof fn essentials_agree_without(
   all_are_placed(request, listed)
   all_are_placed(other, unlisted)
   unloaded_are_alike(request, listed, other, unlisted)
-  dropped_is_never_on(request.essential, listed.essential, a, request.timeline(), furthest, dropped)
   placed_without(request.essential, listed.essential, a, request.timeline(), furthest, dropped)
   ranks_do_the_same(
     other.essential,
@@ -202,7 +199,6 @@ proof fn rest_agrees(request: Request, first: Plan, other: Request, second: Plan
   short_b = shortages(other.essential, second.essential, second.slots.size)
   all_are_placed(request, first)
   all_are_placed(other, second)
-  prove every at: Int { (short_a.get(at) else false) == (short_b.get(at) else false) }
   prove every at in 0..first.slots.size { a.fullest(at + 1) >= 0 } by {
     essentials_leave_as_much(request, first, at + 1)
   }

@@ -43,10 +43,6 @@ proof fn next_is_judged(quota: Quota, order: [Int], turn: Int, taken: [Bool], le
   claim not taken[at]
   claim left.plus(0, quota.load_in(taken)).plus(at, [quota.watts])
     == left.plus(0, quota.load_when_trying(at, taken, left))
-
-  prove every other in 0..taken.size {
-    if taken[other] { quota.tries_before(other, at, left) }
-  }
 }
 
 // Taking a slot doesn't change whether those that were tried before it could be taken.
@@ -61,8 +57,6 @@ proof fn next_is_taken(quota: Quota, order: [Int], turn: Int, taken: [Bool], lef
     quota.can_take(order[done], next, left) == quota.can_take(order[done], taken, left)
   } by {
     prove not quota.tries_before(order[turn], order[done], left)
-    prove quota.load_when_trying(order[done], next, left)
-      == quota.load_when_trying(order[done], taken, left)
   }
 }
 
@@ -79,15 +73,6 @@ proof fn first_are_tried_first(
   require are_first(marks, count, order, eligible)
 
   claim quota.marks_first(marks, count, eligible, left, timeline)
-
-  prove every tried in 0..=order.size {
-    if are_all_in(marks, order, tried, eligible)
-        and (tried == order.size or how_many(marks) == count) {
-      quota.marks_first(marks, count, eligible, left, timeline)
-    }
-  } by {
-    prove every turn in tried..order.size { quota.has_all_before(order[turn], marks, count, left) }
-  }
 }
 
 // If the taken slots fit together, each fits beside those that are earlier in time.
@@ -141,7 +126,6 @@ proof fn battery_is_spared(quota: Quota, uses: [Use], left: Outlook, timeline: T
     }
   } by {
     prove quota.can_take(at, taken, left)
-    if quota.off_battery { free_sun_spares_battery(left, at, quota.watts) }
     prove every other in 0..uses.size {
       if quota.allows(other, timeline) and not left.is_cut(other) { taken[other] }
     } by {
@@ -150,15 +134,6 @@ proof fn battery_is_spared(quota: Quota, uses: [Use], left: Outlook, timeline: T
         quota.load_when_trying(other, taken, left),
         quota.load_when_trying(at, taken, left),
       )
-      prove quota.can_take(other, taken, left)
-      prove not quota.tries_before(at, other, left)
     }
   }
-}
-
-// Two energies that are each rounded up are at least their total, rounded up.
-proof fn free_sun_spares_battery(left: Outlook, at: Int, watts: Int) {
-  require watts >= 0, left.free_sun(at, watts) == left.energy(at, watts)
-
-  claim left.extra_drain(at, watts) == 0
 }

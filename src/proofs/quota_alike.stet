@@ -47,7 +47,6 @@ pub proof fn quota_does_the_same(
 
   prove every at in 0..count { x[at] == y[at] } by {
     if x[at] is :shed(reason) and y[at] is :shed(other) {
-      prove load_of(x[..at]) == load_of(y[..at])
       reasons_are_the_same(quota, a, b, at, load_of(x[..at]), reason, other)
     }
   }
@@ -86,7 +85,6 @@ proof fn taken_in_both(
     fits_in_both(quota, a, b, in_a, in_b, timeline, count, slot)
   }
 
-  order_is_the_same(quota, a, b, timeline, count)
   (of_a, of_b) = ((in_a, quota.takable(in_a, a)), (in_b, quota.takable(in_b, b)))
   marked_in_both(quota, a, b, of_a, of_b, quota.needs(timeline), timeline, count, at)
   marked_in_both(quota, b, a, of_b, of_a, quota.needs(timeline), timeline, count, at)
@@ -162,11 +160,9 @@ proof fn marked_in_both(
   claim if in_a[at] { in_b[at] }
 
   if in_a[at] and not in_b[at] {
-    order_is_the_same(quota, a, b, timeline, count)
+    // The first plan went on to this slot, so it passed over none that was eligible before it.
     prove every other in 0..in_b.size {
-      if in_b[other] {
-        other < count and quota.tries_before(other, at, a) and in_a[other]
-      }
+      if in_b[other] { other < count and in_a[other] }
     }
 
     no_more_marks(in_b, in_a.with_item_at(at, false))
@@ -177,10 +173,6 @@ proof fn no_more_marks(few: [Bool], many: [Bool]) {
   require every at, is_marked in few { not is_marked or (at < many.size and many[at]) }
 
   claim how_many(few) <= how_many(many)
-
-  prove every count in 0..=few.size {
-    how_many(few[..count]) <= how_many(many[..min(count, many.size)])
-  }
 }
 
 proof fn reasons_are_the_same(

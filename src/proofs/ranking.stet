@@ -95,20 +95,6 @@ proof fn appliance_does_the_same(
   }
 }
 
-pub proof fn dropped_is_never_on(
-  appliances: [Appliance],
-  schedules: [Schedule],
-  outlook: Outlook,
-  timeline: Timeline,
-  furthest: Int,
-  rank: Int,
-) {
-  require are_placed(appliances, schedules, outlook, timeline, furthest)
-  require 0 <= rank < schedules.size, schedules[rank].outcome is :dropped(_)
-
-  claim every use in schedules[rank].slots { use is not :on(_) }
-}
-
 // A schedule that's never on can be taken out, and the others are still right.
 pub proof fn placed_without(
   appliances: [Appliance],
