@@ -327,6 +327,7 @@ fn Quota.settle(self, taken: [Bool], shed: [Bool], edit budget: Budget) -> List<
   claim @has_right_reasons(result, left)
 
   var uses = List<Use>()
+  uses.reserve(budget.slots.size)
   for at in 0..budget.slots.size {
     invariant uses.size == at and @has_right_reasons(uses, left)
     invariant budget.outlook() == left.plus(0, load_of(uses))
