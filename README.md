@@ -61,10 +61,10 @@ int main(void) {
 
 - **Use `powercut_try_plan`, with a new heap each time.** It returns a status for a bad request, such as a charge above the capacity, where plain `powercut_plan` aborts.
 - **Appliances** go in `essential` or `optional`, most important first. A *steady* load, such as a lamp, can be shed slot by slot. A *cycle*, such as a wash or a meal, runs whole somewhere in its window, or not at all. A *quota*, such as a geyser or a pool pump, gets its `minutes` in any slots that lie wholly inside its window, with breaks if need be.
-- **A quota takes slots with the grid first,** and then those in a cut, each by the most sun that's free. Set `off_battery`, and it runs in a cut only where the sun that the higher ranks leave covers it. Its window has to end within 366 days of `start`, or the request is refused.
+- **A quota takes slots with the grid first,** and then those in a cut, each by the most sun that's free. Set `off_battery`, and it runs in a cut only where the sun that the higher ranks leave covers it. That may be sun that would have charged the battery. Its window has to end within 366 days of `start`, or the request is refused.
 - **Choose slots of 15 or 30 minutes.** Each slot's load rounds up to a whole watt-hour, so in one-minute slots a 15 W router is planned as 60 W.
 - **Leave a slot to spare in a cycle's window.** Cycles start only a whole number of slots after `start`. From a `start` of 16:07, an hour's cooking doesn't fit between 18:00 and 19:00, and is dropped.
-- **The plan can be longer than the forecast,** since it goes on for the outages and the cycles. Read its length from `slots.size`. With no panels, leave `solar_wh` empty.
+- **The plan can be longer than the forecast,** since it goes on for the outages, the cycles and the quotas' windows. Read its length from `slots.size`. With no panels, leave `solar_wh` empty.
 - **In each slot,** switch on the appliances whose schedule says `powercut_Use_on`, and let the battery take `charged_wh`.
 - **Look at the essentials' outcomes.** If the battery is too small even for them, some are shortened or dropped.
 - **Plan again** whenever the measurements drift or the timetable changes. Pass what's left of a running cycle as the last essential one, with a window from `start` that's just long enough, or the new plan may move it. If the real essentials now need its energy, it's dropped partway.
@@ -75,34 +75,39 @@ Each appliance in turn takes the best of what's left, and is never moved again f
 ## What's proved
 
 These are claims on `plan` and on pairs of its results, in [powercut.stet](powercut.stet). For every plan that's returned:
-- It covers the whole forecast and every outage. Its end is never why a cycle is moved, dropped or run on the battery, as long as the start in question is within 366 days, rounded up to a slot.
+- It covers the whole forecast, every outage and every slot that a quota is allowed. Its end is never why a cycle is moved, dropped or run on the battery, as long as the start in question is within 366 days, rounded up to a slot.
 - In every slot, the sun, the grid and the battery supply exactly the whole watt-hours of the charging and of the appliances that are on. None comes from the grid during a cut, and no more from the sun than was forecast.
 - The charge changes by just what goes in or out. It's never discharged below the reserve or charged past the capacity, and neither goes faster than its limit, averaged over a slot.
 - A cycle is either reported as dropped and never on, or is on for its full length, without a gap, starting and finishing inside its window. Each of its slots has the highest power of the stages in it, so no minute is planned short. A steady load is on or shed in just the slots where it's wanted, and is on at its full power.
+- A quota is on only in slots wholly inside its window, at its full power, and for no more slots than it needs. It goes short only if no way of charging could carry another allowed slot beside those it has and the higher ranks, apart from any that `off_battery` rules out. If it's optional, `kept_wh` has to be left too.
+- A quota never runs in a cut while an allowed slot with the grid goes unused. With `off_battery`, it never makes the battery give more in a slot than the higher ranks alone would.
+- A quota has the first slots that fit, trying those with the grid first, then the most free sun, and then the earlier. If it goes short, it sheds the first that were refused, for the reasons in [NOTES.md](NOTES.md).
 - Whatever optional appliances you list, the essential ones do the same in every slot that both plans have and that starts less than 366 days ahead. In plans of the same length, they get the same whole schedules and outcomes.
-- A dropped essential cycle costs nothing. In the slots that both plans have and that start less than 366 days ahead, the battery's charge, `kept_wh` and every other appliance are just what they'd be if it weren't listed.
+- A dropped essential cycle or quota costs nothing. In the slots that both plans have and that start less than 366 days ahead, the battery's charge, `kept_wh` and every other appliance are just what they'd be if it weren't listed.
 - Where an essential steady load is shed for lack of energy, the battery ends the slot as full as the essentials alone could leave it. Optional loads don't take even the remainder that was too small to run it.
-- `kept_wh` is the least charge from which the essentials get all that's planned for them, and those remainders. So a dropped cycle adds nothing to it. The battery never ends a slot below it.
-- Within its limits, the charge rises by all the sun that the loads leave. While the grid is on, it also rises as fast as it can up to the headroom or the reserve, and above those only as far as the loads that are on and `kept_wh` need. So the grid never charges for a dropped cycle.
+- `kept_wh` is the least charge from which the essentials get all that's planned for them, and those remainders. So a dropped cycle adds nothing to it, and nor does a slot that a quota doesn't get. The battery never ends a slot below it.
+- Within its limits, the charge rises by all the sun that the loads leave. While the grid is on, it also rises as fast as it can up to the headroom or the reserve, and above those only as far as the loads that are on and `kept_wh` need. So the grid never charges for a dropped cycle or quota.
 - A steady load is shed in a slot only if no way of charging could carry it there, beside the higher ranks and its own earlier slots. A cycle is dropped only if none could carry it beside the higher ranks, from any start inside its window and the plan. For an optional load, `kept_wh` has to be left too.
-- Every outcome is true. `as_wanted` means that no slot was shed, or that a cycle runs from the slot boundary nearest to its preferred start. A load that couldn't run is given the first obstacle in its way.
+- Every outcome is true. `as_wanted` means that no slot of a steady load was shed, that a quota has all the slots it needs, or that a cycle runs from the slot boundary nearest to its preferred start. A steady load or a cycle that couldn't run is given the first obstacle in its way.
 - Of the starts that could be carried, a cycle that runs has the one that drains the battery least, then the one with the least load in cuts, then the fewest slots from its preferred start, and then the earlier. But it stays at the allowed start nearest its preferred one if it could run there, and moving would leave the battery emptier.
 - A cycle is moved for `spares_battery` only if it could have run when it was preferred. Once both times are over, the battery can hold at least as much as if it had stayed.
 
 ### Where the proofs stop
 - They're about the plan, in whole slots and watt-hours, and not about a real battery or a wrong forecast.
-- "Could carry it" takes the higher ranks' schedules as they are, and looks only at the plan's slots. It isn't proved, or true, that no other arrangement would fit more.
+- "Could carry it" takes the higher ranks' schedules as they are, and looks only at the plan's slots. It isn't proved, or true, that no other arrangement would fit more, even of one quota's slots.
 - A steady load's outcome is about the plan's slots only, so one that's only wanted later is `as_wanted`.
 - Past 366 days, a longer plan can give a cycle a start that's nearer to its preferred one.
 - They cover calls that return. It isn't proved that every valid request gets a plan.
 
 ## What's only tested
 
-[tests/model.tests](tests/model.tests) has a slow model that works out the whole plan by itself, with times to the second. Every field has to match on ten thousand fixed households, and on random ones. That and examples are all that check:
+[tests/model.tests](tests/model.tests) has a slow model that works out the whole plan by itself, with times to the second. Every field has to match on ten thousand fixed households, and on random ones, each with and without quotas. That and examples are all that check:
 - That the sun is used before the grid, and `battery_action`.
 - That the plan is no longer than it should be.
 
-Generated requests test that a valid one gets a plan, that adding dark slots to the forecast changes nothing in the earlier ones, and that a dropped essential cycle changes no other field of a slot, such as `battery_action`. [hosts/c/tests.c](hosts/c/tests.c) tests the C interface, up to 30 appliances over a year of one-minute slots, which takes about 3 seconds and 340 MB. Every start of a cycle is tried, so a day-long one that may start at any minute of that year takes about 5 seconds by itself. The demo's output tests some of the reasons' wording.
+Generated requests test that a valid one gets a plan, that adding dark slots to the forecast changes nothing in the earlier ones, and that a dropped essential cycle or quota changes no other field of a slot, such as `battery_action`. [hosts/c/tests.c](hosts/c/tests.c) tests the C interface, up to 30 appliances over a year of one-minute slots, which takes about 3 seconds and 340 MB. Every start of a cycle is tried, so a day-long one that may start at any minute of that year takes about 5 seconds by itself. The demo's output tests some of the reasons' wording.
+
+The C tests also plan 30 household quotas over a week of one-minute slots, which takes about 0.1 seconds. Measured by hand, a year of them takes about 9 seconds and 340 MB. A quota's time goes up with its window's slots times the number of different amounts of free sun in them, which is at most 61 for 3,600 W by the minute. With 30 quotas of ten megawatts and thousands of amounts, a week takes about 3 seconds, and a month about 35.
 
 ## What's checked at run time
 
