@@ -228,7 +228,7 @@ spec fn Request.has_room_for(self, job: Cycle, slot_count: Int) -> Bool {
     and every outage in @outages { outage.end <= @start + last * slot_seconds }
 
   every first: Size {
-    if first <= @furthest_slot() and job.fits_window(first, timeline) {
+    if first <= @furthest_slot() and job.allows_start(first, timeline) {
       job.may_start(first, timeline, slot_count) or ends_with_better
     }
   }

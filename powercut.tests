@@ -257,11 +257,23 @@ test "a wash does move within a cut to sun that the battery has no room for" {
   expect result.charges() == [1200, 1200, 1200]
 }
 
+fn not_started(appliance: Appliance) -> Appliance {
+  if appliance is :cycle(job) { :cycle(Cycle { ..job, minutes_done: 0 }) } else { appliance }
+}
+
 test "any valid request gets a plan, in which only a cycle is shed while the grid is on" (
-  request: Request,
+  drawn: Request,
 ) {
   // A long search can draw a day-long cycle with a year of starts, which is slow unoptimized.
   set_time_limit(5m)
+
+  // Most of the cycles that are drawn are under way, so it's also tried with none that is.
+  request = each(drawn, Request {
+    ..drawn,
+    essential: drawn.essential.map(not_started),
+    optional: drawn.optional.map(not_started),
+  })
+
   result = plan(request)
   appliances = request.essential + request.optional
   for rank, schedule in result.essential + result.optional {

@@ -12,13 +12,20 @@ import ./units { Minutes, Watts }
 // One part of a cycle, such as heating the water or spinning.
 pub data Stage { watts: Watts, minutes: Minutes }
 
+pub type MinutesDone = Int where 0 <= it <= 1_000_000_000
+
 pub data Cycle {
   // They run back to back. Each slot is planned at the highest power of the stages in it.
   stages: List<Stage>,
   // It starts and finishes inside this.
   window: Period,
   preferred_start: Time,
+  // How long it has run by the plan's start. With more than 0, it's under way: what's left carries
+  // on from the first slot or is dropped, whatever its window and preferred start.
+  minutes_done: MinutesDone = 0,
 } where not stages.is_empty()
+
+pub fn Cycle.is_under_way(self) -> Bool { @minutes_done > 0 }
 
 // How many minutes into the cycle a stage begins.
 spec fn Cycle.minutes_before(self, stage: Int) -> Int {
@@ -38,18 +45,27 @@ spec fn Cycle.peak(self, count: Int, from: Int, to: Int) -> Int {
   if runs { max(earlier, @stages[count - 1].watts) } else { earlier }
 }
 
-// The power that the cycle needs in each of its slots.
+// The power that what's left of the cycle needs in each of its slots.
 pub spec fn Cycle.load(self, slot_minutes: Minutes) -> [Int] {
-  range_list(0, @stages.sum(stage => stage.minutes).ceil_div(slot_minutes))
-    .map(at => @peak(@stages.size, at * slot_minutes, (at + 1) * slot_minutes))
+  minutes = max(@stages.sum(stage => stage.minutes) - @minutes_done, 0)
+  range_list(0, minutes.ceil_div(slot_minutes))
+    .map(at => @peak_in_slot(@stages.size, at, slot_minutes))
 }
 
-// **No stage is planned short.** In each of its minutes, the slot has at least the stage's power.
+// Slots are counted from where the minutes that are done end.
+spec fn Cycle.peak_in_slot(self, count: Int, slot: Int, slot_minutes: Minutes) -> Int {
+  @peak(count, @minutes_done + slot * slot_minutes, @minutes_done + (slot + 1) * slot_minutes)
+}
+
+// **No stage is planned short.** In each of its minutes that's left, the slot has at least the
+// stage's power.
 pub proof fn load_covers_every_minute(job: Cycle, slot_minutes: Minutes, stage: Int, minute: Int) {
   require 0 <= stage < job.stages.size
   require 0 <= minute - job.stages[..stage].sum(each => each.minutes) < job.stages[stage].minutes
+  require minute >= job.minutes_done
 
-  claim job.load(slot_minutes)[minute / slot_minutes] >= job.stages[stage].watts
+  claim job.load(slot_minutes)[(minute - job.minutes_done) / slot_minutes]
+    >= job.stages[stage].watts
 }
 
 // Whether the cycle either runs whole, or is reported as dropped and is never on.
@@ -61,14 +77,16 @@ pub spec fn Cycle.is_followed_by(self, schedule: Schedule, timeline: Timeline) -
   any first in 0..schedule.slots.size { @runs_whole(schedule, timeline, first) }
 }
 
-pub spec fn Cycle.fits_window(self, first: Int, timeline: Timeline) -> Bool {
+// A cycle that's under way can only carry on from the first slot. Any other has to fit its window.
+pub spec fn Cycle.allows_start(self, first: Int, timeline: Timeline) -> Bool {
+  if @minutes_done > 0 { return first == 0 }
   start = timeline.start + first * timeline.slot_minutes * 60
   @window.start <= start and start + @stages.sum(stage => stage.minutes) * 60 <= @window.end
 }
 
-// Whether a cycle that starts with this slot lies inside both its window and the plan.
+// Whether the cycle allows a start with this slot, and then lies inside the plan.
 pub spec fn Cycle.may_start(self, first: Int, timeline: Timeline, plan_size: Int) -> Bool {
-  @fits_window(first, timeline) and 0 <= first <= plan_size - @load(timeline.slot_minutes).size
+  @allows_start(first, timeline) and 0 <= first <= plan_size - @load(timeline.slot_minutes).size
 }
 
 spec fn Cycle.runs_whole(self, schedule: Schedule, timeline: Timeline, first: Int) -> Bool {
@@ -80,6 +98,7 @@ spec fn Cycle.runs_whole(self, schedule: Schedule, timeline: Timeline, first: In
 }
 
 pub spec fn Cycle.preferred_slot(self, timeline: Timeline) -> Int {
+  if @minutes_done > 0 { return 0 }
   slot_seconds = timeline.slot_minutes * 60
   (@preferred_start - timeline.start + slot_seconds / 2).floor_div(slot_seconds)
 }
@@ -204,7 +223,7 @@ pub fn Cycle.place(self, edit budget: Budget, timeline: Timeline) -> Schedule {
     else return Schedule { outcome: :dropped(:outside_window), slots: List.filled(count, Use.off) }
 
   watts = @watts_by_slot(timeline.slot_minutes)
-  preferred = timeline.nearest_slot(@preferred_start)
+  preferred = if @is_under_way() { 0 } else { timeline.nearest_slot(@preferred_start) }
   usual = preferred.clamp(earliest, latest)
   prove watts == @load(timeline.slot_minutes) and preferred == @preferred_slot(timeline)
   usual_refusal = budget.refusal(usual, watts)
@@ -237,15 +256,19 @@ pub fn Cycle.place(self, edit budget: Budget, timeline: Timeline) -> Schedule {
   schedule
 }
 
-fn Cycle.minutes(self) -> Int {
-  claim result == @stages.sum(stage => stage.minutes) and result >= 1
+fn Cycle.minutes_left(self) -> Int {
+  claim result == max(@stages.sum(stage => stage.minutes) - @minutes_done, 0)
+  claim result >= 1 or @minutes_done > 0
 
-  @stages.sum(stage => Int(stage.minutes))
+  max(@stages.sum(stage => Int(stage.minutes)) - @minutes_done, 0)
 }
 
-pub fn Cycle.slot_count(self, slot_minutes: Minutes) -> Int { @minutes().ceil_div(slot_minutes) }
+pub fn Cycle.slot_count(self, slot_minutes: Minutes) -> Int {
+  @minutes_left().ceil_div(slot_minutes)
+}
 
-// Returns the first and the last slot from which the cycle fits both its window and the plan.
+// Returns the first and the last slot from which the cycle fits both its window and the plan. One
+// that's under way has no start but the first slot.
 pub fn Cycle.start_range(self, timeline: Timeline, plan_size: Size) -> (Int, Int)? {
   claim if result is some((first, last)) {
     0 <= first <= last <= plan_size - @slot_count(timeline.slot_minutes)
@@ -255,12 +278,13 @@ pub fn Cycle.start_range(self, timeline: Timeline, plan_size: Size) -> (Int, Int
     @may_start(at, timeline, plan_size) == (result is some((first, last)) and first <= at <= last)
   }
 
-  earliest = timeline.slots_before(@window.start)
-  latest = min(
-    timeline.slot_at(@window.end - @minutes() * 60),
-    plan_size - @slot_count(timeline.slot_minutes),
-  )
+  (earliest, last_allowed) = if @is_under_way() {
+    (0, 0)
+  } else {
+    (timeline.slots_before(@window.start), timeline.slot_at(@window.end - @minutes_left() * 60))
+  }
 
+  latest = min(last_allowed, plan_size - @slot_count(timeline.slot_minutes))
   if earliest <= latest { (earliest, latest) } else { none }
 }
 
@@ -268,18 +292,19 @@ fn Cycle.watts_by_slot(self, slot_minutes: Minutes) -> List<Watts> {
   claim result.size == @slot_count(slot_minutes) == @load(slot_minutes).size
   claim every at, watts in result { watts == @load(slot_minutes)[at] }
 
-  var watts = List<Watts>.filled(@slot_count(slot_minutes), 0), elapsed = 0
-  for index, stage in @stages {
-    invariant elapsed == @minutes_before(index)
-    invariant every slot, planned in watts {
-      planned == @peak(index, slot * slot_minutes, (slot + 1) * slot_minutes)
-    }
+  var watts = List<Watts>.filled(@slot_count(slot_minutes), 0)
 
-    for at in elapsed / slot_minutes..(elapsed + stage.minutes).ceil_div(slot_minutes) {
+  // The minutes until the stage begins, which are negative if it already has.
+  var begins: Int = -@minutes_done
+  for index, stage in @stages {
+    invariant begins == @minutes_before(index) - @minutes_done
+    invariant every slot, planned in watts { planned == @peak_in_slot(index, slot, slot_minutes) }
+
+    for at in max(begins, 0) / slot_minutes..(begins + stage.minutes).ceil_div(slot_minutes) {
       watts[at] = max(watts[at], stage.watts)
     }
 
-    elapsed += stage.minutes
+    begins += stage.minutes
   }
 
   watts

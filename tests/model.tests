@@ -29,7 +29,7 @@ fn Model.new(request: Request) -> Model {
 
 // Adds slots until the forecast and the outages are over. Then it goes through each cycle's starts,
 // until one is after the outages and no later one could be nearer to the preferred start, and
-// through all of each quota's slots.
+// through all of each quota's slots. A cycle that's under way needs just its minutes that are left.
 fn plan_size(request: Request) -> Int {
   slot_seconds = request.slot_minutes * 60
   var cuts_over: Int = request.start
@@ -44,7 +44,12 @@ fn plan_size(request: Request) -> Int {
     }
 
     :cycle(cycle) = appliance else continue
-    seconds = cycle.stages.sum(stage => stage.minutes * 60)
+    seconds = watts_by_minute(cycle).size * 60
+    if cycle.minutes_done > 0 {
+      needed_until = max(needed_until, request.start + seconds)
+      continue
+    }
+
     for start in request.start..=cycle.window.end - seconds by slot_seconds {
       if start < cycle.window.start { continue }
       needed_until = max(needed_until, start + seconds)
@@ -55,6 +60,12 @@ fn plan_size(request: Request) -> Int {
   var size = request.solar_wh.size
   while request.start + size * slot_seconds < needed_until { size += 1 }
   size
+}
+
+// The power in each minute that's left.
+fn watts_by_minute(cycle: Cycle) -> List<Int> {
+  whole = cycle.stages.flat_map(stage => List.filled(stage.minutes, Int(stage.watts)))
+  copy whole[min(cycle.minutes_done, whole.size)..]
 }
 
 fn Model.start_of(self, slot: Int) -> Int { @request.start + slot * @request.slot_minutes * 60 }
@@ -142,8 +153,12 @@ fn Model.charges_with(self, first: Int, load: [Int]) -> List<Int> {
 }
 
 fn Model.place_cycle(edit self, cycle: Cycle, edit uses: [Use]) -> Outcome {
-  by_minute = cycle.stages.flat_map(stage => List.filled(stage.minutes, Int(stage.watts)))
+  by_minute = watts_by_minute(cycle)
   load = by_minute.chunks(@request.slot_minutes).map(chunk => chunk.max() else panic("no minutes"))
+  if cycle.minutes_done > 0 {
+    return if @attempt(0, load, edit uses) is some(reason) { :dropped(reason) } else { :as_wanted }
+  }
+
   starts = List.filled_by(@watts.size, slot => Int(slot)).filter(first => {
     cycle.window.start <= @start_of(first) <= cycle.window.end - by_minute.size * 60
       and first + load.size <= @watts.size
@@ -411,6 +426,25 @@ fn random_request_with_quotas(seed: u64) -> Request {
   Request { ..request, essential, optional }
 }
 
+// The same household and quotas, with about half of its cycles under way. Some have nothing left.
+fn random_request_under_way(seed: u64) -> Request {
+  request = random_request_with_quotas(seed)
+  var rng = random.new(seed ^ 0x5555_5555)
+  essential = request.essential.map(appliance => perhaps_started(edit rng, appliance))
+  optional = request.optional.map(appliance => perhaps_started(edit rng, appliance))
+  Request { ..request, essential, optional }
+}
+
+fn perhaps_started(edit rng: random.Rng, appliance: Appliance) -> Appliance {
+  :cycle(cycle) = appliance else return appliance
+  minutes_done = rng.below(2) * (1 + rng.below(watts_by_minute(cycle).size + 1))
+  :cycle(Cycle { ..cycle, minutes_done })
+}
+
+fn each_random_request(seed: u64) -> Request {
+  each(random_request(seed), random_request_with_quotas(seed), random_request_under_way(seed))
+}
+
 // The parts are compared one by one, so that a failure shows where the plans first differ.
 fn expect_same_as_model(request: Request) {
   (result, expected) = (plan(request), model_plan(request))
@@ -423,6 +457,7 @@ fn expect_same_as_model(request: Request) {
 test "the plan is the model's, in every field" (seed: u64) {
   expect_same_as_model(random_request(seed))
   expect_same_as_model(random_request_with_quotas(seed))
+  expect_same_as_model(random_request_under_way(seed))
 }
 
 test "ten thousand fixed households agree with the model, and meet every outcome and action" {
@@ -461,9 +496,30 @@ test "so do ten thousand with quotas, which are shortened and dropped for every 
   }
 }
 
+test "so do ten thousand with cycles under way, which carry on or meet each obstacle" {
+  var outcomes = Set<Outcome>()
+  for seed in 0..10_000 {
+    request = random_request_under_way(u64(seed))
+    expect_same_as_model(request)
+    for rank, schedule in plan(request).optional {
+      if request.optional[rank] is :cycle(cycle) and cycle.minutes_done > 0 {
+        outcomes.add(schedule.outcome)
+      }
+    }
+  }
+
+  expect outcomes == Set.of([
+    Outcome.as_wanted,
+    :dropped(:over_power_limit),
+    :dropped(:battery_too_low),
+    :dropped(:kept_for_essentials),
+    :dropped(:kept_for_higher_rank),
+  ])
+}
+
 // This asks nothing of the model, so it would notice a wrong rule for the plan's length in both.
 test "adding dark slots to the forecast only adds slots to the plan" (seed: u64) {
-  request = each(random_request(seed), random_request_with_quotas(seed))
+  request = each_random_request(seed)
   short = plan(request)
   long = plan(Request { ..request, solar_wh: request.solar_wh + List.filled(40, WattHours(0)) })
   expect long.slots[..short.slots.size] == short.slots
@@ -478,7 +534,7 @@ test "adding dark slots to the forecast only adds slots to the plan" (seed: u64)
 test "optional loads change nothing for the essentials, even if they lengthen the plan" (
   seed: u64,
 ) {
-  request = each(random_request(seed), random_request_with_quotas(seed))
+  request = each_random_request(seed)
   (result, alone) = (plan(request), plan(Request { ..request, optional: [] }))
   for rank, schedule in alone.essential {
     expect result.essential[rank].slots[..alone.slots.size] == schedule.slots
@@ -510,6 +566,7 @@ fn expect_dropped_cost_nothing(request: Request) -> Int {
 test "a dropped essential cycle or quota changes nothing for the battery or the rest" (seed: u64) {
   _ = expect_dropped_cost_nothing(random_request(seed))
   _ = expect_dropped_cost_nothing(random_request_with_quotas(seed))
+  _ = expect_dropped_cost_nothing(random_request_under_way(seed))
 }
 
 test "nor does it in ten thousand fixed households, where thousands are dropped" {

@@ -14,7 +14,7 @@ pub spec fn Cycle.has_room_in(self, left: Outlook, timeline: Timeline, furthest:
       and last >= @preferred_slot(timeline)
       and left.has_no_cut_from(last))
     or every first in 0..=furthest {
-      if @fits_window(first, timeline) { @may_start(first, timeline, count) }
+      if @allows_start(first, timeline) { @may_start(first, timeline, count) }
     }
 }
 
