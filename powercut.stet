@@ -28,7 +28,8 @@ pub data Request {
   // In any order. A slot that an outage touches is planned without the grid.
   outages: List<Period>,
   battery: Battery,
-  // Both lists have the most important appliance first.
+  // Both lists have the most important appliance first, except that cycles under way outrank the
+  // rest of their own list. No optional appliance outranks an essential one.
   essential: List<Appliance>,
   optional: List<Appliance>,
 }

@@ -12,6 +12,8 @@ import ./timeline { Timeline }
 
 pub type Appliance = steady(Steady) | cycle(Cycle) | quota(Quota)
 
+fn Appliance.is_under_way(self) -> Bool { self is :cycle(job) and job.is_under_way() }
+
 // Whether the schedule runs the appliance only in the way that was asked for.
 pub spec fn Appliance.is_followed_by(self, schedule: Schedule, timeline: Timeline) -> Bool {
   match self {
@@ -66,7 +68,8 @@ pub spec fn left_by(schedules: [Schedule], outlook: Outlook) -> Outlook {
   outlook.plus(0, range_list(0, outlook.slots.size).map(at => total_watts(schedules, at)))
 }
 
-// Each appliance gets what it can of what the ones before it have left.
+// Each appliance gets what it can of what the ones before it have left, and cycles that are under
+// way go first. The schedules are in the order of the list.
 pub fn place_in_order(
   appliances: [Appliance],
   edit budget: Budget,
@@ -81,16 +84,20 @@ pub fn place_in_order(
   claim get_all_they_can(appliances, result, outlook, timeline)
   claim budget.outlook() == left_by(result, outlook)
 
-  var schedules = List<Schedule>()
-  for appliance in appliances {
-    invariant budget.outlook() == left_by(schedules, outlook)
-    invariant get_all_they_can(appliances, schedules, outlook, timeline)
+  var schedules = List.filled(appliances.size, unplaced())
+  for rank, appliance in appliances {
+    if appliance.is_under_way() { schedules[rank] = appliance.place(edit budget, timeline) }
+  }
 
-    schedules.push(appliance.place(edit budget, timeline))
+  for rank, appliance in appliances {
+    if not appliance.is_under_way() { schedules[rank] = appliance.place(edit budget, timeline) }
   }
 
   schedules
 }
+
+// Stands in for an appliance's schedule until its turn, and draws nothing.
+fn unplaced() -> Schedule { Schedule { outcome: :as_wanted, slots: [] } }
 
 pub spec fn are_followed(
   appliances: [Appliance],

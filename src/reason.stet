@@ -10,7 +10,7 @@ pub type Reason =
   | battery_too_low
   // It would use energy that an essential load needs.
   | kept_for_essentials
-  // It would use energy that a load earlier in its own list needs later on.
+  // It would use energy that a more important load in its own list needs later on.
   | kept_for_higher_rank
   // The cycle could have run then, but another time is easier on the battery. Or the quota's
   // `off_battery` rules the slot out, which is given before any other reason.

@@ -266,6 +266,15 @@ fn Model.place(edit self, appliance: Appliance) -> Schedule {
   Schedule { outcome, slots: uses }
 }
 
+fn Model.place_all(edit self, appliances: [Appliance]) -> List<Schedule> {
+  order = List.filled_by(appliances.size, rank => Int(rank)).sorted_by(rank => {
+    if appliances[rank] is :cycle(cycle) and cycle.minutes_done > 0 { 0 } else { 1 }
+  })
+
+  placed = order.map(rank => (rank, @place(appliances[rank])))
+  placed.sorted_by(pair => pair.0).map(pair => pair.1)
+}
+
 fn Model.finish_essentials(edit self, placed: [Schedule]) {
   @essential_watts = @watts
   (charges, _) = @replay(@watts)
@@ -340,9 +349,9 @@ fn Model.supply(self, slot: Int, before: Int) -> Slot {
 
 fn model_plan(request: Request) -> Plan {
   var model = Model.new(request)
-  essential = request.essential.map(appliance => model.place(appliance))
+  essential = model.place_all(request.essential)
   model.finish_essentials(essential)
-  optional = request.optional.map(appliance => model.place(appliance))
+  optional = model.place_all(request.optional)
 
   var slots = List<Slot>()
   for slot in 0..model.watts.size {

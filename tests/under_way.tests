@@ -4,6 +4,7 @@ import /powercut { Plan, Request, plan }
 import /src/battery { Battery }
 import /src/cycle { Cycle, MinutesDone, Stage }
 import /src/ranking { Appliance }
+import /src/reason { Reason }
 import /src/schedule { Schedule, Use }
 import /src/steady { Steady }
 import /src/timeline { Period, Time }
@@ -26,6 +27,10 @@ fn wash(minutes_done: MinutesDone = 20) -> Cycle {
     preferred_start: at(17, 30),
     minutes_done,
   }
+}
+
+fn dishwasher() -> Cycle {
+  Cycle { ..wash(30), stages: [Stage { watts: 600, minutes: 60 }] }
 }
 
 // The plan starts with the cut, and its slots are half hours.
@@ -93,6 +98,35 @@ test "once it's under way, its window and preferred start no longer count" {
   expect plan(evening([], [:cycle(job)])) == plan(evening([], [:cycle(wash())]))
 }
 
+test "it outranks a load that's listed before it, whose schedule still comes first" {
+  appliances = [steady(300), :cycle(wash())]
+  is_essential = each(false, true)
+  result =
+    plan(if is_essential { evening(appliances, [], 1000) } else { evening([], appliances, 1000) })
+
+  shed = Schedule {
+    outcome: :dropped(:kept_for_higher_rank),
+    slots: [Use.shed(:kept_for_higher_rank)] + List.filled(3, Use.shed(:battery_too_low)),
+  }
+
+  expect result.essential + result.optional == [shed, carried_on()]
+  expect result.charges() == [900, 600, 600, 600]
+  expect result.kept() == if is_essential { [900, 600, 600, 600] } else { [0, 0, 0, 0] }
+}
+
+test "cycles that are under way keep their order among themselves" {
+  after = plan(evening([], [:cycle(wash()), :cycle(dishwasher())], 1000))
+  expect after.optional[0] == carried_on()
+  expect after.optional[1].outcome == :dropped(:kept_for_higher_rank)
+  expect after.optional[1].slots == [:shed(:kept_for_higher_rank), :off, :off, :off]
+  expect after.charges() == [900, 600, 600, 600]
+
+  before = plan(evening([], [:cycle(dishwasher()), :cycle(wash())], 1000))
+  expect before.optional[0] == as_wanted([:on(600), :off, :off, :off])
+  expect before.optional[1].outcome == :dropped(:battery_too_low)
+  expect before.charges() == [700, 700, 700, 700]
+}
+
 test "if what's left can't be carried, it's dropped and not moved" {
   result = plan(evening([], [steady(100), :cycle(wash())], 800))
   expect result.optional[0] == as_wanted(List.filled(4, Use.on(100)))
@@ -107,6 +141,22 @@ test "an optional wash runs beside an essential load, and nothing is kept for it
   expect result.optional == [carried_on()]
   expect result.charges() == [2400, 2040, 1980, 1920]
   expect result.kept() == [680, 620, 560, 0]
+}
+
+test "an optional wash never takes what an essential load needs, even once it's under way" {
+  // Either charge would carry the wash alone.
+  (charge_wh, reason) = each((1000, Reason.battery_too_low), (1100, Reason.kept_for_essentials))
+  result = plan(evening([steady(120)], [:cycle(wash())], charge_wh))
+  expect result.essential == [as_wanted(List.filled(4, Use.on(120)))]
+  expect result.optional[0].outcome == :dropped(reason)
+  expect result.charges().map(left => charge_wh - left) == [60, 120, 180, 240]
+}
+
+test "nor does it take the remainder that's left to one that goes short" {
+  result = plan(evening([steady(1100)], [:cycle(wash())], 1000))
+  expect result.essential[0].outcome == :dropped(:battery_too_low)
+  expect result.optional[0].outcome == :dropped(:kept_for_essentials)
+  expect result.charges() == [1000, 1000, 1000, 1000]
 }
 
 test "a wash with nothing left is off, even if the battery is empty" {
