@@ -67,7 +67,9 @@ int main(void) {
 - **The plan can be longer than the forecast,** since it goes on for the outages, the cycles and the quotas' windows. Read its length from `slots.size`. With no panels, leave `solar_wh` empty.
 - **In each slot,** switch on the appliances whose schedule says `powercut_Use_on`, and let the battery take `charged_wh`.
 - **Look at the essentials' outcomes.** If the battery is too small even for them, some are shortened or dropped.
-- **Plan again** whenever the measurements drift or the timetable changes. Pass what's left of a running cycle as the last essential one, with a window from `start` that's just long enough, or the new plan may move it. If the real essentials now need its energy, it's dropped partway.
+- **Plan again** whenever the measurements drift or the timetable changes.
+- **When you plan again, set a running cycle's `minutes_done`,** and leave its stages, window and place in the list as they were. What's left carries on from the first slot, even past its window, ahead of all in its list that isn't under way. If the battery can't carry all of it, it's `dropped`, and never moved. Pass at least 1 as soon as it has started, since 0 means that it hasn't.
+- **An optional cycle gives way to the essentials, even once it's under way.** If they need its energy, it's dropped partway. To finish it at their cost, list it as essential.
 - **When you plan again, pass a quota the minutes that are still owed.** The library doesn't know how long it has run, so the full minutes would be planned over again. Pass 0 if it has had more than its due, as it can when they round up to whole slots.
 
 Each appliance in turn takes the best of what's left, and is never moved again for a lower rank. So another arrangement could sometimes fit more. Losses and start-up surges aren't modeled. [NOTES.md](NOTES.md) has the smaller rules.

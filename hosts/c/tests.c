@@ -125,6 +125,40 @@ static void test_bad_quotas_are_refused(void) {
   }
 }
 
+static void test_minutes_done_reach_the_plan(void) {
+  powercut_Period cut[] = {{.start = 18 * HOUR, .end = 20 * HOUR}};
+  powercut_Stage stages[] = {
+    {.watts = 2000, .minutes = 20}, {.watts = 200, .minutes = 50}, {.watts = 600, .minutes = 10},
+  };
+  powercut_Appliance wash[] = {
+    {.kind = powercut_Appliance_cycle,
+     .cycle = {.stages = LIST(stages), .window = {.start = 17 * HOUR, .end = 23 * HOUR},
+               .preferred_start = 17 * HOUR + 30 * MINUTE, .minutes_done = 20}},
+  };
+  powercut_Request request = {
+    .start = 18 * HOUR,
+    .slot_minutes = 30,
+    .outages = LIST(cut),
+    .battery = {.capacity_wh = 2560, .reserve_wh = 500, .charge_wh = 2560,
+                .max_charge_w = 600, .max_discharge_w = 2400},
+    .optional = LIST(wash),
+  };
+
+  powercut_Heap heap = {0};
+  powercut_Plan plan;
+  EXPECT(powercut_try_plan(&heap, &request, &plan) == powercut_RETURNED);
+  EXPECT(plan.optional.data[0].outcome.kind == powercut_Outcome_as_wanted);
+  EXPECT(plan.slots.size == 4 && plan.slots.data[0].load_w == 200 && plan.slots.data[1].load_w == 600);
+  powercut_free_heap(&heap);
+
+  wash[0].cycle.minutes_done = -1;
+  EXPECT(is_refused(request, "valid MinutesDone"));
+  wash[0].cycle.minutes_done = 1000000001;
+  EXPECT(is_refused(request, "valid MinutesDone"));
+  wash[0].cycle.minutes_done = 1000000000;
+  EXPECT(!is_refused(request, ""));
+}
+
 static void *plan_repeatedly(void *unused) {
   for (int i = 0; i < 1000; i++) test_plan_reaches_c();
   return unused;
@@ -248,6 +282,7 @@ int main(void) {
   test_bad_requests_are_refused();
   test_bad_quotas_are_refused();
   test_plan_reaches_c();
+  test_minutes_done_reach_the_plan();
   test_a_year_by_the_minute();
   test_a_day_long_cycle_at_any_minute_of_a_year();
   test_thirty_quotas_over_a_week_by_the_minute();
