@@ -74,7 +74,7 @@ pub spec fn Cycle.is_followed_by(self, schedule: Schedule, timeline: Timeline) -
     return every use in schedule.slots { use is not :on(_) }
   }
 
-  any first in 0..schedule.slots.size { @runs_whole(schedule, timeline, first) }
+  any first in 0..=schedule.slots.size { @runs_whole(schedule, timeline, first) }
 }
 
 // A cycle that's under way can only carry on from the first slot. Any other has to fit its window.
@@ -140,8 +140,8 @@ pub spec fn Cycle.has_right_start(
   timeline: Timeline,
 ) -> Bool {
   (load, count) = (@load(timeline.slot_minutes), schedule.slots.size)
-  schedule.outcome is :dropped(_) or any usual in 0..count {
-    @is_nearest_start(usual, timeline, count) and any best in 0..count {
+  schedule.outcome is :dropped(_) or any usual in 0..=count {
+    @is_nearest_start(usual, timeline, count) and any best in 0..=count {
       stays = left.plus(usual, load).lasts() and not left.leaves_as_much(load, best, usual)
       @is_best_start(best, usual, left, timeline)
         and @runs_whole(schedule, timeline, if stays { usual } else { best })

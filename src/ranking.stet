@@ -86,10 +86,16 @@ pub fn place_in_order(
 
   var schedules = List.filled(appliances.size, unplaced())
   for rank, appliance in appliances {
+    invariant budget.outlook() == left_by(schedules, outlook)
+    invariant are_placed_until(rank, appliances, schedules, outlook, timeline)
+
     if appliance.is_under_way() { schedules[rank] = appliance.place(edit budget, timeline) }
   }
 
   for rank, appliance in appliances {
+    invariant budget.outlook() == left_by(schedules, outlook)
+    invariant are_placed_until(appliances.size + rank, appliances, schedules, outlook, timeline)
+
     if not appliance.is_under_way() { schedules[rank] = appliance.place(edit budget, timeline) }
   }
 
@@ -110,14 +116,42 @@ pub spec fn are_followed(
   }
 }
 
-// Each schedule is judged by what the ones before it leave, so a lower rank is never an excuse.
+// An earlier turn is more important. Cycles that are under way have theirs first, in the order of
+// the list, and then the rest do.
+spec fn turn_of(appliances: [Appliance], rank: Int) -> Int {
+  is_under_way = appliances.get(rank) is some(:cycle(job)) and job.minutes_done > 0
+  if is_under_way { rank } else { appliances.size + rank }
+}
+
+// The schedules of the earlier turns, with empty ones in place of the rest.
+spec fn before_turn(turn: Int, appliances: [Appliance], schedules: [Schedule]) -> [Schedule] {
+  empty = Schedule { outcome: :as_wanted, slots: [] }
+  range_list(0, schedules.size)
+    .map(rank => if turn_of(appliances, rank) < turn { schedules[rank] } else { empty })
+}
+
+spec fn left_for(
+  rank: Int,
+  appliances: [Appliance],
+  schedules: [Schedule],
+  outlook: Outlook,
+) -> Outlook {
+  left_by(before_turn(turn_of(appliances, rank), appliances, schedules), outlook)
+}
+
+// Each schedule is judged by what the earlier turns leave, so a less important appliance is never
+// an excuse.
 pub spec fn get_all_they_can(
   appliances: [Appliance],
   schedules: [Schedule],
   outlook: Outlook,
   timeline: Timeline,
 ) -> Bool {
-  schedules.size <= appliances.size and every rank, schedule in schedules {
-    appliances[rank].gets_all_it_can(schedule, left_by(schedules[..rank], outlook), timeline)
+  schedules.size == appliances.size and every rank, schedule in schedules {
+    appliances[rank].gets_all_it_can(
+      schedule,
+      left_for(rank, appliances, schedules, outlook),
+      timeline,
+    )
   }
 }

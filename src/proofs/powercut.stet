@@ -142,17 +142,7 @@ proof fn essentials_agree_without(
   all_are_placed(other, unlisted)
   unloaded_are_alike(request, listed, other, unlisted)
   placed_without(request.essential, listed.essential, a, request.timeline(), furthest, dropped)
-  ranks_do_the_same(
-    other.essential,
-    a,
-    b,
-    others,
-    unlisted.essential,
-    request.timeline(),
-    furthest,
-    others.size,
-  )
-  prove others[..others.size] == others and unlisted.essential[..others.size] == unlisted.essential
+  ranks_do_the_same(other.essential, a, b, others, unlisted.essential, request.timeline(), furthest)
   prove every at: Int {
     goes_short(request.essential, listed.essential, at) == goes_short(other.essential, others, at)
   }
@@ -225,7 +215,6 @@ proof fn rest_agrees(request: Request, first: Plan, other: Request, second: Plan
     second.slots.map(slot => slot.kept_wh),
   )
   prove left_a.is_like(left_b)
-  count = request.optional.size
   ranks_do_the_same(
     request.optional,
     left_a,
@@ -234,9 +223,7 @@ proof fn rest_agrees(request: Request, first: Plan, other: Request, second: Plan
     second.optional,
     request.timeline(),
     furthest,
-    count,
   )
-  prove first.optional[..count] == first.optional and second.optional[..count] == second.optional
   (all_a, all_b) = (first.with_all_loads(request), second.with_all_loads(other))
   prove all_a.is_like(all_b)
   prove every at in 0..shared { all_a.slots[at] == all_b.slots[at] }
@@ -259,9 +246,6 @@ proof fn essentials_agree(request: Request, first: Plan, other: Request, second:
   all_are_placed(other, second)
   unloaded_are_alike(request, first, other, second)
   (a, b) = (first.with_no_loads(request), second.with_no_loads(other))
-  (timeline, furthest, count) =
-    (request.timeline(), request.furthest_slot(), request.essential.size)
-  ranks_do_the_same(
-    request.essential, a, b, first.essential, second.essential, timeline, furthest, count,
-  )
+  (timeline, furthest) = (request.timeline(), request.furthest_slot())
+  ranks_do_the_same(request.essential, a, b, first.essential, second.essential, timeline, furthest)
 }

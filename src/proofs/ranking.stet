@@ -4,6 +4,7 @@ part of ranking
 
 import ../cycle { cycle_does_the_same }
 import ../quota { quota_does_the_same }
+import ../schedule { all_agree }
 import ../steady { steady_does_the_same }
 
 // Whether these are the appliances' schedules, in a plan with room for their cycles' starts up to
@@ -29,8 +30,57 @@ pub spec fn Appliance.has_room_in(self, left: Outlook, timeline: Timeline, furth
   }
 }
 
-// The first `count` ranks do the same in both, and so leave the same to the next.
+// Whether the appliances of the earlier turns have their schedules, and the rest have none yet.
+spec fn are_placed_until(
+  turn: Int,
+  appliances: [Appliance],
+  schedules: [Schedule],
+  outlook: Outlook,
+  timeline: Timeline,
+) -> Bool {
+  schedules.size == appliances.size and every rank, schedule in schedules {
+    if turn_of(appliances, rank) < turn {
+      schedule.slots.size == outlook.slots.size
+        and appliances[rank].is_followed_by(schedule, timeline)
+        and appliances[rank].gets_all_it_can(
+          schedule,
+          left_for(rank, appliances, schedules, outlook),
+          timeline,
+        )
+    } else {
+      schedule == unplaced()
+    }
+  }
+}
+
+// The appliances do the same in both, and so leave the same.
 pub proof fn ranks_do_the_same(
+  appliances: [Appliance],
+  a: Outlook,
+  b: Outlook,
+  in_a: [Schedule],
+  in_b: [Schedule],
+  timeline: Timeline,
+  furthest: Int,
+) {
+  require a.is_like(b), a.agrees_with(b, furthest)
+  require are_placed(appliances, in_a, a, timeline, furthest)
+  require are_placed(appliances, in_b, b, timeline, furthest)
+
+  claim all_agree(in_a, in_b, furthest)
+  claim left_by(in_a, a).is_like(left_by(in_b, b))
+  claim every at in 0..min(furthest, min(a.slots.size, b.slots.size)) {
+    total_watts(in_a, at) == total_watts(in_b, at)
+  }
+
+  turns = 2 * appliances.size
+  turns_do_the_same(appliances, a, b, in_a, in_b, timeline, furthest, turns)
+  prove before_turn(turns, appliances, in_a) == in_a
+    and before_turn(turns, appliances, in_b) == in_b
+}
+
+// The first `count` turns do the same in both, and so leave the same to the next.
+proof fn turns_do_the_same(
   appliances: [Appliance],
   a: Outlook,
   b: Outlook,
@@ -40,33 +90,42 @@ pub proof fn ranks_do_the_same(
   furthest: Int,
   count: Int,
 ) {
-  require a.is_like(b), a.agrees_with(b, furthest), 0 <= count <= appliances.size
+  spec (done_a, done_b) =
+    (before_turn(count, appliances, in_a), before_turn(count, appliances, in_b))
+
+  require a.is_like(b), a.agrees_with(b, furthest), 0 <= count <= 2 * appliances.size
   require are_placed(appliances, in_a, a, timeline, furthest)
   require are_placed(appliances, in_b, b, timeline, furthest)
   decreases count
 
-  claim every rank in 0..count { in_a[rank].agrees_with(in_b[rank], furthest) }
-  claim left_by(in_a[..count], a).is_like(left_by(in_b[..count], b))
+  claim every rank in 0..appliances.size {
+    if turn_of(appliances, rank) < count { in_a[rank].agrees_with(in_b[rank], furthest) }
+  }
+
+  claim left_by(done_a, a).is_like(left_by(done_b, b))
   claim every at in 0..min(furthest, min(a.slots.size, b.slots.size)) {
-    total_watts(in_a[..count], at) == total_watts(in_b[..count], at)
+    total_watts(done_a, at) == total_watts(done_b, at)
   }
 
   if count > 0 {
-    last = count - 1
-    ranks_do_the_same(appliances, a, b, in_a, in_b, timeline, furthest, last)
-    appliance_does_the_same(
-      appliances[last],
-      left_by(in_a[..last], a),
-      left_by(in_b[..last], b),
-      in_a[last],
-      in_b[last],
-      timeline,
-      furthest,
-    )
+    turn = count - 1
+    turns_do_the_same(appliances, a, b, in_a, in_b, timeline, furthest, turn)
+    last = if turn < appliances.size { turn } else { turn - appliances.size }
+    if turn_of(appliances, last) == turn {
+      appliance_does_the_same(
+        appliances[last],
+        left_for(last, appliances, in_a, a),
+        left_for(last, appliances, in_b, b),
+        in_a[last],
+        in_b[last],
+        timeline,
+        furthest,
+      )
+    }
   }
 
   prove every at in 0..min(furthest, min(a.slots.size, b.slots.size)) {
-    total_watts(in_a[..count], at) == total_watts(in_b[..count], at)
+    total_watts(done_a, at) == total_watts(done_b, at)
   }
 }
 
@@ -113,17 +172,25 @@ pub proof fn placed_without(
   claim are_placed(appliances.without(dropped), others, outlook, timeline, furthest)
   claim left_by(others, outlook) == left_by(schedules, outlook)
 
-  prove every rank in 0..=others.size {
-    left_by(others[..rank], outlook)
-      == left_by(schedules[..if rank < dropped { rank } else { rank + 1 }], outlook)
+  prove every at in 0..outlook.slots.size {
+    total_watts(others, at) == total_watts(schedules, at)
   } by {
-    if rank >= dropped {
-      prove others[..rank] == schedules[..rank + 1].without(dropped)
-      prove every at in 0..outlook.slots.size {
-        total_watts(others[..rank], at) == total_watts(schedules[..rank + 1], at)
-      } by {
-        prove schedules[dropped].watts_at(at) == 0
-      }
+    prove schedules[dropped].watts_at(at) == 0
+  }
+
+  rest = appliances.without(dropped)
+  prove every rank in 0..others.size {
+    left_for(rank, rest, others, outlook)
+      == left_for(if rank < dropped { rank } else { rank + 1 }, appliances, schedules, outlook)
+  } by {
+    listed = if rank < dropped { rank } else { rank + 1 }
+    with_it = before_turn(turn_of(appliances, listed), appliances, schedules)
+    without_it = before_turn(turn_of(rest, rank), rest, others)
+    prove without_it == with_it.without(dropped)
+    prove every at in 0..outlook.slots.size {
+      total_watts(without_it, at) == total_watts(with_it, at)
+    } by {
+      prove with_it[dropped].watts_at(at) == 0
     }
   }
 }
