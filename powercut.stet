@@ -145,6 +145,32 @@ export fn plan(request: Request) -> Plan {
   planned
 }
 
+// **No drum of soapy water.** A cycle that's under way is on from the first slot until what's left
+// is over, or is dropped and never on. It's never moved, and its window has no say.
+pub proof fn cycle_under_way_carries_on(request: Request, rank: Int, job: Cycle) {
+  require (request.essential + request.optional).get(rank) == :cycle(job), job.minutes_done > 0
+
+  claim if plan(request) returns planned {
+    job.carries_on_or_stops((planned.essential + planned.optional)[rank], request.slot_minutes)
+  }
+
+  if plan(request) returns planned {
+    (timeline, furthest) = (request.timeline(), request.furthest_slot())
+    all_are_placed(request, planned)
+    if rank < request.essential.size {
+      left = planned.with_no_loads(request)
+      placed_cycle_carries_on(
+        request.essential, planned.essential, left, timeline, furthest, rank, job,
+      )
+    } else {
+      (left, own_rank) = (planned.left_for_optional(request), rank - request.essential.size)
+      placed_cycle_carries_on(
+        request.optional, planned.optional, left, timeline, furthest, own_rank, job,
+      )
+    }
+  }
+}
+
 // **Essentials first.** Whatever the optional loads are, the essential ones do the same in the
 // slots of the first 366 days that both plans have. If the plans are as long as each other, they
 // get the same schedules and outcomes. The other forecast may be padded with dark slots.

@@ -77,6 +77,19 @@ pub spec fn Cycle.is_followed_by(self, schedule: Schedule, timeline: Timeline) -
   any first in 0..=schedule.slots.size { @runs_whole(schedule, timeline, first) }
 }
 
+// Whether all that's left is in the plan from its first slot, and is either on or shed throughout.
+// With nothing left, it isn't dropped.
+pub spec fn Cycle.carries_on_or_stops(self, schedule: Schedule, slot_minutes: Minutes) -> Bool {
+  load = @load(slot_minutes)
+  load.size <= schedule.slots.size and match schedule.outcome {
+    :as_wanted => every at, use in schedule.slots {
+      if at < load.size { use is :on(watts) and watts == load[at] } else { use is :off }
+    }
+    :dropped(reason) => load.size > 0 and is_shed_whole(schedule, 0, load.size, reason)
+    :moved(_) | :shortened(_) => false
+  }
+}
+
 // A cycle that's under way can only carry on from the first slot. Any other has to fit its window.
 pub spec fn Cycle.allows_start(self, first: Int, timeline: Timeline) -> Bool {
   if @minutes_done > 0 { return first == 0 }
@@ -119,9 +132,8 @@ pub spec fn Cycle.gets_all_it_can(
       and not @runs_whole(schedule, timeline, preferred)
       and left.answers(preferred, load, if reason is :spares_battery { none } else { reason })
       and if reason is :spares_battery { @costs_battery_no_more(schedule, left, timeline) }
-    :dropped(:outside_window) => every at, use in schedule.slots {
-      use is :off and not @may_start(at, timeline, count)
-    }
+    :dropped(:outside_window) => (every use in schedule.slots { use is :off })
+      and every first in 0..=count { not @may_start(first, timeline, count) }
     :dropped(reason) => @can_run_nowhere(left, timeline, count) and any usual in 0..count {
       @is_nearest_start(usual, timeline, count)
         and is_shed_whole(schedule, usual, load.size, reason)

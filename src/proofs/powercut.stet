@@ -4,7 +4,10 @@ part of powercut
 
 import ../charging { charges_are_the_same }
 import ../outlook { alike_keep_alike, alike_keep_all_alike, alike_need_alike }
-import ../ranking { are_placed, placed_without, ranks_do_the_same, steady_is_shed_only_in_cuts }
+import ../ranking {
+  are_placed, placed_cycle_carries_on, placed_without, ranks_do_the_same,
+  steady_is_shed_only_in_cuts,
+}
 
 // What `plan`'s claims say of one plan, in the terms that are used to compare two.
 proof fn all_are_placed(request: Request, planned: Plan) {

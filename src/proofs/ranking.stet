@@ -195,6 +195,30 @@ pub proof fn placed_without(
   }
 }
 
+// The first slot is the only start of a cycle that's under way, and its preferred one.
+pub proof fn placed_cycle_carries_on(
+  appliances: [Appliance],
+  schedules: [Schedule],
+  outlook: Outlook,
+  timeline: Timeline,
+  furthest: Int,
+  rank: Int,
+  job: Cycle,
+) {
+  require are_placed(appliances, schedules, outlook, timeline, furthest), furthest >= 0
+  require appliances.get(rank) == :cycle(job), job.minutes_done > 0
+
+  claim job.carries_on_or_stops(schedules[rank], timeline.slot_minutes)
+
+  prove job.may_start(0, timeline, outlook.slots.size)
+  prove job.is_followed_by(schedules[rank], timeline)
+  prove job.gets_all_it_can(
+    schedules[rank],
+    left_for(rank, appliances, schedules, outlook),
+    timeline,
+  )
+}
+
 pub proof fn steady_is_shed_only_in_cuts(
   appliances: [Appliance],
   schedules: [Schedule],
