@@ -91,8 +91,6 @@ proof fn use_is_shared(
       nearest_is_shared(job, a, b, timeline, furthest, usual)
       prove every other in 0..b.slots.size {
         if job.is_nearest_start(other, timeline, b.slots.size) { other == usual }
-      } by {
-        nearest_is_unique(job, timeline, b.slots.size, usual, other)
       }
 
       prove every best in 0..b.slots.size { not job.is_best_start(best, usual, b, timeline) } by {
@@ -101,10 +99,9 @@ proof fn use_is_shared(
         }
       }
 
+      // With no best start, it's dropped in the other plan too.
       prove in_b.outcome is :dropped(_)
       if in_b.outcome is :dropped(other_reason) {
-        prove is_shed_whole(in_b, usual, load.size, other_reason)
-          and b.refuses(usual, load, other_reason)
         alike_refuse_alike(a, b, usual, load, reason, other_reason)
       }
     } else if range_list(0, a.slots.size)
@@ -124,8 +121,6 @@ proof fn use_is_shared(
       nearest_is_shared(job, a, b, timeline, furthest, usual)
       prove every other in 0..b.slots.size {
         if job.is_nearest_start(other, timeline, b.slots.size) { other == usual }
-      } by {
-        nearest_is_unique(job, timeline, b.slots.size, usual, other)
       }
 
       best_is_shared(job, a, b, timeline, furthest, usual, best)
@@ -139,7 +134,6 @@ proof fn use_is_shared(
 
       alike_carry_alike(a, b, usual, load)
       alike_leave_alike(a, b, load, best, usual)
-      prove in_b.outcome is not :dropped(_)
       prove job.runs_whole(in_b, timeline, first)
     }
   }

@@ -73,6 +73,7 @@ proof fn taken_in_both(
   prove every earlier in 0..count {
     if quota.tries_before(earlier, at, a) { in_a[earlier] == in_b[earlier] }
   } by {
+    // This is why the recursion ends.
     fewer_are_tried_before(quota, a, count, earlier, at)
     taken_in_both(quota, a, b, in_a, in_b, timeline, count, earlier)
   }

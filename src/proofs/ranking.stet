@@ -211,12 +211,6 @@ pub proof fn placed_cycle_carries_on(
   claim job.carries_on_or_stops(schedules[rank], timeline.slot_minutes)
 
   prove job.may_start(0, timeline, outlook.slots.size)
-  prove job.is_followed_by(schedules[rank], timeline)
-  prove job.gets_all_it_can(
-    schedules[rank],
-    left_for(rank, appliances, schedules, outlook),
-    timeline,
-  )
 }
 
 pub proof fn steady_is_shed_only_in_cuts(
