@@ -234,6 +234,35 @@ static void test_a_day_long_cycle_at_any_minute_of_a_year(void) {
   powercut_free_heap(&heap);
 }
 
+// Each is a day into its stages, and has 366 days left. The battery can carry just the first.
+static void test_thirty_year_long_cycles_under_way(void) {
+  enum { DAYS = 366, SLOTS = DAYS * DAY / MINUTE };
+  static powercut_Stage stages[1 + DAYS];
+  for (int i = 0; i <= DAYS; i++) stages[i] = (powercut_Stage){.watts = 60, .minutes = 1440};
+  powercut_Appliance jobs[30];
+  for (int i = 0; i < 30; i++) {
+    powercut_Cycle job = {.stages = LIST(stages), .minutes_done = 1440};
+    jobs[i] = (powercut_Appliance){.kind = powercut_Appliance_cycle, .cycle = job};
+  }
+
+  powercut_Period cut[] = {{.start = DAYS * DAY - 10 * HOUR, .end = DAYS * DAY}};
+  powercut_Request request = {
+    .slot_minutes = 1,
+    .outages = LIST(cut),
+    .battery = evening().battery,
+    .optional = LIST(jobs),
+  };
+
+  powercut_Heap heap = {0};
+  powercut_Plan plan;
+  EXPECT(powercut_try_plan(&heap, &request, &plan) == powercut_RETURNED);
+  EXPECT(plan.slots.size == SLOTS);
+  for (int at = 0; at < SLOTS; at++) EXPECT(plan.slots.data[at].load_w == 60);
+  EXPECT(plan.optional.data[0].outcome.kind == powercut_Outcome_as_wanted);
+  EXPECT(plan.optional.data[29].outcome.kind == powercut_Outcome_dropped);
+  powercut_free_heap(&heap);
+}
+
 // Cuts take 20 hours of each day, and the sun changes by the minute, so that a quota tries its slots
 // far out of the order of time. Each wants more than it can get, so it tries them all.
 static void test_thirty_quotas_over_a_week_by_the_minute(void) {
@@ -285,6 +314,7 @@ int main(void) {
   test_minutes_done_reach_the_plan();
   test_a_year_by_the_minute();
   test_a_day_long_cycle_at_any_minute_of_a_year();
+  test_thirty_year_long_cycles_under_way();
   test_thirty_quotas_over_a_week_by_the_minute();
   test_threads_plan_at_once();
   puts("The C tests passed.");
