@@ -80,7 +80,9 @@ These are claims on `plan` and on pairs of its results, in [powercut.stet](power
 - It covers the whole forecast, every outage and every slot that a quota is allowed. Its end is never why a cycle is moved, dropped or run on the battery, as long as the start in question is within 366 days, rounded up to a slot.
 - In every slot, the sun, the grid and the battery supply exactly the whole watt-hours of the charging and of the appliances that are on. None comes from the grid during a cut, and no more from the sun than was forecast.
 - The charge changes by just what goes in or out. It's never discharged below the reserve or charged past the capacity, and neither goes faster than its limit, averaged over a slot.
-- A cycle is either reported as dropped and never on, or is on for its full length, without a gap, starting and finishing inside its window. Each of its slots has the highest power of the stages in it, so no minute is planned short. A steady load is on or shed in just the slots where it's wanted, and is on at its full power.
+- A cycle that isn't under way is either reported as dropped and never on, or is on for its full length, without a gap, starting and finishing inside its window. Each of its slots has the highest power of the stages in it, so no minute is planned short. A steady load is on or shed in just the slots where it's wanted, and is on at its full power.
+- A cycle under way is either `as_wanted` and on from the first slot until what's left is over, without a gap and with no minute planned short, or is dropped, shed in those slots and never on. It's never moved, and the plan holds all that's left. With nothing left, it's `as_wanted` and off.
+- It's dropped only if no way of charging could carry it from the first slot, beside the cycles under way before it in its list. If it's optional, it also has to fit beside the essentials and leave `kept_wh`. In all these rules, it's a higher rank than the rest of its list.
 - A quota is on only in slots wholly inside its window, at its full power, and for no more slots than it needs. It goes short only if no way of charging could carry another allowed slot beside those it has and the higher ranks, apart from any that `off_battery` rules out. If it's optional, `kept_wh` has to be left too.
 - A quota never runs in a cut while an allowed slot with the grid goes unused. With `off_battery`, it never makes the battery give more in a slot than the higher ranks alone would.
 - A quota has the first slots that fit, trying those with the grid first, then the most free sun, and then the earlier. If it goes short, it sheds the first that were refused, for the reasons in [NOTES.md](NOTES.md).
@@ -89,9 +91,9 @@ These are claims on `plan` and on pairs of its results, in [powercut.stet](power
 - Where an essential steady load is shed for lack of energy, the battery ends the slot as full as the essentials alone could leave it. Optional loads don't take even the remainder that was too small to run it.
 - `kept_wh` is the least charge from which the essentials get all that's planned for them, and those remainders. So a dropped cycle adds nothing to it, and nor does a slot that a quota doesn't get. The battery never ends a slot below it.
 - Within its limits, the charge rises by all the sun that the loads leave. While the grid is on, it also rises as fast as it can up to the headroom or the reserve, and above those only as far as the loads that are on and `kept_wh` need. So the grid never charges for a dropped cycle or quota.
-- A steady load is shed in a slot only if no way of charging could carry it there, beside the higher ranks and its own earlier slots. A cycle is dropped only if none could carry it beside the higher ranks, from any start inside its window and the plan. For an optional load, `kept_wh` has to be left too.
-- Every outcome is true. `as_wanted` means that no slot of a steady load was shed, that a quota has all the slots it needs, or that a cycle runs from the slot boundary nearest to its preferred start. A steady load or a cycle that couldn't run is given the first obstacle in its way.
-- Of the starts that could be carried, a cycle that runs has the one that drains the battery least, then the one with the least load in cuts, then the fewest slots from its preferred start, and then the earlier. But it stays at the allowed start nearest its preferred one if it could run there, and moving would leave the battery emptier.
+- A steady load is shed in a slot only if no way of charging could carry it there, beside the higher ranks and its own earlier slots. A cycle that isn't under way is dropped only if none could carry it beside the higher ranks, from any start inside its window and the plan. For an optional load, `kept_wh` has to be left too.
+- Every outcome is true. `as_wanted` means that no slot of a steady load was shed, that a quota has all the slots it needs, or that a cycle runs from the slot boundary nearest to its preferred start, unless it's under way. A steady load or a cycle that couldn't run is given the first obstacle in its way.
+- Of the starts that could be carried, a cycle that runs and isn't under way has the one that drains the battery least, then the one with the least load in cuts, then the fewest slots from its preferred start, and then the earlier. But it stays at the allowed start nearest its preferred one if it could run there, and moving would leave the battery emptier.
 - A cycle is moved for `spares_battery` only if it could have run when it was preferred. Once both times are over, the battery can hold at least as much as if it had stayed.
 
 ### Where the proofs stop
@@ -103,11 +105,11 @@ These are claims on `plan` and on pairs of its results, in [powercut.stet](power
 
 ## What's only tested
 
-[tests/model.tests](tests/model.tests) has a slow model that works out the whole plan by itself, with times to the second. Every field has to match on ten thousand fixed households, and on random ones, each with and without quotas. That and examples are all that check:
+[tests/model.tests](tests/model.tests) has a slow model that works out the whole plan by itself, with times to the second. Every field has to match on ten thousand fixed households, and on random ones, each as it is, with quotas, and with cycles under way too. That and examples are all that check:
 - That the sun is used before the grid, and `battery_action`.
-- That the plan is no longer than it should be.
+- That the plan is no longer than it should be, for a cycle under way or for anything else.
 
-Generated requests test that a valid one gets a plan, that adding dark slots to the forecast changes nothing in the earlier ones, and that a dropped essential cycle or quota changes no other field of a slot, such as `battery_action`. [hosts/c/tests.c](hosts/c/tests.c) tests the C interface, up to 30 appliances over a year of one-minute slots, which takes about 3 seconds and 340 MB. Every start of a cycle is tried, so a day-long one that may start at any minute of that year takes about 5 seconds by itself. The demo's output tests some of the reasons' wording.
+Generated requests test that a valid one gets a plan, that adding dark slots to the forecast changes nothing in the earlier ones, and that a dropped essential cycle or quota changes no other field of a slot, such as `battery_action`. [hosts/c/tests.c](hosts/c/tests.c) tests the C interface, up to 30 appliances over a year of one-minute slots, which takes about 3 seconds and 340 MB. Every start of a cycle is tried, so a day-long one that may start at any minute of that year takes about 5 seconds by itself. Thirty cycles under way, each with a year left, take about 0.4 seconds and 340 MB. The demo's output tests some of the reasons' wording.
 
 The C tests also plan 30 household quotas over a week of one-minute slots, which takes about 0.1 seconds. Measured by hand, a year of them takes about 9 seconds and 340 MB. A quota's time goes up with its window's slots times the number of different amounts of free sun in them, which is at most 61 for 3,600 W by the minute. With 30 quotas of ten megawatts and thousands of amounts, a week takes about 3 seconds, and a month about 35.
 
