@@ -261,6 +261,13 @@ spec fn Request.has_room_for(self, job: Cycle, slot_count: Int) -> Bool {
   }
 }
 
+// Whether every plan of at least this many slots has room for the cycle.
+spec fn Request.has_room_from(self, job: Cycle, least: Int) -> Bool {
+  every count: Size {
+    if count >= least { @has_room_for(job, count) }
+  }
+}
+
 // The request's battery, cuts and sun, over the plan's slots.
 spec fn Plan.with_no_loads(self, request: Request) -> Outlook {
   slots = range_list(0, @slots.size).map(at => Demand {
@@ -357,8 +364,9 @@ fn Request.slot_count(self) -> Size {
   var count: Size = max(@solar_wh.size, after_cuts)
   appliances = @essential + @optional
   for rank, appliance in appliances {
+    // Room for a cycle isn't lost as the count grows.
     invariant every earlier in appliances[..rank] {
-      if earlier is :cycle(job) { @has_room_for(job, count) }
+      if earlier is :cycle(job) { @has_room_from(job, count) }
     }
 
     match appliance {
@@ -376,9 +384,7 @@ fn Request.slot_count(self) -> Size {
 fn Request.slots_needed(self, job: Cycle, after_cuts: Size) -> Int {
   proved require every outage in @outages { outage.end <= @start + after_cuts * @slot_minutes * 60 }
 
-  claim every count: Size {
-    if count >= result { @has_room_for(job, count) }
-  }
+  claim @has_room_from(job, result)
 
   length = job.slot_count(@slot_minutes)
   furthest = max_outage_lead_seconds.ceil_div(@slot_minutes * 60)
