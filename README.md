@@ -76,32 +76,53 @@ Each appliance in turn takes the best of what's left, and is never moved again f
 
 ## What's proved
 
-These are claims on `plan` and on pairs of its results, in [powercut.stet](powercut.stet). For every plan that's returned:
-- It covers the whole forecast, every outage and every slot that a quota is allowed. Its end is never why a cycle is moved, dropped or run on the battery, as long as the start in question is within 366 days, rounded up to a slot.
+These hold for every plan that's returned. The claims are in [powercut.stet](powercut.stet).
+
+The *higher ranks* are the appliances that count as more important. Essentials come before optional ones, and in each list the cycles under way come first. A load *fits* if some way of charging could carry it beside the higher ranks, as they're planned. An optional load also has to leave `kept_wh`.
+
+**The energy**
 - In every slot, the sun, the grid and the battery supply exactly the whole watt-hours of the charging and of the appliances that are on. None comes from the grid during a cut, and no more from the sun than was forecast.
 - The charge changes by just what goes in or out. It's never discharged below the reserve or charged past the capacity, and neither goes faster than its limit, averaged over a slot.
-- A cycle that isn't under way is either reported as dropped and never on, or is on for its full length, without a gap, starting and finishing inside its window. Each of its slots has the highest power of the stages in it, so no minute is planned short. A steady load is on or shed in just the slots where it's wanted, and is on at its full power.
-- A cycle under way is either `as_wanted` and on from the first slot until what's left is over, without a gap and with no minute planned short, or is dropped, shed in those slots and never on. It's never moved, and the plan holds all that's left. With nothing left, it's `as_wanted` and off.
-- It's dropped only if no way of charging could carry it from the first slot, beside the cycles under way before it in its list. If it's optional, it also has to fit beside the essentials and leave `kept_wh`. In all these rules, it's a higher rank than the rest of its list.
-- A quota is on only in slots wholly inside its window, at its full power, and for no more slots than it needs. It goes short only if no way of charging could carry another allowed slot beside those it has and the higher ranks, apart from any that `off_battery` rules out. If it's optional, `kept_wh` has to be left too.
-- A quota never runs in a cut while an allowed slot with the grid goes unused. With `off_battery`, it never makes the battery give more in a slot than the higher ranks alone would.
-- A quota has the first slots that fit, trying those with the grid first, then the most free sun, and then the earlier. If it goes short, it sheds the first that were refused, for the reasons in [NOTES.md](NOTES.md).
-- Whatever optional appliances you list, the essential ones do the same in every slot that both plans have and that starts less than 366 days ahead. In plans of the same length, they get the same whole schedules and outcomes.
-- A dropped essential cycle or quota costs nothing. In the slots that both plans have and that start less than 366 days ahead, the battery's charge, `kept_wh` and every other appliance are just what they'd be if it weren't listed.
+- Within those limits, the battery takes all the sun that the loads leave. The grid charges it as fast as it can, up to the capacity less the headroom, and at least to the reserve. It goes higher only as far as `kept_wh` and the loads that are on need, so never for a dropped cycle or quota.
+
+**The essentials**
+- The battery never ends a slot below `kept_wh`. That's the least charge from which the essentials get all that's planned for them, and the remainders in the next rule.
 - Where an essential steady load is shed for lack of energy, the battery ends the slot as full as the essentials alone could leave it. Optional loads don't take even the remainder that was too small to run it.
-- `kept_wh` is the least charge from which the essentials get all that's planned for them, and those remainders. So a dropped cycle adds nothing to it, and nor does a slot that a quota doesn't get. The battery never ends a slot below it.
-- Within its limits, the charge rises by all the sun that the loads leave. While the grid is on, it also rises as fast as it can up to the headroom or the reserve, and above those only as far as the loads that are on and `kept_wh` need. So the grid never charges for a dropped cycle or quota.
-- A steady load is shed in a slot only if no way of charging could carry it there, beside the higher ranks and its own earlier slots. A cycle that isn't under way is dropped only if none could carry it beside the higher ranks, from any start inside its window and the plan. For an optional load, `kept_wh` has to be left too.
-- Every outcome is true. `as_wanted` means that no slot of a steady load was shed, that a quota has all the slots it needs, or that a cycle runs from the slot boundary nearest to its preferred start, unless it's under way. A steady load or a cycle that couldn't run is given the first obstacle in its way.
-- Of the starts that could be carried, a cycle that runs and isn't under way has the one that drains the battery least, then the one with the least load in cuts, then the fewest slots from its preferred start, and then the earlier. But it stays at the allowed start nearest its preferred one if it could run there, and moving would leave the battery emptier.
-- A cycle is moved for `spares_battery` only if it could have run when it was preferred. Once both times are over, the battery can hold at least as much as if it had stayed.
+- Whatever optional appliances you list, the essential ones do the same in each slot. In plans of the same length, they get the same whole schedules and outcomes.
+- A dropped essential cycle or quota costs nothing. In each slot, the charge, `kept_wh` and every other appliance are just what they'd be if it weren't listed.
+
+**Steady loads**
+- A steady load is on or shed in just the slots where it's wanted, and is on at its full power. It's shed only in a slot where it doesn't fit, after running in its earlier ones.
+
+**Cycles that haven't started**
+- A cycle runs for its full length, without a gap and inside its window, or is dropped and never on. Each slot has the highest power of the stages in it, so no minute is planned short.
+- It's dropped only if it fits from no start in its window.
+- Of the starts that fit, it has the one that drains the battery least, then the one with the least load in cuts, then the fewest slots from its preferred start, and then the earlier. But it stays at the allowed start nearest its preferred one if it fits there, and moving would leave the battery emptier.
+- It's moved for `spares_battery` only if it would have fitted at its preferred start. Once both times are over, the battery can hold at least as much as if it had stayed.
+
+**Cycles under way**
+- One is `as_wanted` and on from the first slot until what's left is over, without a gap and with no minute planned short. Or else it's dropped, shed in those slots and never on. It's never moved. With nothing left, it's `as_wanted` and off.
+- It's dropped only if what's left, in whole slots, doesn't fit from the first slot.
+
+**Quotas**
+- A quota is on only in its *allowed* slots, which lie wholly inside its window. It's on at its full power, and for no more slots than it needs.
+- It has the first slots that fit, trying those with the grid first, then the most free sun, and then the earlier. So it never runs in a cut while an allowed slot with the grid goes unused.
+- It goes short only if no other allowed slot fits beside those it has, apart from any that `off_battery` rules out. It then sheds the first that were refused, for the reasons in [NOTES.md](NOTES.md).
+- With `off_battery`, it adds nothing to what the higher ranks take from the battery in a slot.
+
+**Outcomes and the plan's length**
+- Every outcome is true. `as_wanted` means that no slot of a steady load was shed, that a quota has all the slots it needs, or that a cycle that hasn't started runs from the slot boundary nearest its preferred start.
+- The reason for a steady load or a cycle that couldn't run is the first obstacle in its way.
+- The plan covers the whole forecast, every outage, every slot that a quota is allowed and all that's left of a cycle under way. Its end is never why a cycle is moved, dropped or run on the battery.
 
 ### Where the proofs stop
-- They're about the plan, in whole slots and watt-hours, and not about a real battery or a wrong forecast.
-- "Could carry it" takes the higher ranks' schedules as they are, and looks only at the plan's slots. It isn't proved, or true, that no other arrangement would fit more, even of one quota's slots.
-- A steady load's outcome is about the plan's slots only, so one that's only wanted later is `as_wanted`.
-- Past 366 days, a longer plan can give a cycle a start that's nearer to its preferred one.
-- They cover calls that return. It isn't proved that every valid request gets a plan.
+- **They're about whole slots.** A slot that an outage touches has no grid, and a load is counted for all of a slot at its highest power there. So a cycle can be dropped that would really have finished, even one that would be over before the cut begins.
+- **They don't carry over when you plan again.** A new `start` can shift the slots. Even if nothing has drifted, the new plan may drop a wash that's under way, or drop an essential cycle and let optional loads have its energy. [REVIEWS.md](REVIEWS.md) has examples.
+- **An appliance's effect on the battery is judged without the lower ranks.** A quota with `off_battery` can take the sun from a lower rank, which then runs on the battery. And a lower rank may use up what a cycle spared by moving.
+- **Another arrangement may fit more,** even of one quota's slots, since the higher ranks are never moved.
+- **They cover only the plan's slots.** So a steady load that's only wanted later is `as_wanted`. The two rules that compare plans, with and without some appliances, are about the slots that both have.
+- **They look 366 days ahead,** rounded up to a slot, when they compare plans slot by slot or speak of the plan's end. Past that, a longer plan can give a cycle a start that's nearer to its preferred one.
+- They aren't about a real battery or a wrong forecast, and it isn't proved that every valid request gets a plan.
 
 ## What's only tested
 
