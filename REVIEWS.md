@@ -22,3 +22,25 @@ These follow the rules as written, and the worst is first. Slots are 30 minutes,
 5. **Should `off_battery` push a lower rank onto the battery?** A one-hour slot in a cut has 700 Wh of sun. A steady 700 W alone takes nothing from the battery. List a 700 W quota with `off_battery` above it, and both run, and the battery gives 700 Wh.
 6. **Should a quota lose its last minutes to planning again?** There's no cut, and a geyser is owed 30 minutes by 17:00. At 16:30 it's on. Plan again at 16:35 with 25 owed, and it's `dropped` as `outside_window`, since no whole slot is left.
 7. **Should a wash that runs long be switched off?** With 80 minutes done, it's `as_wanted` and off, as the ticket asks. A daemon that counts by the clock then switches off a machine that took longer than its stages say, and README.md doesn't warn of that.
+
+## 2027-01-07, a second review, of 83c4984
+
+**No bug was found.** Six more questions for the owner are below, and the first could hurt on an ordinary evening.
+
+### What was tried
+All of it went through the C interface of a release build, and is what the first review didn't list.
+- A daemon followed its plans through 200,000 random days, planning again at every slot boundary. No cycle was broken off, and no optional load cost an essential one a slot. In 65 cases an appliance got less than the first plan gave it. In the five that were read, a lower rank's cycle had got under way, or a cycle chose its start afresh.
+- With no cycle under way, 120,000 random plans are the same in every field as those of 331633f, before the ticket. The instructions that they take, counted on two samples, are within 0.3%.
+- Splitting, repeating or shuffling the outages, cutting stages into minutes and shifting the clock changed nothing in 60,000 plans. More sun, more charge or another order sometimes serves the essentials worse or better, as README.md's "another arrangement" allows.
+- The host's side holds: C++, eight threads on 80 KB stacks mixing good and bad requests under signals, a fork, one heap for 100,000 plans, no heap, a range of heap limits, one list passed as both essential and optional, and an unknown reason to explain.
+- Each gap that README.md and NOTES.md name and the first review left, which found what follows.
+
+### For the owner to decide
+These follow the rules as written, and the worst is first. The slots and the battery are as above, and it charges at up to 600 W.
+
+8. **Should planning again stop the charging before a cut?** The cut is from 18:00 to 20:00, and the headroom is 1,000 Wh. An essential dinner is 1,500 W for 60 minutes, with the cut as its window and a preferred start of 18:30. At 17:00, with 1,560 Wh, it's `as_wanted`, and the grid charges to 2,000 just in time. Plan again at 17:10 with 1,660, which is ahead of that plan. The dinner is `dropped` as `battery_too_low`, and **nothing is charged**, though 50 minutes of grid would add 500 Wh and it lacks 340. The slot from 17:40 touches the cut, and late charging has no margin. A daemon that plans every 5 or 10 minutes from 16:00 loses the dinner, with slots of 15 minutes or of 30. It keeps it with no headroom, or by planning only on the slot boundaries, but README.md says to plan again "whenever", and its example starts from `time(NULL)`.
+9. **Should the fridge be switched off while the grid is on?** The cut is the same, the battery is at its reserve, and a 120 W fridge is essential. At 17:30 it's `as_wanted`, and 300 Wh of charging carries it through the cut. At 17:31 it's shed in every slot, the first too, and nothing is charged in the 29 minutes of grid that are left.
+10. **Should a cycle move, for no gain, and push out another essential?** The cut is from 12:00 to 14:00, with 100 Wh of sun at 13:00 only. The first essential is a cycle of 2,000 W for 30 minutes, preferred at 12:00, with the cut as its window. The second is 1,500 W for 30 minutes, with a window from 13:00 to 13:30. Both fit as wanted, as narrowing the first's window shows. But the first is `moved` to 13:00 as `spares_battery`, and the second is `dropped` as `over_power_limit`. The move spares nothing: with the first alone, the battery ends at 1,660 either way.
+11. **Should the television get what an essential quota is short of?** The cut is from 18:00 to 20:00, the charge is 2,400, and an optional 400 W is wanted throughout. An essential quota of 2,000 W needs 19:00 to 20:00, and gets one slot of the two. The television runs throughout, and takes 800 of the 900 Wh that would have given it 27 of its last 30 minutes. Listed as a steady load, the same appliance has that kept for it.
+12. **Should the power limit count on the forecast sun?** With 300 Wh of sun in a slot of a cut, a 3,000 W load is on, beside a limit of 2,400 W. It's 600 W over whenever a cloud passes, which could trip the inverter and every essential with it.
+13. **Should one meter reading refuse the whole plan?** A charge of 2,561 in this battery, or a forecast of -1 Wh, gets a status and no plan. So a daemon whose meter reads a little over when the battery is full has no plan, unless it clamps the reading first.
