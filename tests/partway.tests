@@ -1,0 +1,109 @@
+// Whole plans that are made partway through a slot.
+
+import /powercut { Plan, Request, plan }
+import /src/battery { Battery }
+import /src/cycle { Cycle, MinutesDone, Stage }
+import /src/quota { Quota, QuotaMinutes }
+import /src/ranking { Appliance }
+import /src/schedule { Schedule, Use }
+import /src/steady { Steady }
+import /src/timeline { Period, Time }
+import /src/units { WattHours, Watts }
+
+fn at(hour: Int, minute: Int = 0) -> Time { (hour * 60 + minute) * 60 }
+
+fn between(start: Time, end: Time) -> Period { Period { start, end } }
+
+fn cut() -> Period { between(at(18), at(20)) }
+
+fn steady(watts: Watts, wanted: Period) -> Appliance { :steady(Steady { watts, wanted: [wanted] }) }
+
+fn dinner(window: Period, preferred_start: Time) -> Appliance {
+  :cycle(Cycle { stages: [Stage { watts: 1500, minutes: 60 }], window, preferred_start })
+}
+
+fn wash(minutes_done: MinutesDone) -> Cycle {
+  Cycle {
+    stages: [
+      Stage { watts: 2000, minutes: 20 },
+      Stage { watts: 200, minutes: 50 },
+      Stage { watts: 600, minutes: 10 },
+    ],
+    window: between(at(18), at(19, 30)),
+    preferred_start: at(18),
+    minutes_done,
+  }
+}
+
+fn geyser(minutes: QuotaMinutes, window: Period) -> Appliance {
+  :quota(Quota { watts: 3000, minutes, window })
+}
+
+// The slots are half hours.
+fn plan_at(
+  start: Time,
+  minutes_gone: Int,
+  optional: [Appliance] = [],
+  essential: [Appliance] = [],
+  outages: [Period] = [cut()],
+  charge_wh: WattHours = 2560,
+  solar_headroom_wh: WattHours = 0,
+  solar_wh: [WattHours] = [],
+) -> Plan {
+  battery = Battery {
+    capacity_wh: 2560,
+    reserve_wh: 500,
+    charge_wh,
+    max_charge_w: 600,
+    max_discharge_w: 2400,
+    solar_headroom_wh,
+  }
+
+  now = start + minutes_gone * 60
+  plan(Request { start: now, slot_minutes: 30, solar_wh, outages, battery, essential, optional })
+}
+
+fn as_wanted(slots: [Use]) -> Schedule { Schedule { outcome: :as_wanted, slots } }
+
+fn Plan.charges(self) -> List<Int> { @slots.map(slot => Int(slot.battery_wh)) }
+
+test "a minute into the last slot before a cut, the fridge is on and the grid charges" {
+  result = plan_at(at(17, 30), 1, essential: [steady(120, between(at(17), at(20)))], charge_wh: 510)
+  expect result.essential[0].outcome == :as_wanted
+  expect result.charges() == [800, 740, 680, 620, 560]
+
+  first = result.slots[0]
+  expect first.start == at(17, 31) and not first.is_cut
+  expect (first.load_wh, first.charged_wh, first.grid_wh) == (58, 290, 348)
+}
+
+test "the charging for a dinner goes on" {
+  essential = [dinner(cut(), at(18, 30))]
+  result = plan_at(at(17), 10, essential: essential, charge_wh: 1660, solar_headroom_wh: 1000)
+  expect result.essential[0].outcome == :as_wanted
+  expect result.charges() == [1700, 2000, 2000, 1250, 500, 500]
+}
+
+test "a wash that began a minute ago carries on" {
+  result = plan_at(at(18), 1, [:cycle(wash(1))], charge_wh: 1867)
+  expect result.optional == [as_wanted([:on(2000), :on(200), :on(600), :off])]
+  expect result.charges() == [900, 800, 500, 500]
+}
+
+test "a dinner still fits its window, and the television doesn't get its energy" {
+  long_cut = between(at(18), at(22))
+  essential = [dinner(between(at(20), at(21)), at(20))]
+  result = plan_at(at(18), 7, [steady(400, long_cut)], essential, [long_cut], 2513)
+  expect result.essential[0].outcome == :as_wanted
+  expect result.optional[0].slots
+    == List.filled(2, Use.on(400))
+      + List.filled(3, Use.shed(:kept_for_essentials))
+      + List.filled(3, Use.shed(:battery_too_low))
+  expect result.charges() == [2359, 2159, 2159, 2159, 1409, 659, 659, 659]
+}
+
+test "a geyser gets the last minutes of its window" {
+  result = plan_at(at(16, 30), 5, [geyser(25, between(at(12), at(17)))], outages: [])
+  expect result.optional == [as_wanted([:on(3000)])]
+  expect result.slots.map(slot => slot.load_wh) == [1250]
+}
