@@ -11,7 +11,7 @@ import ./src/ranking {
   Appliance, are_followed, get_all_they_can, left_by, place_in_order, total_watts,
 }
 import ./src/schedule { Schedule, all_agree }
-import ./src/timeline { Period, Time, Timeline }
+import ./src/timeline { MinutesGone, Period, Time, Timeline }
 import ./src/units { Minutes, WattHours }
 
 // No outage or quota's window may end later than this after the start, and the plan doesn't go on
@@ -19,7 +19,7 @@ import ./src/units { Minutes, WattHours }
 export const max_outage_lead_seconds = 366 * 24 * 60 * 60
 
 pub data Request {
-  // When the first slot begins.
+  // The boundary that the slots are counted from. Keep it on the clock's, and set `minutes_gone`.
   start: Time,
   slot_minutes: Minutes,
   // The expected solar output in each slot. The plan has at least this many slots, and goes on with
@@ -32,8 +32,12 @@ pub data Request {
   // rest of their own list. No optional appliance outranks an essential one.
   essential: List<Appliance>,
   optional: List<Appliance>,
+  // How long after `start` it is now. The first slot begins now and ends where it would have, and
+  // gets its share of the forecast that's given for the whole of it.
+  minutes_gone: MinutesGone = 0,
 }
-  where outages.all(outage => outage.end - start <= max_outage_lead_seconds),
+  where minutes_gone < slot_minutes,
+    outages.all(outage => outage.end - start <= max_outage_lead_seconds),
     quotas_end_by(essential, start + max_outage_lead_seconds),
     quotas_end_by(optional, start + max_outage_lead_seconds)
 
@@ -346,7 +350,7 @@ fn Request.timeline(self) -> Timeline {
   // The plan's claims call this too, so they wouldn't notice a slip in it.
   claim result.start == @start and result.slot_minutes == @slot_minutes
 
-  Timeline { start: @start, slot_minutes: @slot_minutes }
+  Timeline { start: @start + @minutes_gone * 60, slot_minutes: @slot_minutes }
 }
 
 fn Request.slot_count(self) -> Size {

@@ -8,6 +8,9 @@ pub type Time = Int where 0 <= it <= 253_402_300_799
 // From `start` up to, but not including, `end`.
 pub data Period { start: Time, end: Time } where start <= end
 
+// How much of the first slot has passed.
+pub type MinutesGone = Int where 0 <= it < 1440
+
 pub data Timeline { start: Time, slot_minutes: Minutes }
 
 pub fn Timeline.start_of(self, slot: Int) -> Int { @start + slot * @slot_minutes * 60 }

@@ -31,7 +31,7 @@ fn Model.new(request: Request) -> Model {
 // until one is after the outages and no later one could be nearer to the preferred start, and
 // through all of each quota's slots. A cycle that's under way needs just its minutes that are left.
 fn plan_size(request: Request) -> Int {
-  slot_seconds = request.slot_minutes * 60
+  (slot_seconds, now) = (request.slot_minutes * 60, request.now())
   var cuts_over: Int = request.start
   for outage in request.outages { cuts_over = max(cuts_over, outage.end) }
 
@@ -39,19 +39,20 @@ fn plan_size(request: Request) -> Int {
   for appliance in request.essential + request.optional {
     if appliance is :quota(quota) {
       for start in request.start..=quota.window.end - slot_seconds by slot_seconds {
-        if start >= quota.window.start { needed_until = max(needed_until, start + slot_seconds) }
+        if max(start, now) < quota.window.start { continue }
+        needed_until = max(needed_until, start + slot_seconds)
       }
     }
 
     :cycle(cycle) = appliance else continue
     seconds = watts_by_minute(cycle).size * 60
     if cycle.minutes_done > 0 {
-      needed_until = max(needed_until, request.start + seconds)
+      if seconds > 0 { needed_until = max(needed_until, now + seconds) }
       continue
     }
 
     for start in request.start..=cycle.window.end - seconds by slot_seconds {
-      if start < cycle.window.start { continue }
+      if start < cycle.window.start or start < now { continue }
       needed_until = max(needed_until, start + seconds)
       if start >= cuts_over and cycle.preferred_start - start < slot_seconds / 2 { break }
     }
@@ -68,7 +69,13 @@ fn watts_by_minute(cycle: Cycle) -> List<Int> {
   copy whole[min(cycle.minutes_done, whole.size)..]
 }
 
-fn Model.start_of(self, slot: Int) -> Int { @request.start + slot * @request.slot_minutes * 60 }
+fn Request.now(self) -> Int { @start + @minutes_gone * 60 }
+
+fn Model.boundary(self, slot: Int) -> Int { @request.start + slot * @request.slot_minutes * 60 }
+
+fn Model.start_of(self, slot: Int) -> Int { max(@boundary(slot), @request.now()) }
+
+fn Model.minutes(self, slot: Int) -> Int { (@start_of(slot + 1) - @start_of(slot)) / 60 }
 
 // If a period and a slot share a second, they share the first second of one of them.
 fn Model.is_in(self, slot: Int, periods: [Period]) -> Bool {
@@ -77,12 +84,16 @@ fn Model.is_in(self, slot: Int, periods: [Period]) -> Bool {
   }))
 }
 
-fn Model.energy(self, watts: Int) -> Int { (watts * @request.slot_minutes + 59) / 60 }
+fn energy(watts: Int, minutes: Int) -> Int { (watts * minutes + 59) / 60 }
 
-fn Model.sun(self, slot: Int) -> Int { @request.solar_wh.get(slot) else 0 }
+fn Model.sun(self, slot: Int, minutes: Int) -> Int {
+  (@request.solar_wh.get(slot) else 0) * minutes / @request.slot_minutes
+}
 
 // What the loads need beyond the sun, in Wh.
-fn Model.deficit(self, slot: Int, watts: Int) -> Int { @energy(watts) - @sun(slot) }
+fn Model.deficit(self, slot: Int, watts: Int) -> Int {
+  energy(watts, @minutes(slot)) - @sun(slot, @minutes(slot))
+}
 
 fn Model.replay(self, watts: [Int]) -> (List<Int>, Reason?) {
   @replay_from(0, @request.battery.charge_wh, watts)
@@ -90,9 +101,10 @@ fn Model.replay(self, watts: [Int]) -> (List<Int>, Reason?) {
 
 // Charges flat out, and returns the charge after each slot until a rule breaks, and that rule.
 fn Model.replay_from(self, first: Int, first_charge: Int, watts: [Int]) -> (List<Int>, Reason?) {
-  (battery, minutes) = (@request.battery, @request.slot_minutes)
+  battery = @request.battery
   var charges = List<Int>(), charge = first_charge
   for slot in first..watts.size {
+    minutes = @minutes(slot)
     var gain = battery.max_charge_w * minutes / 60
     if @is_in(slot, @request.outages) { gain = min(gain, -@deficit(slot, watts[slot])) }
     charge = min(charge + gain, battery.capacity_wh)
@@ -152,15 +164,30 @@ fn Model.charges_with(self, first: Int, load: [Int]) -> List<Int> {
   @replay(watts).0
 }
 
-fn Model.place_cycle(edit self, cycle: Cycle, edit uses: [Use]) -> Outcome {
-  by_minute = watts_by_minute(cycle)
-  load = by_minute.chunks(@request.slot_minutes).map(chunk => chunk.max() else panic("no minutes"))
-  if cycle.minutes_done > 0 {
-    return if @attempt(0, load, edit uses) is some(reason) { :dropped(reason) } else { :as_wanted }
+// The highest power in each slot, if these minutes are dealt out to the slots from `first` on.
+fn Model.peaks(self, by_minute: [Int], first: Int) -> List<Int> {
+  var peaks = List<Int>(), dealt = 0
+  while dealt < by_minute.size {
+    share = by_minute[dealt..].first_items(@minutes(first + peaks.size))
+    peaks.push(share.max() else panic("no minutes"))
+    dealt += share.size
   }
 
+  peaks
+}
+
+fn Model.place_cycle(edit self, cycle: Cycle, edit uses: [Use]) -> Outcome {
+  by_minute = watts_by_minute(cycle)
+  if cycle.minutes_done > 0 {
+    objection = @attempt(0, @peaks(by_minute, 0), edit uses)
+    return if objection is some(reason) { :dropped(reason) } else { :as_wanted }
+  }
+
+  // It can only have whole slots, as all are from the second on.
+  load = @peaks(by_minute, 1)
   starts = List.filled_by(@watts.size, slot => Int(slot)).filter(first => {
     cycle.window.start <= @start_of(first) <= cycle.window.end - by_minute.size * 60
+      and @start_of(first) == @boundary(first)
       and first + load.size <= @watts.size
   })
 
@@ -198,8 +225,9 @@ fn Model.place_steady(edit self, load: Steady, edit uses: [Use]) -> Outcome {
   if objections.size == wanted { :dropped(reason) } else { :shortened(reason) }
 }
 
-fn Model.free_sun(self, quota: Quota, slot: Int) -> Int {
-  min(max(-@deficit(slot, @watts[slot]), 0), @energy(quota.watts))
+// The free sun that the slot would have if it were this long.
+fn Model.free_sun(self, quota: Quota, slot: Int, minutes: Int) -> Int {
+  min(max(@sun(slot, minutes) - energy(@watts[slot], minutes), 0), energy(quota.watts, minutes))
 }
 
 // Goes through the plan once for each amount of free sun, with the grid and then without.
@@ -208,11 +236,12 @@ fn Model.order_for(self, quota: Quota) -> List<Int> {
     quota.window.start <= @start_of(slot) and @start_of(slot + 1) <= quota.window.end
   })
 
+  whole = @request.slot_minutes
   var order = List<Int>()
   for is_cut in [false, true] {
     alike = allowed.filter(slot => @is_in(slot, @request.outages) == is_cut)
-    for sun in reverse 0..@energy(quota.watts) + 1 {
-      order.append(alike.filter(slot => @free_sun(quota, slot) == sun))
+    for sun in reverse 0..energy(quota.watts, whole) + 1 {
+      order.append(alike.filter(slot => @free_sun(quota, slot, whole) == sun))
     }
   }
 
@@ -225,7 +254,7 @@ fn Model.place_quota(edit self, quota: Quota, edit uses: [Use]) -> Outcome {
   ruled_out = order.filter(slot => {
     quota.off_battery
       and @is_in(slot, @request.outages)
-      and @free_sun(quota, slot) != @energy(quota.watts)
+      and @free_sun(quota, slot, @minutes(slot)) != energy(quota.watts, @minutes(slot))
   })
 
   var owed: Int = quota.minutes, refused = List<Int>()
@@ -236,14 +265,19 @@ fn Model.place_quota(edit self, quota: Quota, edit uses: [Use]) -> Outcome {
     } else {
       uses[slot] = :on(quota.watts)
       @watts[slot] += quota.watts
-      owed -= @request.slot_minutes
+      owed -= @minutes(slot)
     }
   }
 
   if owed <= 0 { return :as_wanted }
 
+  var shed = List<Int>()
+  for slot in refused {
+    if shed.sum(earlier => @minutes(earlier)) < owed { shed.push(slot) }
+  }
+
   var reasons = List<Reason>()
-  for slot in refused.first_items(owed.ceil_div(@request.slot_minutes)).sorted() {
+  for slot in shed.sorted() {
     so_far = Model { ..self, watts: @watts[..slot] + higher_ranks[slot..] }
     var reason = so_far.objection(slot, [quota.watts]) else :battery_too_low
     if ruled_out.has(slot) { reason = :spares_battery }
@@ -298,8 +332,9 @@ fn Model.kept_after(self, slot: Int) -> Int {
 // Moves the slot's energy one watt-hour at a time, starting from the charge `before`.
 fn Model.supply(self, slot: Int, before: Int) -> Slot {
   (battery, is_cut) = (@request.battery, @is_in(slot, @request.outages))
-  var charge = before, sun = @sun(slot), grid_wh = 0, battery_action = BatteryAction.idle
-  for _ in 0..@energy(@watts[slot]) {
+  minutes = @minutes(slot)
+  var charge = before, sun = @sun(slot, minutes), grid_wh = 0, battery_action = BatteryAction.idle
+  for _ in 0..energy(@watts[slot], minutes) {
     if sun > 0 {
       sun -= 1
     } else if is_cut {
@@ -310,7 +345,7 @@ fn Model.supply(self, slot: Int, before: Int) -> Slot {
     }
   }
 
-  for _ in 0..battery.max_charge_w * @request.slot_minutes / 60 {
+  for _ in 0..battery.max_charge_w * minutes / 60 {
     if charge == battery.capacity_wh { break }
     if sun > 0 {
       sun -= 1
@@ -335,8 +370,8 @@ fn Model.supply(self, slot: Int, before: Int) -> Slot {
     start: @start_of(slot),
     is_cut,
     load_w: @watts[slot],
-    load_wh: @energy(@watts[slot]),
-    solar_used_wh: @sun(slot) - sun,
+    load_wh: energy(@watts[slot], minutes),
+    solar_used_wh: @sun(slot, minutes) - sun,
     solar_unused_wh: sun,
     grid_wh,
     charged_wh: max(charge - before, 0),
@@ -450,8 +485,23 @@ fn perhaps_started(edit rng: random.Rng, appliance: Appliance) -> Appliance {
   :cycle(Cycle { ..cycle, minutes_done })
 }
 
+// The same again, partway through its first slot unless that's a single minute.
+fn random_request_partway(seed: u64) -> Request {
+  request = random_request_under_way(seed)
+  var rng = random.new(seed ^ 0x3333_3333)
+  Request {
+    ..request,
+    minutes_gone: min(1 + rng.below(request.slot_minutes), request.slot_minutes - 1),
+  }
+}
+
 fn each_random_request(seed: u64) -> Request {
-  each(random_request(seed), random_request_with_quotas(seed), random_request_under_way(seed))
+  each(
+    random_request(seed),
+    random_request_with_quotas(seed),
+    random_request_under_way(seed),
+    random_request_partway(seed),
+  )
 }
 
 // The parts are compared one by one, so that a failure shows where the plans first differ.
@@ -467,6 +517,7 @@ test "the plan is the model's, in every field" (seed: u64) {
   expect_same_as_model(random_request(seed))
   expect_same_as_model(random_request_with_quotas(seed))
   expect_same_as_model(random_request_under_way(seed))
+  expect_same_as_model(random_request_partway(seed))
 }
 
 test "ten thousand fixed households agree with the model, and meet every outcome and action" {
@@ -526,6 +577,33 @@ test "so do ten thousand with cycles under way, which carry on or meet each obst
   ])
 }
 
+test "so do ten thousand partway through a slot, in which each kind is on, off and shed" {
+  var seen = Set<(Text, Text)>()
+  for seed in 0..10_000 {
+    request = random_request_partway(u64(seed))
+    expect_same_as_model(request)
+    if request.minutes_gone == 0 { continue }
+    for rank, schedule in plan(request).optional {
+      use = schedule.slots.first() else continue
+      seen.add((kind_of(request.optional[rank]), name_of(use)))
+    }
+  }
+
+  expect seen.size == 3 * 3
+}
+
+table kind_of(appliance: Appliance) -> Text {
+  :steady(_) => "steady"
+  :cycle(_)  => "cycle"
+  :quota(_)  => "quota"
+}
+
+table name_of(use: Use) -> Text {
+  :on(_)   => "on"
+  :off     => "off"
+  :shed(_) => "shed"
+}
+
 // This asks nothing of the model, so it would notice a wrong rule for the plan's length in both.
 test "adding dark slots to the forecast only adds slots to the plan" (seed: u64) {
   request = each_random_request(seed)
@@ -576,6 +654,7 @@ test "a dropped essential cycle or quota changes nothing for the battery or the 
   _ = expect_dropped_cost_nothing(random_request(seed))
   _ = expect_dropped_cost_nothing(random_request_with_quotas(seed))
   _ = expect_dropped_cost_nothing(random_request_under_way(seed))
+  _ = expect_dropped_cost_nothing(random_request_partway(seed))
 }
 
 test "nor does it in ten thousand fixed households, where thousands are dropped" {

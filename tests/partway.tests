@@ -7,7 +7,7 @@ import /src/quota { Quota, QuotaMinutes }
 import /src/ranking { Appliance }
 import /src/schedule { Schedule, Use }
 import /src/steady { Steady }
-import /src/timeline { Period, Time }
+import /src/timeline { MinutesGone, Period, Time }
 import /src/units { WattHours, Watts }
 
 fn at(hour: Int, minute: Int = 0) -> Time { (hour * 60 + minute) * 60 }
@@ -42,7 +42,7 @@ fn geyser(minutes: QuotaMinutes, window: Period) -> Appliance {
 // The slots are half hours.
 fn plan_at(
   start: Time,
-  minutes_gone: Int,
+  minutes_gone: MinutesGone,
   optional: [Appliance] = [],
   essential: [Appliance] = [],
   outages: [Period] = [cut()],
@@ -59,8 +59,17 @@ fn plan_at(
     solar_headroom_wh,
   }
 
-  now = start + minutes_gone * 60
-  plan(Request { start: now, slot_minutes: 30, solar_wh, outages, battery, essential, optional })
+  slot_minutes = 30
+  plan(Request {
+    start,
+    slot_minutes,
+    solar_wh,
+    outages,
+    battery,
+    essential,
+    optional,
+    minutes_gone,
+  })
 }
 
 fn as_wanted(slots: [Use]) -> Schedule { Schedule { outcome: :as_wanted, slots } }
