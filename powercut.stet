@@ -72,21 +72,22 @@ export fn plan(request: Request) -> Plan {
     if appliance is :quota(load) { load.ends_within(result.slots.size, request.timeline()) }
   }
 
+  // **Only the time from now on counts,** and every slot ends on a boundary counted from `start`.
   claim every at, slot in result.slots {
-    slot.start == request.start + at * request.slot_minutes * 60
+    slot.start == request.start + max(at * request.slot_minutes, request.minutes_gone) * 60
       and slot.is_cut == request.timeline().overlaps(at, request.outages)
-      and slot.solar_used_wh + slot.solar_unused_wh == (request.solar_wh.get(at) else 0)
+      and slot.solar_used_wh + slot.solar_unused_wh == request.sun_in(at)
   }
 
   // **Balance.** Every slot supplies exactly the appliances that are on in it.
   claim every at, slot in result.slots {
-    slot.is_balanced(request.slot_minutes)
+    slot.is_balanced(request.timeline().length(at))
       and slot.load_w == total_watts(result.essential, at) + total_watts(result.optional, at)
   }
 
   // **Limits.**
   claim every at, slot in result.slots {
-    slot.respects(battery, request.slot_minutes, charge_before(battery, result.slots, at))
+    slot.respects(battery, request.timeline().length(at), charge_before(battery, result.slots, at))
   }
 
   // **Whole cycles.** Each appliance runs only in the way that was asked for.
@@ -155,7 +156,7 @@ pub proof fn cycle_under_way_carries_on(request: Request, rank: Int, job: Cycle)
   require (request.essential + request.optional).get(rank) == :cycle(job), job.minutes_done > 0
 
   claim if plan(request) returns planned {
-    job.carries_on_or_stops((planned.essential + planned.optional)[rank], request.slot_minutes)
+    job.carries_on_or_stops((planned.essential + planned.optional)[rank], request.timeline())
   }
 
   if plan(request) returns planned {
@@ -253,7 +254,7 @@ spec fn Request.furthest_slot(self) -> Int { max_outage_lead_seconds.ceil_div(@s
 // better, since it's after every outage and nearer to the preferred start.
 spec fn Request.has_room_for(self, job: Cycle, slot_count: Int) -> Bool {
   (timeline, slot_seconds) = (@timeline(), @slot_minutes * 60)
-  last = slot_count - job.load(@slot_minutes).size
+  last = slot_count - job.load(timeline).size
   ends_with_better = job.may_start(last, timeline, slot_count)
     and last >= job.preferred_slot(timeline)
     and every outage in @outages { outage.end <= @start + last * slot_seconds }
@@ -272,12 +273,17 @@ spec fn Request.has_room_from(self, job: Cycle, least: Int) -> Bool {
   }
 }
 
+// A slot's share of its forecast.
+spec fn Request.sun_in(self, slot: Int) -> Int {
+  (@solar_wh.get(slot) else 0) * @timeline().length(slot) / @slot_minutes
+}
+
 // The request's battery, cuts and sun, over the plan's slots.
 spec fn Plan.with_no_loads(self, request: Request) -> Outlook {
   slots = range_list(0, @slots.size).map(at => Demand {
-    minutes: request.slot_minutes,
+    minutes: request.timeline().length(at),
     is_cut: request.timeline().overlaps(at, request.outages),
-    solar_wh: request.solar_wh.get(at) else 0,
+    solar_wh: request.sun_in(at),
     load_w: 0,
     kept_wh: 0,
   })
@@ -349,6 +355,7 @@ fn wants_remainder(appliances: [Appliance], schedules: [Schedule], at: Size) -> 
 fn Request.timeline(self) -> Timeline {
   // The plan's claims call this too, so they wouldn't notice a slip in it.
   claim result.start == @start and result.slot_minutes == @slot_minutes
+  claim result.minutes_gone == @minutes_gone
 
   Timeline { start: @start + @minutes_gone * 60, slot_minutes: @slot_minutes }
 }

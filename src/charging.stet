@@ -118,7 +118,7 @@ pub fn plan_charging(take budget: Budget, timeline: Timeline) -> List<Slot> {
   claim result.size == conditions.size
   claim every at, slot in result {
     slot.meets(demand_of(conditions[at]))
-      and slot.start == timeline.start_of(at)
+      and slot.start == timeline.span(at).0
       and slot.is_balanced(conditions[at].minutes)
       and slot.respects(battery, conditions[at].minutes, charge_before(battery, result, at))
   }

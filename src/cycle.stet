@@ -46,26 +46,39 @@ spec fn Cycle.peak(self, count: Int, from: Int, to: Int) -> Int {
 }
 
 // The power that what's left of the cycle needs in each of its slots.
-pub spec fn Cycle.load(self, slot_minutes: Minutes) -> [Int] {
-  minutes = max(@stages.sum(stage => stage.minutes) - @minutes_done, 0)
-  range_list(0, minutes.ceil_div(slot_minutes))
-    .map(at => @peak_in_slot(@stages.size, at, slot_minutes))
+pub spec fn Cycle.load(self, timeline: Timeline) -> [Int] {
+  left = @stages.sum(stage => stage.minutes) - @minutes_done
+  count = if left > 0 {
+    (@past_boundary(timeline) + left).ceil_div(timeline.slot_minutes)
+  } else {
+    0
+  }
+
+  range_list(0, count).map(at => @peak_in_slot(@stages.size, at, timeline))
 }
 
-// Slots are counted from where the minutes that are done end.
-spec fn Cycle.peak_in_slot(self, count: Int, slot: Int, slot_minutes: Minutes) -> Int {
-  @peak(count, @minutes_done + slot * slot_minutes, @minutes_done + (slot + 1) * slot_minutes)
+// How many minutes past a boundary what's left begins. That's now if the cycle is under way, and
+// any other starts on the boundary.
+spec fn Cycle.past_boundary(self, timeline: Timeline) -> Int {
+  if @minutes_done > 0 { timeline.minutes_gone } else { 0 }
+}
+
+// Slots are counted from that boundary, and the minutes that are done aren't in any.
+spec fn Cycle.peak_in_slot(self, count: Int, slot: Int, timeline: Timeline) -> Int {
+  from = @minutes_done - @past_boundary(timeline) + slot * timeline.slot_minutes
+  @peak(count, max(from, @minutes_done), from + timeline.slot_minutes)
 }
 
 // **No stage is planned short.** In each of its minutes that's left, the slot has at least the
 // stage's power.
-pub proof fn load_covers_every_minute(job: Cycle, slot_minutes: Minutes, stage: Int, minute: Int) {
+pub proof fn load_covers_every_minute(job: Cycle, timeline: Timeline, stage: Int, minute: Int) {
+  spec since_boundary = job.past_boundary(timeline) + minute - job.minutes_done
+
   require 0 <= stage < job.stages.size
   require 0 <= minute - job.stages[..stage].sum(each => each.minutes) < job.stages[stage].minutes
   require minute >= job.minutes_done
 
-  claim job.load(slot_minutes)[(minute - job.minutes_done) / slot_minutes]
-    >= job.stages[stage].watts
+  claim job.load(timeline)[since_boundary / timeline.slot_minutes] >= job.stages[stage].watts
 }
 
 // Whether the cycle either runs whole, or is reported as dropped and is never on.
@@ -79,8 +92,8 @@ pub spec fn Cycle.is_followed_by(self, schedule: Schedule, timeline: Timeline) -
 
 // Whether all that's left is in the plan from its first slot, and is either on or shed throughout.
 // With nothing left, it isn't dropped.
-pub spec fn Cycle.carries_on_or_stops(self, schedule: Schedule, slot_minutes: Minutes) -> Bool {
-  load = @load(slot_minutes)
+pub spec fn Cycle.carries_on_or_stops(self, schedule: Schedule, timeline: Timeline) -> Bool {
+  load = @load(timeline)
   load.size <= schedule.slots.size and match schedule.outcome {
     :as_wanted => every at, use in schedule.slots {
       if at < load.size { use is :on(watts) and watts == load[at] } else { use is :off }
@@ -90,20 +103,22 @@ pub spec fn Cycle.carries_on_or_stops(self, schedule: Schedule, slot_minutes: Mi
   }
 }
 
-// A cycle that's under way can only carry on from the first slot. Any other has to fit its window.
+// A cycle that's under way can only carry on from the first slot. Any other has to fit its window,
+// from a boundary that hasn't passed.
 pub spec fn Cycle.allows_start(self, first: Int, timeline: Timeline) -> Bool {
   if @minutes_done > 0 { return first == 0 }
   start = timeline.start + first * timeline.slot_minutes * 60
-  @window.start <= start and start + @stages.sum(stage => stage.minutes) * 60 <= @window.end
+  max(@window.start, timeline.now()) <= start
+    and start + @stages.sum(stage => stage.minutes) * 60 <= @window.end
 }
 
 // Whether the cycle allows a start with this slot, and then lies inside the plan.
 pub spec fn Cycle.may_start(self, first: Int, timeline: Timeline, plan_size: Int) -> Bool {
-  @allows_start(first, timeline) and 0 <= first <= plan_size - @load(timeline.slot_minutes).size
+  @allows_start(first, timeline) and 0 <= first <= plan_size - @load(timeline).size
 }
 
 spec fn Cycle.runs_whole(self, schedule: Schedule, timeline: Timeline, first: Int) -> Bool {
-  load = @load(timeline.slot_minutes)
+  load = @load(timeline)
   end = first + load.size
   @may_start(first, timeline, schedule.slots.size) and every at, use in schedule.slots {
     if first <= at < end { use is :on(watts) and watts == load[at - first] } else { use is :off }
@@ -123,7 +138,7 @@ pub spec fn Cycle.gets_all_it_can(
   left: Outlook,
   timeline: Timeline,
 ) -> Bool {
-  (load, count) = (@load(timeline.slot_minutes), schedule.slots.size)
+  (load, count) = (@load(timeline), schedule.slots.size)
   preferred = @preferred_slot(timeline)
   match schedule.outcome {
     :as_wanted => @runs_whole(schedule, timeline, preferred)
@@ -151,7 +166,7 @@ pub spec fn Cycle.has_right_start(
   left: Outlook,
   timeline: Timeline,
 ) -> Bool {
-  (load, count) = (@load(timeline.slot_minutes), schedule.slots.size)
+  (load, count) = (@load(timeline), schedule.slots.size)
   schedule.outcome is :dropped(_) or any usual in 0..=count {
     @is_nearest_start(usual, timeline, count) and any best in 0..=count {
       stays = left.plus(usual, load).lasts() and not left.leaves_as_much(load, best, usual)
@@ -169,7 +184,7 @@ spec fn Cycle.is_best_start(
   left: Outlook,
   timeline: Timeline,
 ) -> Bool {
-  (load, count) = (@load(timeline.slot_minutes), left.slots.size)
+  (load, count) = (@load(timeline), left.slots.size)
   @may_start(best, timeline, count) and left.plus(best, load).lasts() and every other in 0..count {
     if @may_start(other, timeline, count) and left.plus(other, load).lasts() {
       start_cost(left, load, best, usual) <= start_cost(left, load, other, usual)
@@ -191,15 +206,13 @@ spec fn Cycle.costs_battery_no_more(
 ) -> Bool {
   any first in 0..schedule.slots.size {
     @runs_whole(schedule, timeline, first)
-      and left.leaves_as_much(@load(timeline.slot_minutes), first, @preferred_slot(timeline))
+      and left.leaves_as_much(@load(timeline), first, @preferred_slot(timeline))
   }
 }
 
 spec fn Cycle.can_run_nowhere(self, left: Outlook, timeline: Timeline, plan_size: Int) -> Bool {
   every first in 0..plan_size {
-    if @may_start(first, timeline, plan_size) {
-      not left.plus(first, @load(timeline.slot_minutes)).lasts()
-    }
+    if @may_start(first, timeline, plan_size) { not left.plus(first, @load(timeline)).lasts() }
   }
 }
 
@@ -234,10 +247,10 @@ pub fn Cycle.place(self, edit budget: Budget, timeline: Timeline) -> Schedule {
   (earliest, latest) = @start_range(timeline, count)
     else return Schedule { outcome: :dropped(:outside_window), slots: List.filled(count, Use.off) }
 
-  watts = @watts_by_slot(timeline.slot_minutes)
+  watts = @watts_by_slot(timeline)
   preferred = if @is_under_way() { 0 } else { timeline.nearest_slot(@preferred_start) }
   usual = preferred.clamp(earliest, latest)
-  prove watts == @load(timeline.slot_minutes) and preferred == @preferred_slot(timeline)
+  prove watts == @load(timeline) and preferred == @preferred_slot(timeline)
   usual_refusal = budget.refusal(usual, watts)
   best = best_start(edit budget, watts, earliest, latest, usual) else usual
   prove @is_nearest_start(usual, timeline, count)
@@ -300,17 +313,18 @@ pub fn Cycle.start_range(self, timeline: Timeline, plan_size: Size) -> (Int, Int
   if earliest <= latest { (earliest, latest) } else { none }
 }
 
-fn Cycle.watts_by_slot(self, slot_minutes: Minutes) -> List<Watts> {
-  claim result.size == @slot_count(slot_minutes) == @load(slot_minutes).size
-  claim every at, watts in result { watts == @load(slot_minutes)[at] }
+fn Cycle.watts_by_slot(self, timeline: Timeline) -> List<Watts> {
+  claim result.size == @slot_count(timeline.slot_minutes) == @load(timeline).size
+  claim every at, watts in result { watts == @load(timeline)[at] }
 
+  slot_minutes = timeline.slot_minutes
   var watts = List<Watts>.filled(@slot_count(slot_minutes), 0)
 
   // The minutes until the stage begins, which are negative if it already has.
   var begins: Int = -@minutes_done
   for index, stage in @stages {
     invariant begins == @minutes_before(index) - @minutes_done
-    invariant every slot, planned in watts { planned == @peak_in_slot(index, slot, slot_minutes) }
+    invariant every slot, planned in watts { planned == @peak_in_slot(index, slot, timeline) }
 
     for at in max(begins, 0) / slot_minutes..(begins + stage.minutes).ceil_div(slot_minutes) {
       watts[at] = max(watts[at], stage.watts)

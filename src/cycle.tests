@@ -93,5 +93,6 @@ test "a slot is planned at the highest power of its stages" {
     Stage { watts: 500, minutes: 2 },
   ]
 
-  expect Cycle { ..wash(0, 0, 9), stages }.watts_by_slot(15) == [2000, 2000, 200, 0, 500, 500]
+  timeline = Timeline { start: 0, slot_minutes: 15 }
+  expect Cycle { ..wash(0, 0, 9), stages }.watts_by_slot(timeline) == [2000, 2000, 200, 0, 500, 500]
 }

@@ -22,10 +22,10 @@ pub data Quota {
   off_battery: Bool = false,
 }
 
-// Whether the slot lies wholly inside the window.
+// Whether what remains of the slot lies wholly inside the window.
 pub spec fn Quota.allows(self, at: Int, timeline: Timeline) -> Bool {
-  start = timeline.start + at * timeline.slot_minutes * 60
-  at >= 0 and @window.start <= start and start + timeline.slot_minutes * 60 <= @window.end
+  (start, end) = timeline.span(at)
+  at >= 0 and @window.start <= start and end <= @window.end
 }
 
 // Whether every slot that it allows is among the first `count`.
@@ -33,19 +33,21 @@ pub spec fn Quota.ends_within(self, count: Int, timeline: Timeline) -> Bool {
   every at: Int { not @allows(at, timeline) or at < count }
 }
 
-spec fn Quota.needs(self, timeline: Timeline) -> Int { @minutes.ceil_div(timeline.slot_minutes) }
-
 spec fn on_in(uses: [Use]) -> [Bool] { uses.map(use => use is :on(_)) }
 
 spec fn unused_in(uses: [Use]) -> [Bool] { uses.map(use => use is not :on(_)) }
 
 spec fn shed_in(uses: [Use]) -> [Bool] { uses.map(use => use is :shed(_)) }
 
-spec fn how_many(marks: [Bool]) -> Int { marks.count(is_marked => is_marked) }
+// The minutes that are still to come in the marked slots.
+spec fn time_in(marks: [Bool], timeline: Timeline) -> Int {
+  range_list(0, marks.size).sum(at => if marks[at] { Int(timeline.length(at)) } else { 0 })
+}
 
-// Whether it's off outside its window, and is on at its full power for no more slots than it needs.
+// Whether it's off outside its window, is on at its full power, and never gets a whole slot more
+// than it asked for.
 pub spec fn Quota.is_followed_by(self, uses: [Use], timeline: Timeline) -> Bool {
-  how_many(on_in(uses)) <= @needs(timeline) and every at, use in uses {
+  time_in(on_in(uses), timeline) < @minutes + timeline.slot_minutes and every at, use in uses {
     (use is :off or @allows(at, timeline)) and if use is :on(watts) { watts == @watts }
   }
 }
@@ -61,7 +63,7 @@ pub spec fn Quota.gets_all_it_can(
   left: Outlook,
   timeline: Timeline,
 ) -> Bool {
-  if how_many(on_in(schedule.slots)) == @needs(timeline) { return schedule.outcome is :as_wanted }
+  if time_in(on_in(schedule.slots), timeline) >= @minutes { return schedule.outcome is :as_wanted }
   explains_shortfall(schedule.outcome, schedule.slots)
     and @can_add_no_slot(schedule.slots, left, timeline)
 }
@@ -123,29 +125,26 @@ spec fn Quota.can_take(self, at: Int, taken: [Bool], left: Outlook) -> Bool {
   not @rules_out(at, left) and left.plus(0, @load_when_trying(at, taken, left)).lasts()
 }
 
-// Whether `count` slots are marked, and they're all tried before this one.
-spec fn Quota.has_all_before(self, at: Int, marks: [Bool], count: Int, left: Outlook) -> Bool {
-  how_many(marks) == count and every other, is_marked in marks {
-    if is_marked { @tries_before(other, at, left) }
-  }
+// Those of the marked slots that are tried before this one.
+spec fn Quota.marks_before(self, at: Int, marks: [Bool], left: Outlook) -> [Bool] {
+  range_list(0, marks.size).map(other => marks[other] and @tries_before(other, at, left))
 }
 
-// Whether the marked slots are the first `count` to be tried of those that are allowed and
-// eligible, or all of them if there are fewer.
+// Whether the slots that are allowed and eligible are marked in the order that they're tried, for
+// just as long as those that came before make up less than the minutes that are `wanted`.
 spec fn Quota.marks_first(
   self,
   marks: [Bool],
-  count: Int,
+  wanted: Int,
   eligible: [Bool],
   left: Outlook,
   timeline: Timeline,
 ) -> Bool {
-  marks.size == eligible.size and how_many(marks) <= count and every at, is_marked in marks {
-    if @allows(at, timeline) and eligible[at] {
-      is_marked or @has_all_before(at, marks, count, left)
-    } else {
-      not is_marked
-    }
+  marks.size == eligible.size and every at, is_marked in marks {
+    is_marked
+      == (@allows(at, timeline)
+        and eligible[at]
+        and time_in(@marks_before(at, marks, left), timeline) < wanted)
   }
 }
 
@@ -154,11 +153,11 @@ spec fn Quota.takable(self, taken: [Bool], left: Outlook) -> [Bool] {
 }
 
 spec fn Quota.takes_first_that_fit(self, taken: [Bool], left: Outlook, timeline: Timeline) -> Bool {
-  @marks_first(taken, @needs(timeline), @takable(taken, left), left, timeline)
+  @marks_first(taken, @minutes, @takable(taken, left), left, timeline)
 }
 
 spec fn Quota.sheds_first_refused(self, uses: [Use], left: Outlook, timeline: Timeline) -> Bool {
-  missing = @needs(timeline) - how_many(on_in(uses))
+  missing = @minutes - time_in(on_in(uses), timeline)
   @marks_first(shed_in(uses), missing, unused_in(uses), left, timeline)
 }
 

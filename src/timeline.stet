@@ -1,4 +1,4 @@
-// Divides the caller's time into slots of equal length.
+// Divides the caller's time into slots of equal length, of which the first may be partly gone.
 
 import ./units { Minutes }
 
@@ -11,7 +11,22 @@ pub data Period { start: Time, end: Time } where start <= end
 // How much of the first slot has passed.
 pub type MinutesGone = Int where 0 <= it < 1440
 
-pub data Timeline { start: Time, slot_minutes: Minutes }
+pub data Timeline { start: Time, slot_minutes: Minutes, minutes_gone: MinutesGone = 0 }
+  where minutes_gone < slot_minutes
+
+pub spec fn Timeline.now(self) -> Int { @start + @minutes_gone * 60 }
+
+// When the slot begins and ends. The first begins now, and the others stay where they are.
+pub spec fn Timeline.span(self, slot: Int) -> (Int, Int) {
+  boundary = @start + slot * @slot_minutes * 60
+  (max(boundary, @now()), boundary + @slot_minutes * 60)
+}
+
+pub spec fn Timeline.length(self, slot: Int) -> Minutes {
+  claim if slot >= 0 { result * 60 == @span(slot).1 - @span(slot).0 }
+
+  if slot == 0 { @slot_minutes - @minutes_gone } else { @slot_minutes }
+}
 
 pub fn Timeline.start_of(self, slot: Int) -> Int { @start + slot * @slot_minutes * 60 }
 
@@ -35,13 +50,13 @@ pub fn Timeline.slots_before(self, time: Time) -> Size {
 
 // Whether any of the periods shares at least a second with the slot.
 pub spec fn Timeline.overlaps(self, slot: Int, periods: [Period]) -> Bool {
-  start = @start + slot * @slot_minutes * 60
+  (start, end) = @span(slot)
   any period in periods {
-    period.start < period.end and period.start < start + @slot_minutes * 60 and start < period.end
+    period.start < period.end and period.start < end and start < period.end
   }
 }
 
-pub fn Timeline.touches(self, slot: Int, periods: [Period]) -> Bool {
+pub fn Timeline.touches(self, slot: Size, periods: [Period]) -> Bool {
   claim result == @overlaps(slot, periods)
 
   (start, end) = (@start_of(slot), @start_of(slot + 1))

@@ -9,7 +9,7 @@ import ../outlook {
 // Whether the plan holds each start up to `furthest`, or else ends with a better one.
 pub spec fn Cycle.has_room_in(self, left: Outlook, timeline: Timeline, furthest: Int) -> Bool {
   count = left.slots.size
-  last = count - @load(timeline.slot_minutes).size
+  last = count - @load(timeline).size
   (@may_start(last, timeline, count)
       and last >= @preferred_slot(timeline)
       and left.has_no_cut_from(last))
@@ -76,7 +76,7 @@ proof fn use_is_shared(
 
   claim in_a.slots[at] == in_b.slots[at]
 
-  load = job.load(timeline.slot_minutes)
+  load = job.load(timeline)
   if range_list(0, a.slots.size)
         .first_where(first => job.is_nearest_start(first, timeline, a.slots.size))
       is some(usual) {
@@ -183,7 +183,7 @@ proof fn best_is_shared(
   usual: Int,
   best: Int,
 ) {
-  spec load = job.load(timeline.slot_minutes)
+  spec load = job.load(timeline)
 
   require a.is_like(b), b.has_no_cut_from(furthest), job.has_room_in(b, timeline, furthest)
   require job.may_start(usual, timeline, b.slots.size), usual < furthest

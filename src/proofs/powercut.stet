@@ -67,6 +67,7 @@ proof fn all_are_placed(request: Request, planned: Plan) {
 
 proof fn unloaded_are_alike(request: Request, first: Plan, other: Request, second: Plan) {
   require other.start == request.start, other.slot_minutes == request.slot_minutes
+  require other.minutes_gone == request.minutes_gone
   require other.outages == request.outages, other.battery == request.battery
   require every at: Int {
     (other.solar_wh.get(at) else 0) == (request.solar_wh.get(at) else 0)

@@ -23,6 +23,8 @@ spec fn are_all_in(marks: [Bool], order: [Int], tried: Int, eligible: [Bool]) ->
   }
 }
 
+spec fn how_many(marks: [Bool]) -> Int { marks.count(is_marked => is_marked) }
+
 // Whether the marked slots are the first `count` eligible ones in `order`, or all if it has fewer.
 spec fn are_first(marks: [Bool], count: Int, order: [Int], eligible: [Bool]) -> Bool {
   how_many(marks) <= count and any tried in 0..=order.size {
@@ -94,7 +96,7 @@ proof fn no_slot_can_be_added(quota: Quota, uses: [Use], left: Outlook, timeline
   require uses.size == left.slots.size, quota.is_followed_by(uses, timeline)
   require quota.takes_first_that_fit(on_in(uses), left, timeline)
 
-  claim how_many(on_in(uses)) == quota.needs(timeline)
+  claim time_in(on_in(uses), timeline) >= quota.minutes
     or quota.can_add_no_slot(uses, left, timeline)
 
   prove every at in 0..uses.size {

@@ -38,7 +38,7 @@ pub proof fn quota_does_the_same(
 
   no_more_marks(on_in(x), on_in(y))
   no_more_marks(on_in(y), on_in(x))
-  missing = quota.needs(timeline) - how_many(on_in(x))
+  missing = quota.minutes - time_in(on_in(x), timeline)
   prove every at in 0..count { shed_in(x)[at] == shed_in(y)[at] } by {
     (of_a, of_b) = ((shed_in(x), unused_in(x)), (shed_in(y), unused_in(y)))
     marked_in_both(quota, a, b, of_a, of_b, missing, timeline, count, at)
@@ -87,8 +87,8 @@ proof fn taken_in_both(
   }
 
   (of_a, of_b) = ((in_a, quota.takable(in_a, a)), (in_b, quota.takable(in_b, b)))
-  marked_in_both(quota, a, b, of_a, of_b, quota.needs(timeline), timeline, count, at)
-  marked_in_both(quota, b, a, of_b, of_a, quota.needs(timeline), timeline, count, at)
+  marked_in_both(quota, a, b, of_a, of_b, quota.minutes, timeline, count, at)
+  marked_in_both(quota, b, a, of_b, of_a, quota.minutes, timeline, count, at)
 }
 
 proof fn fewer_are_tried_before(quota: Quota, left: Outlook, count: Int, earlier: Int, at: Int) {

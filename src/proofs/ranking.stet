@@ -208,7 +208,7 @@ pub proof fn placed_cycle_carries_on(
   require are_placed(appliances, schedules, outlook, timeline, furthest), furthest >= 0
   require appliances.get(rank) == :cycle(job), job.minutes_done > 0
 
-  claim job.carries_on_or_stops(schedules[rank], timeline.slot_minutes)
+  claim job.carries_on_or_stops(schedules[rank], timeline)
 
   prove job.may_start(0, timeline, outlook.slots.size)
 }
