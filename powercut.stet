@@ -284,6 +284,8 @@ spec fn Plan.with_no_loads(self, request: Request) -> Outlook {
     minutes: request.timeline().length(at),
     is_cut: request.timeline().overlaps(at, request.outages),
     solar_wh: request.sun_in(at),
+    whole_minutes: request.slot_minutes,
+    whole_solar_wh: request.solar_wh.get(at) else 0,
     load_w: 0,
     kept_wh: 0,
   })
@@ -357,7 +359,7 @@ fn Request.timeline(self) -> Timeline {
   claim result.start == @start and result.slot_minutes == @slot_minutes
   claim result.minutes_gone == @minutes_gone
 
-  Timeline { start: @start + @minutes_gone * 60, slot_minutes: @slot_minutes }
+  Timeline { start: @start, slot_minutes: @slot_minutes, minutes_gone: @minutes_gone }
 }
 
 fn Request.slot_count(self) -> Size {
@@ -397,16 +399,22 @@ fn Request.slots_needed(self, job: Cycle, after_cuts: Size) -> Int {
 
   claim @has_room_from(job, result)
 
-  length = job.slot_count(@slot_minutes)
+  length = job.slot_count(@timeline())
   furthest = max_outage_lead_seconds.ceil_div(@slot_minutes * 60)
   (earliest, latest) = job.start_range(@timeline(), furthest + length) else return 0
   max(after_cuts, @timeline().nearest_slot(job.preferred_start)).clamp(earliest, latest) + length
 }
 
 fn Request.conditions(self) -> List<Conditions> {
-  List.filled_by(@slot_count(), at => Conditions {
-    minutes: @slot_minutes,
-    is_cut: @timeline().touches(at, @outages),
-    solar_wh: @solar_wh.get(at) else 0,
+  timeline = @timeline()
+  List.filled_by(@slot_count(), at => {
+    (minutes, whole_solar_wh) = (timeline.minutes_in(at), @solar_wh.get(at) else 0)
+    Conditions {
+      minutes,
+      is_cut: timeline.touches(at, @outages),
+      solar_wh: whole_solar_wh * minutes / @slot_minutes,
+      whole_minutes: @slot_minutes,
+      whole_solar_wh,
+    }
   })
 }

@@ -6,7 +6,7 @@ pub data Battery {
   capacity_wh: WattHours,
   // The plan never discharges below this.
   reserve_wh: WattHours,
-  // The charge that was measured at the plan's start. It may be below the reserve.
+  // The charge that was measured just now. It may be below the reserve.
   charge_wh: WattHours,
   max_charge_w: Watts,
   max_discharge_w: Watts,
@@ -20,6 +20,9 @@ pub data Conditions {
   minutes: Minutes,
   is_cut: Bool,
   solar_wh: WattHours,
+  // What those would be if none of the slot had gone. They only decide when a quota tries it.
+  whole_minutes: Minutes,
+  whole_solar_wh: WattHours,
   load_w: Size = 0,
   // The charge that has to be left at the slot's end for essential loads.
   kept_wh: Size = 0,

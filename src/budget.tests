@@ -8,7 +8,14 @@ const half_full = Battery {
 
 // Each character is an hour without sun, and an x is a cut.
 fn budget_for(hours: Str) -> Budget {
-  slots = hours.bytes.map(hour => Conditions { minutes: 60, is_cut: hour == 'x', solar_wh: 0 })
+  slots = hours.bytes.map(hour => Conditions {
+    minutes: 60,
+    is_cut: hour == 'x',
+    solar_wh: 0,
+    whole_minutes: 60,
+    whole_solar_wh: 0,
+  })
+
   Budget.new(half_full, slots)
 }
 

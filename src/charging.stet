@@ -20,7 +20,7 @@ pub type BatteryAction =
 
 // One line of the timetable.
 pub data Slot {
-  // In seconds since 1970.
+  // In seconds since 1970. The first slot starts now, so it may be shorter than the rest.
   start: Int,
   // Whether an outage covers any part of the slot.
   is_cut: Bool,

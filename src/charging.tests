@@ -12,7 +12,14 @@ const low = Battery {
 
 // Each character is an hour, and an x is a cut.
 fn budget_for(battery: Battery, hours: Str, solar_wh: WattHours = 0) -> Budget {
-  slots = hours.bytes.map(hour => Conditions { minutes: 60, is_cut: hour == 'x', solar_wh })
+  slots = hours.bytes.map(hour => Conditions {
+    minutes: 60,
+    is_cut: hour == 'x',
+    solar_wh,
+    whole_minutes: 60,
+    whole_solar_wh: solar_wh,
+  })
+
   Budget.new(battery, slots)
 }
 

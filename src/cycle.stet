@@ -20,8 +20,8 @@ pub data Cycle {
   // It starts and finishes inside this.
   window: Period,
   preferred_start: Time,
-  // How long it has run by the plan's start. With more than 0, it's under way: what's left carries
-  // on from the first slot or is dropped, whatever its window and preferred start.
+  // How long it has run by now. With more than 0, it's under way: what's left carries on from now
+  // or is dropped, whatever its window and preferred start.
   minutes_done: MinutesDone = 0,
 } where not stages.is_empty()
 
@@ -288,16 +288,24 @@ fn Cycle.minutes_left(self) -> Int {
   max(@stages.sum(stage => Int(stage.minutes)) - @minutes_done, 0)
 }
 
-pub fn Cycle.slot_count(self, slot_minutes: Minutes) -> Int {
-  @minutes_left().ceil_div(slot_minutes)
+// The minutes of its first slot that it misses. Only a cycle that's under way can have a short one.
+fn Cycle.minutes_missed(self, timeline: Timeline) -> Int {
+  if @is_under_way() { timeline.minutes_gone } else { 0 }
+}
+
+pub fn Cycle.slot_count(self, timeline: Timeline) -> Int {
+  left = @minutes_left()
+  if left == 0 {
+    0
+  } else {
+    (@minutes_missed(timeline) + left).ceil_div(timeline.slot_minutes)
+  }
 }
 
 // Returns the first and the last slot from which the cycle fits both its window and the plan. One
 // that's under way has no start but the first slot.
 pub fn Cycle.start_range(self, timeline: Timeline, plan_size: Size) -> (Int, Int)? {
-  claim if result is some((first, last)) {
-    0 <= first <= last <= plan_size - @slot_count(timeline.slot_minutes)
-  }
+  claim if result is some((first, last)) { 0 <= first <= last <= plan_size - @slot_count(timeline) }
 
   claim every at: Int {
     @may_start(at, timeline, plan_size) == (result is some((first, last)) and first <= at <= last)
@@ -306,19 +314,20 @@ pub fn Cycle.start_range(self, timeline: Timeline, plan_size: Size) -> (Int, Int
   (earliest, last_allowed) = if @is_under_way() {
     (0, 0)
   } else {
-    (timeline.slots_before(@window.start), timeline.slot_at(@window.end - @minutes_left() * 60))
+    opens = max(@window.start, timeline.start_of(0))
+    (timeline.slots_before(opens), timeline.slot_at(@window.end - @minutes_left() * 60))
   }
 
-  latest = min(last_allowed, plan_size - @slot_count(timeline.slot_minutes))
+  latest = min(last_allowed, plan_size - @slot_count(timeline))
   if earliest <= latest { (earliest, latest) } else { none }
 }
 
 fn Cycle.watts_by_slot(self, timeline: Timeline) -> List<Watts> {
-  claim result.size == @slot_count(timeline.slot_minutes) == @load(timeline).size
+  claim result.size == @slot_count(timeline) == @load(timeline).size
   claim every at, watts in result { watts == @load(timeline)[at] }
 
-  slot_minutes = timeline.slot_minutes
-  var watts = List<Watts>.filled(@slot_count(slot_minutes), 0)
+  (slot_minutes, missed) = (timeline.slot_minutes, @minutes_missed(timeline))
+  var watts = List<Watts>.filled(@slot_count(timeline), 0)
 
   // The minutes until the stage begins, which are negative if it already has.
   var begins: Int = -@minutes_done
@@ -326,11 +335,14 @@ fn Cycle.watts_by_slot(self, timeline: Timeline) -> List<Watts> {
     invariant begins == @minutes_before(index) - @minutes_done
     invariant every slot, planned in watts { planned == @peak_in_slot(index, slot, timeline) }
 
-    for at in max(begins, 0) / slot_minutes..(begins + stage.minutes).ceil_div(slot_minutes) {
-      watts[at] = max(watts[at], stage.watts)
+    ends = begins + stage.minutes
+    if ends > 0 {
+      for at in (missed + max(begins, 0)) / slot_minutes..(missed + ends).ceil_div(slot_minutes) {
+        watts[at] = max(watts[at], stage.watts)
+      }
     }
 
-    begins += stage.minutes
+    begins = ends
   }
 
   watts

@@ -25,10 +25,15 @@ fn placed(
     max_discharge_w,
   }
 
-  slots = hours.bytes.map(hour => Conditions {
-    minutes: 60,
-    is_cut: hour != '.',
-    solar_wh: if hour == 's' { 500 } else { 0 },
+  slots = hours.bytes.map(hour => {
+    solar_wh = if hour == 's' { 500 } else { 0 }
+    Conditions {
+      minutes: 60,
+      is_cut: hour != '.',
+      solar_wh,
+      whole_minutes: 60,
+      whole_solar_wh: solar_wh,
+    }
   })
 
   var budget = Budget.new(battery, slots)

@@ -14,9 +14,9 @@ pub type QuotaMinutes = Int where 0 <= it <= 1_000_000_000
 
 pub data Quota {
   watts: Watts,
-  // They round up to whole slots. When you plan again, pass the minutes that are still owed.
+  // It takes slots until it has these. When you plan again, pass the minutes that are still owed.
   minutes: QuotaMinutes,
-  // It runs only in slots that lie wholly inside this.
+  // It runs only in slots that lie wholly inside this, from now on.
   window: Period,
   // If it's set, the quota runs in a cut only where the sun that the higher ranks leave covers it.
   off_battery: Bool = false,
@@ -108,7 +108,7 @@ pub spec fn Quota.has_right_slots(self, uses: [Use], left: Outlook, timeline: Ti
 // A slot with the grid comes first, then the one with more free sun, and then the earlier.
 spec fn Quota.tries_before(self, at: Int, other: Int, left: Outlook) -> Bool {
   if left.is_cut(at) != left.is_cut(other) { return left.is_cut(other) }
-  (sun, other_sun) = (left.free_sun(at, @watts), left.free_sun(other, @watts))
+  (sun, other_sun) = (left.free_sun_if_whole(at, @watts), left.free_sun_if_whole(other, @watts))
   if sun != other_sun { sun > other_sun } else { at < other }
 }
 
@@ -196,21 +196,19 @@ pub fn Quota.place(self, edit budget: Budget, timeline: Timeline) -> Schedule {
   claim @spares_the_battery(result.slots, left, timeline)
   claim @has_right_slots(result.slots, left, timeline)
 
-  needed = @minutes.ceil_div(timeline.slot_minutes)
   order = @slots_to_try(budget, timeline)
-  taken = @choose(order, needed, budget)
-  missing = needed - taken.count(is_taken => is_taken)
+  (taken, missing) = @choose(order, budget, timeline)
   unused = taken.map(is_taken => not is_taken)
-  shed = mark_first(missing, order, unused)
+  shed = mark_first(missing, order, unused, timeline)
   uses = @settle(taken, shed, edit budget)
 
-  proof first_are_tried_first(self, taken, needed, order, @takable(taken, left), left, timeline)
+  proof first_are_tried_first(self, taken, @minutes, order, @takable(taken, left), left, timeline)
   proof first_are_tried_first(self, shed, missing, order, unused, left, timeline)
   prove on_in(uses) == taken and shed_in(uses) == shed and unused_in(uses) == unused
   prove @is_followed_by(uses, timeline)
   proof no_slot_can_be_added(self, uses, left, timeline)
   proof battery_is_spared(self, uses, left, timeline)
-  Schedule { outcome: if missing == 0 { :as_wanted } else { shortfall(uses) }, slots: uses }
+  Schedule { outcome: if missing <= 0 { :as_wanted } else { shortfall(uses) }, slots: uses }
 }
 
 // Returns the first slot that lies wholly inside the window, and the one after the last. Both are 0
@@ -219,7 +217,13 @@ pub fn Quota.slot_range(self, timeline: Timeline) -> (Size, Size) {
   claim result.0 <= result.1
   claim every at: Int { @allows(at, timeline) == (result.0 <= at < result.1) }
 
-  (first, end) = (timeline.slots_before(@window.start), timeline.slot_at(@window.end))
+  first = if @window.start <= timeline.start_of(0) {
+    0
+  } else {
+    timeline.slots_before(@window.start)
+  }
+
+  end = timeline.slot_at(@window.end)
   if first < end { (first, end) } else { (0, 0) }
 }
 
@@ -232,13 +236,14 @@ fn Quota.slots_to_try(self, budget: Budget, timeline: Timeline) -> List<Int> {
 
   slots = budget.slots
   prove every at, slot in slots {
-    @free_sun(slot) == left.free_sun(at, @watts) and slot.is_cut == left.is_cut(at)
+    @free_sun_if_whole(slot) == left.free_sun_if_whole(at, @watts)
+      and slot.is_cut == left.is_cut(at)
   }
 
   (first, end) = @slot_range(timeline)
   allowed = List.filled_by(end - first, offset => first + offset)
   prove every at in first..end { allowed.has(at) } by { prove allowed[at - first] == at }
-  allowed.sorted_by(at => (slots[at].is_cut, -@free_sun(slots[at]), at))
+  allowed.sorted_by(at => (slots[at].is_cut, -@free_sun_if_whole(slots[at]), at))
 }
 
 // The sun that the slot's loads leave, as far as the quota could use it.
@@ -247,63 +252,72 @@ fn Quota.free_sun(self, slot: Conditions) -> Int {
   spare.clamp(0, energy_used(@watts, slot.minutes))
 }
 
+// A slot keeps its place in the order as its minutes go by, or planning again would switch off a
+// quota that's running.
+fn Quota.free_sun_if_whole(self, slot: Conditions) -> Int {
+  @free_sun(Conditions { ..slot, minutes: slot.whole_minutes, solar_wh: slot.whole_solar_wh })
+}
+
 fn Quota.spares_battery_in(self, slot: Conditions) -> Bool {
   @off_battery and slot.is_cut and @free_sun(slot) < energy_used(@watts, slot.minutes)
 }
 
-// Marks the first `needed` slots that fit. They're tried on a copy of the budget, since a shed
-// slot's reason has to leave out those that are later in time.
-fn Quota.choose(self, order: [Int], needed: Int, take trial: Budget) -> List<Bool> {
+// Marks the first slots that fit until it has its minutes, and returns how many it's still owed,
+// which is negative if it has more. They're tried on a copy of the budget, since a shed slot's
+// reason has to leave out those that are later in time.
+fn Quota.choose(self, order: [Int], take trial: Budget, timeline: Timeline) -> (List<Bool>, Int) {
   spec left = (old trial).outlook()
 
-  proved require needed >= 0, @is_in_order(order, left)
+  proved require @is_in_order(order, left)
 
-  claim result.size == left.slots.size
-  claim are_first(result, needed, order, @takable(result, left))
-  claim left.plus(0, @load_in(result)).lasts()
+  claim result.0.size == left.slots.size
+  claim result.1 == @minutes - time_in(result.0, timeline) > -timeline.slot_minutes
+  claim are_first(result.0, @minutes, order, @takable(result.0, left), timeline)
+  claim left.plus(0, @load_in(result.0)).lasts()
 
-  var taken = List.filled(trial.slots.size, false), count = 0
+  var taken = List.filled(trial.slots.size, false), owed: Int = @minutes
   spec var tried = 0
   for turn, at in order {
     // `tried` says where the loop stopped, once `turn` is out of scope.
     invariant tried == turn
-    invariant count == how_many(taken) <= needed
+    invariant owed == @minutes - time_in(taken, timeline) > -timeline.slot_minutes
+    invariant was_short_at_last(taken, @minutes, order, turn, timeline)
     invariant trial.outlook() == left.plus(0, @load_in(taken))
     invariant are_all_in(taken, order, turn, @takable(taken, left))
 
-    if count == needed { break }
+    if owed <= 0 { break }
     spec earlier = taken
     proof next_is_judged(self, order, turn, taken, left)
     prove trial.outlook().slots[at] == left.slots[at]
     prove @spares_battery_in(trial.slots[at]) == @rules_out(at, left)
     taken[at] = not @spares_battery_in(trial.slots[at]) and trial.admit(at, [@watts]) is none
-    if taken[at] { count += 1 }
+    if taken[at] { owed -= timeline.minutes_in(at) }
     proof next_is_taken(self, order, turn, earlier, left)
     spec tried += 1
   }
 
   proof budget_lasts(trial)
-  taken
+  (taken, owed)
 }
 
-// Marks the first `wanted` slots that are eligible, or all of them if there are fewer.
-fn mark_first(wanted: Int, order: [Int], eligible: [Bool]) -> List<Bool> {
-  proved require wanted >= 0
+// Marks the first slots that are eligible, until they make up the minutes that are `wanted`.
+fn mark_first(wanted: Int, order: [Int], eligible: [Bool], timeline: Timeline) -> List<Bool> {
   proved require every later in 0..order.size {
     every earlier in 0..later { order[earlier] != order[later] }
   }
 
-  claim are_first(result, wanted, order, eligible)
+  claim are_first(result, wanted, order, eligible, timeline)
 
-  var marks = List.filled(eligible.size, false), count = 0
+  var marks = List.filled(eligible.size, false), minutes = 0
   spec var tried = 0
   for turn, at in order {
-    invariant tried == turn and count == how_many(marks) <= wanted
+    invariant tried == turn and minutes == time_in(marks, timeline)
+    invariant was_short_at_last(marks, wanted, order, turn, timeline)
     invariant are_all_in(marks, order, turn, eligible)
 
-    if count == wanted { break }
+    if minutes >= wanted { break }
     marks[at] = eligible[at]
-    if marks[at] { count += 1 }
+    if marks[at] { minutes += timeline.minutes_in(at) }
     spec tried += 1
   }
 
@@ -355,7 +369,7 @@ fn Quota.settle(self, taken: [Bool], shed: [Bool], edit budget: Budget) -> List<
   uses
 }
 
-// The outcome of a quota that has fewer slots than it needs.
+// The outcome of a quota that has fewer minutes than it asked for.
 fn shortfall(uses: [Use]) -> Outcome {
   first_shed = uses.first_where(use => use is :shed(_))
   reason: Reason = if first_shed is some(:shed(why)) { why } else { :outside_window }

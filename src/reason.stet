@@ -1,7 +1,7 @@
 // Why a load doesn't run when it was wanted. If several apply in a slot, the first is given.
 pub type Reason =
   // The cycle wouldn't start and finish inside both its window and the plan, or the quota's window
-  // holds too few whole slots.
+  // holds too few minutes of allowed slots.
   | outside_window
   // With the loads that outrank it, it would drain the battery faster than `max_discharge_w`.
   | over_power_limit

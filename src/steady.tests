@@ -10,7 +10,14 @@ fn placed(watts: Watts, hours: Str) -> Schedule {
     max_discharge_w: 800,
   }
 
-  slots = hours.bytes.map(hour => Conditions { minutes: 60, is_cut: hour == 'x', solar_wh: 0 })
+  slots = hours.bytes.map(hour => Conditions {
+    minutes: 60,
+    is_cut: hour == 'x',
+    solar_wh: 0,
+    whole_minutes: 60,
+    whole_solar_wh: 0,
+  })
+
   var budget = Budget.new(battery, slots)
   load = Steady { watts, wanted: [Period { start: 3600, end: 86_400 }] }
   load.place(edit budget, Timeline { start: 0, slot_minutes: 60 })

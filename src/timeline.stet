@@ -28,7 +28,13 @@ pub spec fn Timeline.length(self, slot: Int) -> Minutes {
   if slot == 0 { @slot_minutes - @minutes_gone } else { @slot_minutes }
 }
 
-pub fn Timeline.start_of(self, slot: Int) -> Int { @start + slot * @slot_minutes * 60 }
+pub fn Timeline.start_of(self, slot: Size) -> Int {
+  @start + max(slot * @slot_minutes, @minutes_gone) * 60
+}
+
+pub fn Timeline.minutes_in(self, slot: Int) -> Minutes {
+  if slot == 0 { @slot_minutes - @minutes_gone } else { @slot_minutes }
+}
 
 // Returns the slot that holds `time`, which is negative if that's before the start.
 pub fn Timeline.slot_at(self, time: Int) -> Int {
@@ -37,11 +43,11 @@ pub fn Timeline.slot_at(self, time: Int) -> Int {
   (time - @start).floor_div(@slot_minutes * 60)
 }
 
-// Returns the slot that begins nearest to `time`, or the later of two.
+// Returns the slot whose boundary is nearest to `time`, or the later of two.
 pub fn Timeline.nearest_slot(self, time: Time) -> Int { @slot_at(time + @slot_minutes * 30) }
 
-// Returns how many slots begin before `time`.
-pub fn Timeline.slots_before(self, time: Time) -> Size {
+// Returns how many slots have their boundaries before `time`.
+pub fn Timeline.slots_before(self, time: Int) -> Size {
   claim @start + result * @slot_minutes * 60 >= time
   claim result == 0 or @start + (result - 1) * @slot_minutes * 60 < time
 

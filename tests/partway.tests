@@ -116,3 +116,87 @@ test "a geyser gets the last minutes of its window" {
   expect result.optional == [as_wanted([:on(3000)])]
   expect result.slots.map(slot => slot.load_wh) == [1250]
 }
+
+test "a stage that's over isn't planned again, though it was in this slot" {
+  result = plan_at(at(18), 25, [:cycle(wash(25))], charge_wh: 1216)
+  expect result.optional == [as_wanted([:on(200), :on(200), :on(600), :off])]
+  expect result.charges() == [1199, 1099, 799, 799]
+}
+
+test "what's left of a wash is laid out from now, and the plan ends with it" {
+  (minutes_done, slots) = each(
+    (10, [Use.on(2000), :on(200), :on(600)][..]),
+    (9, [Use.on(2000), :on(2000), :on(600), :on(600)][..]),
+    (80, List<Use>()[..]),
+  )
+
+  expect plan_at(at(18), 20, [:cycle(wash(minutes_done))], outages: []).optional
+    == [as_wanted(slots)]
+}
+
+test "an oven isn't stopped for a cut that it finishes before" {
+  oven = Cycle { ..wash(58), stages: [Stage { watts: 3000, minutes: 60 }] }
+  expect plan_at(at(17, 30), 18, [:cycle(oven)]).optional
+    == [as_wanted([:on(3000), :off, :off, :off, :off])]
+}
+
+test "a wash can't start on the boundary that has passed" {
+  job = Cycle { ..wash(0), window: between(at(12), at(14)), preferred_start: at(12) }
+  expect plan_at(at(12), 1, [:cycle(job)], outages: []).optional[0]
+    == Schedule { outcome: :moved(:outside_window), slots: [:off, :on(2000), :on(200), :on(600)] }
+}
+
+fn geyser_at_16_35(minutes: QuotaMinutes, window: Period) -> Schedule {
+  plan_at(at(16, 30), 5, [geyser(minutes, window)], outages: []).optional[0]
+}
+
+test "the minutes that have gone don't count toward a quota" {
+  expect geyser_at_16_35(26, between(at(12), at(17)))
+    == Schedule { outcome: :shortened(:outside_window), slots: [:on(3000)] }
+}
+
+test "a quota has the first slot if the rest of it is in the window, and more until it has enough" {
+  expect geyser_at_16_35(25, between(at(16, 35), at(18))) == as_wanted([:on(3000), :off, :off])
+  expect geyser_at_16_35(26, between(at(16, 35), at(18))) == as_wanted([:on(3000), :on(3000), :off])
+  expect geyser_at_16_35(25, between(at(16, 36), at(18))) == as_wanted([:off, :on(3000), :off])
+}
+
+fn noon_hour() -> Period { between(at(12), at(13)) }
+
+test "a pump stays in the sunniest slot, though little of its sun is left" {
+  pump = Quota { watts: 1000, minutes: 10, window: noon_hour() }
+  result = plan_at(at(12), 20, [:quota(pump)], outages: [], solar_wh: [500, 400])
+  expect result.optional == [as_wanted([:on(1000), :off])]
+
+  first = result.slots[0]
+  expect (first.load_wh, first.solar_used_wh, first.grid_wh) == (167, 166, 1)
+}
+
+fn solar_pump_at_12_20(minutes: QuotaMinutes, solar_wh: [WattHours]) -> Schedule {
+  pump = Quota { watts: 1000, minutes, window: noon_hour(), off_battery: true }
+  plan_at(at(12), 20, [:quota(pump)], outages: [noon_hour()], solar_wh: solar_wh).optional[0]
+}
+
+test "off the battery, it goes by the sun that's left, and sheds enough to make up its minutes" {
+  shed = Use.shed(:spares_battery)
+  expect solar_pump_at_12_20(10, [500, 400])
+    == Schedule { outcome: :dropped(:spares_battery), slots: [shed, :off] }
+  expect solar_pump_at_12_20(11, [500, 400]).slots == [shed, shed]
+  expect solar_pump_at_12_20(10, [501, 400]) == as_wanted([:on(1000), :off])
+}
+
+test "a cut or a wanted period touches the first slot only if it isn't over by now" {
+  (end, use, charge_wh) = each((at(20, 10), Use.off, 2560), (at(20, 11), Use.on(120), 2520))
+  period = between(at(18), end)
+  result = plan_at(at(20), 10, [steady(120, period)], outages: [period])
+  expect result.slots.map(slot => slot.is_cut) == [use != :off]
+  expect result.optional == [as_wanted([use])]
+  expect result.charges() == [charge_wh]
+}
+
+test "the power limit holds in a slot's last minute" {
+  result = plan_at(at(19, 30), 29, [steady(2400, cut())])
+  expect result.optional == [as_wanted([:on(2400)])] and result.charges() == [2520]
+  expect plan_at(at(19, 30), 29, [steady(2401, cut())]).optional[0].outcome
+    == :dropped(:over_power_limit)
+}

@@ -25,10 +25,31 @@ spec fn are_all_in(marks: [Bool], order: [Int], tried: Int, eligible: [Bool]) ->
 
 spec fn how_many(marks: [Bool]) -> Int { marks.count(is_marked => is_marked) }
 
-// Whether the marked slots are the first `count` eligible ones in `order`, or all if it has fewer.
-spec fn are_first(marks: [Bool], count: Int, order: [Int], eligible: [Bool]) -> Bool {
-  how_many(marks) <= count and any tried in 0..=order.size {
-    are_all_in(marks, order, tried, eligible) and (tried == order.size or how_many(marks) == count)
+// Whether minutes were still wanted when the last of the first `tried` slots had its turn.
+spec fn was_short_at_last(
+  marks: [Bool],
+  wanted: Int,
+  order: [Int],
+  tried: Int,
+  timeline: Timeline,
+) -> Bool {
+  last = order.get(tried - 1) else return true
+  0 <= last < marks.size and time_in(marks.with_item_at(last, false), timeline) < wanted
+}
+
+// Whether the marked slots are the first eligible ones in `order` that make up the minutes that are
+// `wanted`, or all of them if they don't.
+spec fn are_first(
+  marks: [Bool],
+  wanted: Int,
+  order: [Int],
+  eligible: [Bool],
+  timeline: Timeline,
+) -> Bool {
+  any tried in 0..=order.size {
+    are_all_in(marks, order, tried, eligible)
+      and was_short_at_last(marks, wanted, order, tried, timeline)
+      and (tried == order.size or time_in(marks, timeline) >= wanted)
   }
 }
 
@@ -65,16 +86,16 @@ proof fn next_is_taken(quota: Quota, order: [Int], turn: Int, taken: [Bool], lef
 proof fn first_are_tried_first(
   quota: Quota,
   marks: [Bool],
-  count: Int,
+  wanted: Int,
   order: [Int],
   eligible: [Bool],
   left: Outlook,
   timeline: Timeline,
 ) {
   require quota.tries_in(order, left, timeline), marks.size == left.slots.size
-  require are_first(marks, count, order, eligible)
+  require are_first(marks, wanted, order, eligible, timeline)
 
-  claim quota.marks_first(marks, count, eligible, left, timeline)
+  claim quota.marks_first(marks, wanted, eligible, left, timeline)
 }
 
 // If the taken slots fit together, each fits beside those that are earlier in time.
