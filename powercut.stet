@@ -412,9 +412,9 @@ fn Request.conditions(self) -> List<Conditions> {
     Conditions {
       minutes,
       is_cut: timeline.touches(at, @outages),
+      whole_minutes: u16(@slot_minutes),
+      whole_solar_wh: u32(whole_solar_wh),
       solar_wh: whole_solar_wh * minutes / @slot_minutes,
-      whole_minutes: @slot_minutes,
-      whole_solar_wh,
     }
   })
 }

@@ -19,10 +19,11 @@ pub data Battery {
 pub data Conditions {
   minutes: Minutes,
   is_cut: Bool,
+  // The minutes and the sun that it would have if it were whole, which decide when a quota tries
+  // it. They're narrow to share a word with `is_cut`, since each quota copies the slots.
+  whole_minutes: u16 where 1 <= it <= 1440,
+  whole_solar_wh: u32 where it <= 1_000_000_000,
   solar_wh: WattHours,
-  // What those would be if none of the slot had gone. They only decide when a quota tries it.
-  whole_minutes: Minutes,
-  whole_solar_wh: WattHours,
   load_w: Size = 0,
   // The charge that has to be left at the slot's end for essential loads.
   kept_wh: Size = 0,

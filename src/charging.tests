@@ -17,7 +17,7 @@ fn budget_for(battery: Battery, hours: Str, solar_wh: WattHours = 0) -> Budget {
     is_cut: hour == 'x',
     solar_wh,
     whole_minutes: 60,
-    whole_solar_wh: solar_wh,
+    whole_solar_wh: u32(solar_wh),
   })
 
   Budget.new(battery, slots)

@@ -32,7 +32,7 @@ fn placed(
       is_cut: hour != '.',
       solar_wh,
       whole_minutes: 60,
-      whole_solar_wh: solar_wh,
+      whole_solar_wh: u32(solar_wh),
     }
   })
 

@@ -12,7 +12,7 @@ pub spec data Demand {
   minutes: Minutes,
   is_cut: Bool,
   solar_wh: Int,
-  whole_minutes: Minutes,
+  whole_minutes: Int,
   whole_solar_wh: Int,
   load_w: Int,
   kept_wh: Int,

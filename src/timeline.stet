@@ -65,6 +65,6 @@ pub spec fn Timeline.overlaps(self, slot: Int, periods: [Period]) -> Bool {
 pub fn Timeline.touches(self, slot: Size, periods: [Period]) -> Bool {
   claim result == @overlaps(slot, periods)
 
-  (start, end) = (@start_of(slot), @start_of(slot + 1))
+  (start, end) = (@start_of(slot), @start + (slot + 1) * @slot_minutes * 60)
   periods.any(period => max(period.start, start) < min(period.end, end))
 }
