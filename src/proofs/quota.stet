@@ -23,8 +23,6 @@ spec fn are_all_in(marks: [Bool], order: [Int], tried: Int, eligible: [Bool]) ->
   }
 }
 
-spec fn how_many(marks: [Bool]) -> Int { marks.count(is_marked => is_marked) }
-
 // Whether minutes were still wanted when the last of the first `tried` slots had its turn.
 spec fn was_short_at_last(
   marks: [Bool],

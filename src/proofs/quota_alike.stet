@@ -36,8 +36,8 @@ pub proof fn quota_does_the_same(
     taken_in_both(quota, a, b, on_in(x), on_in(y), timeline, count, at)
   }
 
-  no_more_marks(on_in(x), on_in(y))
-  no_more_marks(on_in(y), on_in(x))
+  no_more_time(on_in(x), on_in(y), timeline)
+  no_more_time(on_in(y), on_in(x), timeline)
   missing = quota.minutes - time_in(on_in(x), timeline)
   prove every at in 0..count { shed_in(x)[at] == shed_in(y)[at] } by {
     (of_a, of_b) = ((shed_in(x), unused_in(x)), (shed_in(y), unused_in(y)))
@@ -106,7 +106,9 @@ proof fn order_is_the_same(quota: Quota, a: Outlook, b: Outlook, timeline: Timel
   require quota.faces_the_same(a, b, timeline, count)
 
   claim every at in 0..count {
-    a.is_cut(at) == b.is_cut(at) and a.free_sun(at, quota.watts) == b.free_sun(at, quota.watts)
+    a.is_cut(at) == b.is_cut(at)
+      and a.free_sun(at, quota.watts) == b.free_sun(at, quota.watts)
+      and a.free_sun_if_whole(at, quota.watts) == b.free_sun_if_whole(at, quota.watts)
   }
 }
 
@@ -135,8 +137,8 @@ proof fn fits_in_both(
   alike_carry_alike(a, b, 0, load)
 }
 
-// Each pair has a plan's marks, and the slots that were eligible. If the second plan had all its
-// marks before this slot, the first would have those and one more.
+// Each pair has a plan's marks, and the slots that were eligible. If the first plan still wanted
+// minutes at this slot, so did the second, which had marked no others before it.
 proof fn marked_in_both(
   quota: Quota,
   a: Outlook,
@@ -160,20 +162,32 @@ proof fn marked_in_both(
 
   claim if in_a[at] { in_b[at] }
 
+  order_is_the_same(quota, a, b, timeline, count)
   if in_a[at] and not in_b[at] {
     // The first plan went on to this slot, so it passed over none that was eligible before it.
     prove every other in 0..in_b.size {
-      if in_b[other] { other < count and in_a[other] }
+      if in_b[other] and quota.tries_before(other, at, b) { other < count and in_a[other] }
+    } by {
+      if other < count and quota.tries_before(other, at, a) {
+        no_more_time(quota.marks_before(other, in_a, a), quota.marks_before(at, in_a, a), timeline)
+      }
     }
 
-    no_more_marks(in_b, in_a.with_item_at(at, false))
+    no_more_time(quota.marks_before(at, in_b, b), quota.marks_before(at, in_a, a), timeline)
   }
 }
 
-proof fn no_more_marks(few: [Bool], many: [Bool]) {
+proof fn no_more_time(few: [Bool], many: [Bool], timeline: Timeline) {
   require every at, is_marked in few { not is_marked or (at < many.size and many[at]) }
+  decreases few.size + many.size
 
-  claim how_many(few) <= how_many(many)
+  claim time_in(few, timeline) <= time_in(many, timeline)
+
+  // By induction, leaving off the last slot that either has.
+  last = max(few.size, many.size) - 1
+  if last >= 0 {
+    no_more_time(few[..min(last, few.size)], many[..min(last, many.size)], timeline)
+  }
 }
 
 proof fn reasons_are_the_same(
