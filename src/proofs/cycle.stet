@@ -87,7 +87,6 @@ proof fn use_is_shared(
     }
 
     if in_a.outcome is :dropped(reason) {
-      prove is_shed_whole(in_a, usual, load.size, reason) and a.refuses(usual, load, reason)
       nearest_is_shared(job, a, b, timeline, furthest, usual)
       prove every other in 0..b.slots.size {
         if job.is_nearest_start(other, timeline, b.slots.size) { other == usual }
@@ -134,7 +133,6 @@ proof fn use_is_shared(
 
       alike_carry_alike(a, b, usual, load)
       alike_leave_alike(a, b, load, best, usual)
-      prove job.runs_whole(in_b, timeline, first)
     }
   }
 }
@@ -194,7 +192,6 @@ proof fn best_is_shared(
   alike_carry_alike(a, b, best, load)
   last = b.slots.size - load.size
   if best > last {
-    prove job.may_start(last, timeline, a.slots.size)
     prove job.may_start(last + 1, timeline, a.slots.size)
     grid_is_easiest(a, load, last, best)
     prove start_cost(a, load, last, usual) < start_cost(a, load, best, usual)

@@ -45,6 +45,8 @@ pub proof fn lasts_without(
   if at < outlook.slots.size {
     (battery, light, heavy) =
       (outlook.battery, outlook.slots[at], outlook.plus(first, watts).slots[at])
+
+    // More load never gains more, so the lighter one stays ahead.
     prove heavy.gain(battery) <= light.gain(battery)
     (less_after, more_after) =
       (heavy.charge_after(battery, less), light.charge_after(battery, more))

@@ -39,6 +39,7 @@ proof fn all_are_placed(request: Request, planned: Plan) {
         planned.with_no_loads(request).is_cut(at)
       }
     } by {
+      // The grid carries any load, whatever the higher ranks have left.
       steady_is_shed_only_in_cuts(
         request.essential,
         planned.essential,
