@@ -159,6 +159,32 @@ static void test_minutes_done_reach_the_plan(void) {
   EXPECT(!is_refused(request, ""));
 }
 
+static void test_minutes_gone_reach_the_plan(void) {
+  powercut_Request request = evening();
+  request.slot_minutes = 30;
+  request.minutes_gone = 29;
+
+  powercut_Heap heap = {0};
+  powercut_Plan plan;
+  EXPECT(powercut_try_plan(&heap, &request, &plan) == powercut_RETURNED);
+  EXPECT(plan.slots.size == 6);
+  EXPECT(plan.slots.data[0].start == 29 * MINUTE && plan.slots.data[0].load_wh == 9);
+  EXPECT(plan.slots.data[1].start == 30 * MINUTE && plan.slots.data[1].load_wh == 250);
+  powercut_free_heap(&heap);
+
+  // The 366 days count from the start, and not from now.
+  powercut_Period distant[] = {{.start = 0, .end = 366 * DAY + 1}};
+  request.outages = (powercut_PeriodList)LIST(distant);
+  EXPECT(is_refused(request, "max_outage_lead_seconds"));
+  distant[0].end--;
+  EXPECT(!is_refused(request, ""));
+
+  request.minutes_gone = -1;
+  EXPECT(is_refused(request, "valid MinutesGone"));
+  request.minutes_gone = 30;
+  EXPECT(is_refused(request, "minutes_gone < slot_minutes"));
+}
+
 static void *plan_repeatedly(void *unused) {
   for (int i = 0; i < 1000; i++) test_plan_reaches_c();
   return unused;
@@ -307,15 +333,51 @@ static void test_thirty_quotas_over_a_week_by_the_minute(void) {
   powercut_free_heap(&heap);
 }
 
+// The shortest slots that can be partly gone, for as long as is allowed. The battery can carry all
+// thirty appliances through the cut, which is the year's last ten minutes.
+static void test_a_year_from_partway_through_a_slot(void) {
+  enum { DAYS = 366, MINUTES = DAYS * DAY / MINUTE };
+  static powercut_Stage stages[DAYS];
+  for (int i = 0; i < DAYS; i++) stages[i] = (powercut_Stage){.watts = 30, .minutes = 1440};
+  powercut_Period year[] = {{.start = 0, .end = DAYS * DAY}};
+  powercut_Appliance kinds[] = {
+    {.kind = powercut_Appliance_steady, .steady = {.watts = 30, .wanted = LIST(year)}},
+    {.kind = powercut_Appliance_cycle, .cycle = {.stages = LIST(stages), .minutes_done = 1}},
+    {.kind = powercut_Appliance_quota,
+     .quota = {.watts = 30, .minutes = MINUTES - 1, .window = year[0]}},
+  };
+  powercut_Appliance appliances[30];
+  for (int i = 0; i < 30; i++) appliances[i] = kinds[i % 3];
+
+  powercut_Period cut[] = {{.start = DAYS * DAY - 10 * MINUTE, .end = DAYS * DAY}};
+  powercut_Request request = {
+    .slot_minutes = 2,
+    .minutes_gone = 1,
+    .outages = LIST(cut),
+    .battery = evening().battery,
+    .optional = LIST(appliances),
+  };
+
+  powercut_Heap heap = {0};
+  powercut_Plan plan;
+  EXPECT(powercut_try_plan(&heap, &request, &plan) == powercut_RETURNED);
+  EXPECT(plan.slots.size == MINUTES / 2);
+  for (int at = 0; at < MINUTES / 2; at++) EXPECT(plan.slots.data[at].load_wh == (at ? 30 : 15));
+  for (int i = 0; i < 30; i++) EXPECT(plan.optional.data[i].outcome.kind == powercut_Outcome_as_wanted);
+  powercut_free_heap(&heap);
+}
+
 int main(void) {
   test_bad_requests_are_refused();
   test_bad_quotas_are_refused();
   test_plan_reaches_c();
   test_minutes_done_reach_the_plan();
+  test_minutes_gone_reach_the_plan();
   test_a_year_by_the_minute();
   test_a_day_long_cycle_at_any_minute_of_a_year();
   test_thirty_year_long_cycles_under_way();
   test_thirty_quotas_over_a_week_by_the_minute();
+  test_a_year_from_partway_through_a_slot();
   test_threads_plan_at_once();
   puts("The C tests passed.");
 }
