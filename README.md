@@ -31,14 +31,16 @@ dist/c/powercut.h describes every field. Times are seconds since 1970, power is 
 
 int main(void) {
   int64_t now = time(NULL);
-  int64_t solar_wh[] = {40, 10, 0, 0};  // One for each slot.
-  powercut_Period cut = {.start = now, .end = now + 2 * 3600};
+  int64_t start = now - now % (30 * 60);  // The clock's latest half hour.
+  int64_t solar_wh[] = {40, 10, 0, 0};    // One for each whole slot, from `start`.
+  powercut_Period cut = {.start = start, .end = start + 2 * 3600};
   powercut_Appliance fridge = {
     .kind = powercut_Appliance_steady,
     .steady = {.watts = 120, .wanted = {.data = &cut, .size = 1}},
   };
   powercut_Request request = {
-    .start = now,
+    .start = start,
+    .minutes_gone = (now - start) / 60,
     .slot_minutes = 30,
     .solar_wh = {.data = solar_wh, .size = 4},
     .outages = {.data = &cut, .size = 1},
@@ -54,23 +56,31 @@ int main(void) {
     return 1;
   }
 
-  printf("%lld Wh left\n", (long long)plan.slots.data[3].battery_wh);  // 710 Wh left
+  // That's 710 Wh if no minutes have gone, and more as less of the cut is left.
+  printf("%lld Wh left\n", (long long)plan.slots.data[3].battery_wh);
   powercut_free_heap(&heap);
 }
 ```
 
 - **Use `powercut_try_plan`, with a new heap each time.** It returns a status for a bad request, such as a charge above the capacity, where plain `powercut_plan` aborts.
-- **Appliances** go in `essential` or `optional`, most important first. A *steady* load, such as a lamp, can be shed slot by slot. A *cycle*, such as a wash or a meal, runs whole somewhere in its window, or not at all. A *quota*, such as a geyser or a pool pump, gets its `minutes` in any slots that lie wholly inside its window, with breaks if need be.
+- **Keep `start` on the clock's boundaries,** such as the half hours, and set `minutes_gone` to the minutes since then. It has to be less than a slot. The first slot begins now and ends where it would have. Give the charge as it is now, and that slot's forecast for the whole of it. Moving `start` off the boundaries still shifts every slot, which can drop a dinner or stop the charging before a cut.
+- **Appliances** go in `essential` or `optional`, most important first. A *steady* load, such as a lamp, can be shed slot by slot. A *cycle*, such as a wash or a meal, runs whole somewhere in its window, or not at all. A *quota*, such as a geyser or a pool pump, gets its `minutes` in any slots that lie wholly inside its window, with breaks if need be. Only what remains of the first slot counts.
 - **A quota takes slots with the grid first,** and then those in a cut, each by the most sun that's free. Set `off_battery`, and it runs in a cut only where the sun that the higher ranks leave covers it. That may be sun that would have charged the battery. Its window has to end within 366 days of `start`, or the request is refused.
 - **Choose slots of 15 or 30 minutes.** Each slot's load rounds up to a whole watt-hour, so in one-minute slots a 15 W router is planned as 60 W.
-- **Leave a slot to spare in a cycle's window.** Cycles start only a whole number of slots after `start`. From a `start` of 16:07, an hour's cooking doesn't fit between 18:00 and 19:00, and is dropped.
+- **Start a cycle on its boundary.** Cycles start only a whole number of slots after `start`, and never on a boundary that has passed. One that's still off a minute later waits for the next, or is dropped if its window has no slot to spare.
 - **The plan can be longer than the forecast,** since it goes on for the outages, the cycles and the quotas' windows. Read its length from `slots.size`. With no panels, leave `solar_wh` empty.
 - **In each slot,** switch on the appliances whose schedule says `powercut_Use_on`, and let the battery take `charged_wh`.
 - **Look at the essentials' outcomes.** If the battery is too small even for them, some are shortened or dropped.
-- **Plan again** whenever the measurements drift or the timetable changes.
-- **When you plan again, set a running cycle's `minutes_done`,** and leave its stages, window and place in the list as they were. What's left carries on from the first slot, even past its window, ahead of all in its list that isn't under way. If the battery can't carry all of it, it's `dropped`, and never moved. Pass at least 1 as soon as it has started, since 0 means that it hasn't.
+- **Plan again** whenever the measurements drift or the timetable changes, with `start` on the latest boundary and the forecast from there.
+- **When you plan again, set a running cycle's `minutes_done`,** and leave its stages, window and place in the list as they were. What's left carries on from now, even past its window, ahead of all in its list that isn't under way. If the battery can't carry all of it, it's `dropped`, and never moved. Pass at least 1 as soon as it has started, since 0 means that it hasn't.
 - **An optional cycle gives way to the essentials, even once it's under way.** If they need its energy, it's dropped partway. To finish it at their cost, list it as essential.
-- **When you plan again, pass a quota the minutes that are still owed.** The library doesn't know how long it has run, so the full minutes would be planned over again. Pass 0 if it has had more than its due, as it can when they round up to whole slots.
+- **When you plan again, pass a quota the minutes that are still owed.** The library doesn't know how long it has run, so the full minutes would be planned over again. Pass 0 if it has had more than its due, as it can since it's on until a slot ends.
+
+Mind these limits:
+- **There's no margin,** so one missing watt-hour can drop a cycle. An extra steady load, listed last among the essentials, gives them one.
+- **A cloud can put a load that counts on the sun over the power limit,** since in a cut the forecast adds to what the battery can give.
+- **Clamp meter readings to the allowed ranges.** A charge just over the capacity, or a forecast just under 0, gets a status and no plan.
+- **Keep `minutes_done` below a cycle's length until the machine has really finished.** With nothing left, a cycle is planned as off.
 
 Each appliance in turn takes the best of what's left, and is never moved again for a lower rank. So another arrangement could sometimes fit more. Losses and start-up surges aren't modeled. [NOTES.md](NOTES.md) has the smaller rules.
 

@@ -50,7 +50,8 @@ static void print_schedule(const char *name, powercut_Schedule schedule,
     bool is_on = i < schedule.slots.size && schedule.slots.data[i].kind == powercut_Use_on;
     if (is_on == was_on) continue;
     putchar(is_on ? ' ' : '-');
-    print_time(request->start + (int64_t)i * request->slot_minutes * 60);
+    int64_t minutes = i == 0 ? request->minutes_gone : (int64_t)i * request->slot_minutes;
+    print_time(request->start + minutes * 60);
     was_on = is_on;
   }
 
@@ -103,6 +104,7 @@ int main(void) {
 
   powercut_Request request = {
     .start = at(12, 0),
+    .minutes_gone = 0,  // To plan again at 12:10, a daemon makes this 10 and keeps the start.
     .slot_minutes = 30,
     .solar_wh = LIST(solar_wh),
     .outages = LIST(outages),
