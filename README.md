@@ -86,9 +86,13 @@ Each appliance in turn takes the best of what's left, and is never moved again f
 
 ## What's proved
 
-These hold for every plan that's returned. The claims are in [powercut.stet](powercut.stet).
+These hold for every plan that's returned, however much of its first slot has gone. The claims are in [powercut.stet](powercut.stet).
 
 The *higher ranks* are the appliances that count as more important. Essentials come before optional ones, and in each list the cycles under way come first. A load *fits* if some way of charging could carry it beside the higher ranks, as they're planned. An optional load also has to leave `kept_wh`.
+
+**The time**
+- The first slot begins now, and every slot ends a whole number of slots after `start`. The first's loads and the battery's limits count just its remaining minutes, and it has their share of its forecast, rounded down.
+- An outage or a wanted period that's over by now touches no slot.
 
 **The energy**
 - In every slot, the sun, the grid and the battery supply exactly the whole watt-hours of the charging and of the appliances that are on. None comes from the grid during a cut, and no more from the sun than was forecast.
@@ -105,42 +109,44 @@ The *higher ranks* are the appliances that count as more important. Essentials c
 - A steady load is on or shed in just the slots where it's wanted, and is on at its full power. It's shed only in a slot where it doesn't fit, after running in its earlier ones.
 
 **Cycles that haven't started**
-- A cycle runs for its full length, without a gap and inside its window, or is dropped and never on. Each slot has the highest power of the stages in it, so no minute is planned short.
+- A cycle runs for its full length from a boundary that hasn't passed, without a gap and inside its window, or is dropped and never on. Each slot has the highest power of the stages in it, so no minute is planned short.
 - It's dropped only if it fits from no start in its window.
 - Of the starts that fit, it has the one that drains the battery least, then the one with the least load in cuts, then the fewest slots from its preferred start, and then the earlier. But it stays at the allowed start nearest its preferred one if it fits there, and moving would leave the battery emptier.
 - It's moved for `spares_battery` only if it would have fitted at its preferred start. Once both times are over, the battery can hold at least as much as if it had stayed.
 
 **Cycles under way**
-- One is `as_wanted` and on from the first slot until what's left is over, without a gap and with no minute planned short. Or else it's dropped, shed in those slots and never on. It's never moved. With nothing left, it's `as_wanted` and off.
-- It's dropped only if what's left, in whole slots, doesn't fit from the first slot.
+- One is `as_wanted` and on from now until what's left is over, without a gap and with no minute planned short. Or else it's dropped, shed in those slots and never on. It's never moved. With nothing left, it's `as_wanted` and off.
+- It's dropped only if what's left doesn't fit from now to the end of its last slot.
 
 **Quotas**
-- A quota is on only in its *allowed* slots, which lie wholly inside its window. It's on at its full power, and for no more slots than it needs.
-- It has the first slots that fit, trying those with the grid first, then the most free sun, and then the earlier. So it never runs in a cut while an allowed slot with the grid goes unused.
-- It goes short only if no other allowed slot fits beside those it has, apart from any that `off_battery` rules out. It then sheds the first that were refused, for the reasons in [NOTES.md](NOTES.md).
+- A quota is on only in its *allowed* slots, which lie wholly inside its window from now on. It's on at its full power, and counts no minute that has gone. It takes no more slots once it has its minutes, so it never gets a whole slot more than it asked for.
+- It has the first slots that fit, trying those with the grid first, then the most free sun, and then the earlier. The first slot has the place that its free sun would give it if it were whole. So it never runs in a cut while an allowed slot with the grid goes unused.
+- It goes short only if no other allowed slot fits beside those it has, apart from any that `off_battery` rules out. It then sheds the first that were refused, until they'd make up the missing minutes, for the reasons in [NOTES.md](NOTES.md).
 - With `off_battery`, it adds nothing to what the higher ranks take from the battery in a slot.
 
 **Outcomes and the plan's length**
-- Every outcome is true. `as_wanted` means that no slot of a steady load was shed, that a quota has all the slots it needs, or that a cycle that hasn't started runs from the slot boundary nearest its preferred start.
+- Every outcome is true. `as_wanted` means that no slot of a steady load was shed, that a quota has all its minutes, or that a cycle that hasn't started runs from the slot boundary nearest its preferred start.
 - The reason for a steady load or a cycle that couldn't run is the first obstacle in its way.
 - The plan covers the whole forecast, every outage, every slot that a quota is allowed and all that's left of a cycle under way. Its end is never why a cycle is moved, dropped or run on the battery.
 
 ### Where the proofs stop
-- **They're about whole slots.** A slot that an outage touches has no grid, and a load is counted for all of a slot at its highest power there. So a cycle can be dropped that would really have finished, even one that would be over before the cut begins.
-- **They don't carry over when you plan again.** A new `start` can shift the slots. Even if nothing has drifted, the new plan may drop a wash that's under way, or drop an essential cycle and let optional loads have its energy. [REVIEWS.md](REVIEWS.md) has examples.
+- **They're about whole slots.** A slot that an outage touches has no grid, and a load is counted for all that remains of a slot at its highest power there. So a cycle can be dropped that would really have finished, even one that would be over before the cut begins.
+- **They don't carry over when you plan again.** Each plan is made afresh. Even with `start` on a boundary, rounding can cost the new one a watt-hour, a cycle may choose another start, and one that has got under way outranks the rest of its list. Any of those can cost an appliance what the last plan gave it.
 - **An appliance's effect on the battery is judged without the lower ranks.** A quota with `off_battery` can take the sun from a lower rank, which then runs on the battery. And a lower rank may use up what a cycle spared by moving.
 - **Another arrangement may fit more,** even of one quota's slots, since the higher ranks are never moved.
 - **They cover only the plan's slots.** So a steady load that's only wanted later is `as_wanted`. The two rules that compare plans, with and without some appliances, are about the slots that both have.
-- **They look 366 days ahead,** rounded up to a slot, when they compare plans slot by slot or speak of the plan's end. Past that, a longer plan can give a cycle a start that's nearer to its preferred one.
+- **They look 366 days past `start`,** rounded up to a slot, when they compare plans slot by slot or speak of the plan's end. Past that, a longer plan can give a cycle a start that's nearer to its preferred one.
 - They aren't about a real battery or a wrong forecast, and it isn't proved that every valid request gets a plan.
 
 ## What's only tested
 
-[tests/model.tests](tests/model.tests) has a slow model that works out the whole plan by itself, with times to the second. Every field has to match on ten thousand fixed households, and on random ones, each as it is, with quotas, and with cycles under way too. That and examples are all that check:
+[tests/model.tests](tests/model.tests) has a slow model that works out the whole plan by itself, with times to the second. Every field has to match on ten thousand fixed households, and on random ones, each as it is, with quotas, with cycles under way too, and then partway through a slot. That and examples are all that check:
 - That the sun is used before the grid, and `battery_action`.
 - That the plan is no longer than it should be, for a cycle under way or for anything else.
 
-Generated requests test that a valid one gets a plan, that adding dark slots to the forecast changes nothing in the earlier ones, and that a dropped essential cycle or quota changes no other field of a slot, such as `battery_action`. [hosts/c/tests.c](hosts/c/tests.c) tests the C interface, up to 30 appliances over a year of one-minute slots, which takes about 3 seconds and 340 MB. Every start of a cycle is tried, so a day-long one that may start at any minute of that year takes about 5 seconds by itself. Thirty cycles under way, each with a year left, take about 0.4 seconds and 340 MB. The demo's output tests some of the reasons' wording.
+[tests/planning_again.tests](tests/planning_again.tests) follows thousands of plans that suit every appliance for part of a slot, and tests that planning again changes no schedule. Their times are on the boundaries, their energies need no rounding and their cycles have one start each.
+
+Generated requests test that a valid one gets a plan, that adding dark slots to the forecast changes nothing in the earlier ones, and that a dropped essential cycle or quota changes no other field of a slot, such as `battery_action`. [hosts/c/tests.c](hosts/c/tests.c) tests the C interface, up to 30 appliances over a year of one-minute slots, which takes about 3 seconds and 340 MB. Every start of a cycle is tried, so a day-long one that may start at any minute of that year takes about 5 seconds by itself. Thirty cycles under way, each with a year left, take about 0.4 seconds and 340 MB. A year of two-minute slots, from partway through the first, takes about 0.6 seconds and 200 MB. The demo's output tests some of the reasons' wording.
 
 The C tests also plan 30 household quotas over a week of one-minute slots, which takes about 0.1 seconds. Measured by hand, a year of them takes about 9 seconds and 340 MB. A quota's time goes up with its window's slots times the number of different amounts of free sun in them, which is at most 61 for 3,600 W by the minute. With 30 quotas of ten megawatts and thousands of amounts, a week takes about 3 seconds, and a month about 35.
 

@@ -1,5 +1,7 @@
 # Reviews
 
+The owner has settled the questions below. Requests gained `minutes_gone` for 1, 2, 3, 6, 8 and 9, and the other rules stay.
+
 ## 2027-01-07, of 6a44a04
 
 **No bug was found.** Some documented rules could still hurt a family, and are listed below for the owner.
