@@ -19,7 +19,7 @@
 - The slots' boundaries are counted from `start`. The first slot ends where it would have with no minutes gone, and the charge that's given is the charge now.
 - The first slot's loads and the battery's limits count just its remaining minutes. Its forecast is given for the whole slot, and it gets its share by minutes, rounded down. An outage or a wanted period that's over by now doesn't touch it.
 - A slot that an outage touches, even for a second, is planned without the grid. A steady load is planned for the whole of each slot that it's wanted in.
-- A slot's total load rounds up to a whole watt-hour, and the battery's limits round down. That costs up to a watt-hour a slot, which is nearly 60 W in one-minute slots. So a load somewhat under the power limit can be refused.
+- A slot's total load rounds up to a whole watt-hour, and the battery's limits round down. That costs up to a watt-hour a slot, which is nearly 60 W in one-minute slots, or in the first slot's last minute. So a load somewhat under the power limit can be refused.
 - The plan goes on past the forecast, with no sun, until the last outage is over, so one that ended between `start` and now still gives it a slot. It also goes on until each cycle could finish from its preferred start and from a start after the last outage, as far as its window allows. So adding dark slots to the forecast changes no cycle's start in the first 366 days.
 - For a cycle under way, the plan goes on only until what's left would be over, even if it's dropped. It doesn't go on for one with nothing left.
 - The plan goes on to the end of each quota's last allowed slot, whatever its minutes. It doesn't go on for a quota that has none.
