@@ -1,85 +1,29 @@
 // Whole plans that are made partway through a slot.
 
-import /powercut { Plan, Request, plan }
-import /src/battery { Battery }
-import /src/cycle { Cycle, MinutesDone, Stage }
+import /src/cycle { Cycle, Stage }
 import /src/quota { Quota, QuotaMinutes }
 import /src/ranking { Appliance }
 import /src/schedule { Schedule, Use }
-import /src/steady { Steady }
-import /src/timeline { MinutesGone, Period, Time }
-import /src/units { WattHours, Watts }
-
-fn at(hour: Int, minute: Int = 0) -> Time { (hour * 60 + minute) * 60 }
-
-fn between(start: Time, end: Time) -> Period { Period { start, end } }
-
-fn cut() -> Period { between(at(18), at(20)) }
-
-fn steady(watts: Watts, wanted: Period) -> Appliance { :steady(Steady { watts, wanted: [wanted] }) }
-
-fn dinner(window: Period, preferred_start: Time) -> Appliance {
-  :cycle(Cycle { stages: [Stage { watts: 1500, minutes: 60 }], window, preferred_start })
-}
-
-fn wash(minutes_done: MinutesDone) -> Cycle {
-  Cycle {
-    stages: [
-      Stage { watts: 2000, minutes: 20 },
-      Stage { watts: 200, minutes: 50 },
-      Stage { watts: 600, minutes: 10 },
-    ],
-    window: between(at(18), at(19, 30)),
-    preferred_start: at(18),
-    minutes_done,
-  }
+import /src/timeline { Period }
+import /src/units { WattHours }
+import ./household {
+  Household, as_wanted, at, between, charges, cut, hour_long, hours, steady, wash,
 }
 
 fn geyser(minutes: QuotaMinutes, window: Period) -> Appliance {
   :quota(Quota { watts: 3000, minutes, window })
 }
 
-// The slots are half hours.
-fn plan_at(
-  start: Time,
-  minutes_gone: MinutesGone,
-  optional: [Appliance] = [],
-  essential: [Appliance] = [],
-  outages: [Period] = [cut()],
-  charge_wh: WattHours = 2560,
-  solar_headroom_wh: WattHours = 0,
-  solar_wh: [WattHours] = [],
-) -> Plan {
-  battery = Battery {
-    capacity_wh: 2560,
-    reserve_wh: 500,
-    charge_wh,
-    max_charge_w: 600,
-    max_discharge_w: 2400,
-    solar_headroom_wh,
-  }
-
-  slot_minutes = 30
-  plan(Request {
-    start,
-    slot_minutes,
-    solar_wh,
-    outages,
-    battery,
-    essential,
-    optional,
-    minutes_gone,
-  })
-}
-
-fn as_wanted(slots: [Use]) -> Schedule { Schedule { outcome: :as_wanted, slots } }
-
-fn Plan.charges(self) -> List<Int> { @slots.map(slot => Int(slot.battery_wh)) }
-
 test "a minute into the last slot before a cut, the fridge is on and the grid charges" {
-  result = plan_at(at(17, 30), 1, essential: [steady(120, between(at(17), at(20)))], charge_wh: 510)
+  result = Household {
+    start: at(17, 30),
+    minutes_gone: 1,
+    essential: [steady(120, hours(17, 20))],
+    charge_wh: 510,
+  }.plan()
+
   expect result.essential[0].outcome == :as_wanted
-  expect result.charges() == [800, 740, 680, 620, 560]
+  expect charges(result) == [800, 740, 680, 620, 560]
 
   first = result.slots[0]
   expect first.start == at(17, 31) and not first.is_cut
@@ -87,40 +31,73 @@ test "a minute into the last slot before a cut, the fridge is on and the grid ch
 }
 
 test "the charging for a dinner goes on" {
-  essential = [dinner(cut(), at(18, 30))]
-  result = plan_at(at(17), 10, essential: essential, charge_wh: 1660, solar_headroom_wh: 1000)
+  essential = [hour_long(1500, cut(), at(18, 30))]
+  result = Household {
+    start: at(17),
+    minutes_gone: 10,
+    essential,
+    charge_wh: 1660,
+    solar_headroom_wh: 1000,
+  }.plan()
+
   expect result.essential[0].outcome == :as_wanted
-  expect result.charges() == [1700, 2000, 2000, 1250, 500, 500]
+  expect charges(result) == [1700, 2000, 2000, 1250, 500, 500]
 }
 
 test "a wash that began a minute ago carries on" {
-  result = plan_at(at(18), 1, [:cycle(wash(1))], charge_wh: 1867)
+  result = Household {
+    start: at(18),
+    minutes_gone: 1,
+    optional: [:cycle(wash(1))],
+    charge_wh: 1867,
+  }.plan()
+
   expect result.optional == [as_wanted([:on(2000), :on(200), :on(600), :off])]
-  expect result.charges() == [900, 800, 500, 500]
+  expect charges(result) == [900, 800, 500, 500]
 }
 
 test "a dinner still fits its window, and the television doesn't get its energy" {
-  long_cut = between(at(18), at(22))
-  essential = [dinner(between(at(20), at(21)), at(20))]
-  result = plan_at(at(18), 7, [steady(400, long_cut)], essential, [long_cut], 2513)
+  long_cut = hours(18, 22)
+  essential = [hour_long(1500, hours(20, 21), at(20))]
+  result = Household {
+    start: at(18),
+    minutes_gone: 7,
+    outages: [long_cut],
+    essential,
+    optional: [steady(400, long_cut)],
+    charge_wh: 2513,
+  }.plan()
+
   expect result.essential[0].outcome == :as_wanted
   expect result.optional[0].slots
     == List.filled(2, Use.on(400))
       + List.filled(3, Use.shed(:kept_for_essentials))
       + List.filled(3, Use.shed(:battery_too_low))
-  expect result.charges() == [2359, 2159, 2159, 2159, 1409, 659, 659, 659]
+  expect charges(result) == [2359, 2159, 2159, 2159, 1409, 659, 659, 659]
 }
 
 test "a geyser gets the last minutes of its window" {
-  result = plan_at(at(16, 30), 5, [geyser(25, between(at(12), at(17)))], outages: [])
+  result = Household {
+    start: at(16, 30),
+    minutes_gone: 5,
+    outages: [],
+    optional: [geyser(25, hours(12, 17))],
+  }.plan()
+
   expect result.optional == [as_wanted([:on(3000)])]
   expect result.slots.map(slot => slot.load_wh) == [1250]
 }
 
 test "a stage that's over isn't planned again, though it was in this slot" {
-  result = plan_at(at(18), 25, [:cycle(wash(25))], charge_wh: 1216)
+  result = Household {
+    start: at(18),
+    minutes_gone: 25,
+    optional: [:cycle(wash(25))],
+    charge_wh: 1216,
+  }.plan()
+
   expect result.optional == [as_wanted([:on(200), :on(200), :on(600), :off])]
-  expect result.charges() == [1199, 1099, 799, 799]
+  expect charges(result) == [1199, 1099, 799, 799]
 }
 
 test "what's left of a wash is laid out from now, and the plan ends with it" {
@@ -130,28 +107,31 @@ test "what's left of a wash is laid out from now, and the plan ends with it" {
     (80, List<Use>()[..]),
   )
 
-  expect plan_at(at(18), 20, [:cycle(wash(minutes_done))], outages: []).optional
-    == [as_wanted(slots)]
+  optional = [Appliance.cycle(wash(minutes_done))]
+  result = Household { start: at(18), minutes_gone: 20, outages: [], optional }.plan()
+  expect result.optional == [as_wanted(slots)]
 }
 
 test "an oven isn't stopped for a cut that it finishes before" {
   oven = Cycle { ..wash(58), stages: [Stage { watts: 3000, minutes: 60 }] }
-  expect plan_at(at(17, 30), 18, [:cycle(oven)]).optional
-    == [as_wanted([:on(3000), :off, :off, :off, :off])]
+  result = Household { start: at(17, 30), minutes_gone: 18, optional: [:cycle(oven)] }.plan()
+  expect result.optional == [as_wanted([:on(3000), :off, :off, :off, :off])]
 }
 
 test "a wash can't start on the boundary that has passed" {
-  job = Cycle { ..wash(0), window: between(at(12), at(14)), preferred_start: at(12) }
-  expect plan_at(at(12), 1, [:cycle(job)], outages: []).optional[0]
+  job = Cycle { ..wash(0), window: hours(12, 14), preferred_start: at(12) }
+  result = Household { start: at(12), minutes_gone: 1, outages: [], optional: [:cycle(job)] }.plan()
+  expect result.optional[0]
     == Schedule { outcome: :moved(:outside_window), slots: [:off, :on(2000), :on(200), :on(600)] }
 }
 
 fn geyser_at_16_35(minutes: QuotaMinutes, window: Period) -> Schedule {
-  plan_at(at(16, 30), 5, [geyser(minutes, window)], outages: []).optional[0]
+  optional = [geyser(minutes, window)]
+  Household { start: at(16, 30), minutes_gone: 5, outages: [], optional }.plan().optional[0]
 }
 
 test "the minutes that have gone don't count toward a quota" {
-  expect geyser_at_16_35(26, between(at(12), at(17)))
+  expect geyser_at_16_35(26, hours(12, 17))
     == Schedule { outcome: :shortened(:outside_window), slots: [:on(3000)] }
 }
 
@@ -161,11 +141,18 @@ test "a quota has the first slot if the rest of it is in the window, and more un
   expect geyser_at_16_35(25, between(at(16, 36), at(18))) == as_wanted([:off, :on(3000), :off])
 }
 
-fn noon_hour() -> Period { between(at(12), at(13)) }
+fn noon_hour() -> Period { hours(12, 13) }
 
 test "a pump stays in the sunniest slot, though little of its sun is left" {
   pump = Quota { watts: 1000, minutes: 10, window: noon_hour() }
-  result = plan_at(at(12), 20, [:quota(pump)], outages: [], solar_wh: [500, 400])
+  result = Household {
+    start: at(12),
+    minutes_gone: 20,
+    outages: [],
+    optional: [:quota(pump)],
+    solar_wh: [500, 400],
+  }.plan()
+
   expect result.optional == [as_wanted([:on(1000), :off])]
 
   first = result.slots[0]
@@ -174,7 +161,8 @@ test "a pump stays in the sunniest slot, though little of its sun is left" {
 
 fn solar_pump_at_12_20(minutes: QuotaMinutes, solar_wh: [WattHours]) -> Schedule {
   pump = Quota { watts: 1000, minutes, window: noon_hour(), off_battery: true }
-  plan_at(at(12), 20, [:quota(pump)], outages: [noon_hour()], solar_wh: solar_wh).optional[0]
+  (outages, optional) = ([noon_hour()], [Appliance.quota(pump)])
+  Household { start: at(12), minutes_gone: 20, outages, optional, solar_wh }.plan().optional[0]
 }
 
 test "off the battery, it goes by the sun that's left, and sheds enough to make up its minutes" {
@@ -188,15 +176,22 @@ test "off the battery, it goes by the sun that's left, and sheds enough to make 
 test "a cut or a wanted period touches the first slot only if it isn't over by now" {
   (end, use, charge_wh) = each((at(20, 10), Use.off, 2560), (at(20, 11), Use.on(120), 2520))
   period = between(at(18), end)
-  result = plan_at(at(20), 10, [steady(120, period)], outages: [period])
+  result = Household {
+    start: at(20),
+    minutes_gone: 10,
+    outages: [period],
+    optional: [steady(120, period)],
+  }.plan()
+
   expect result.slots.map(slot => slot.is_cut) == [use != :off]
   expect result.optional == [as_wanted([use])]
-  expect result.charges() == [charge_wh]
+  expect charges(result) == [charge_wh]
 }
 
 test "the power limit holds in a slot's last minute" {
-  result = plan_at(at(19, 30), 29, [steady(2400, cut())])
-  expect result.optional == [as_wanted([:on(2400)])] and result.charges() == [2520]
-  expect plan_at(at(19, 30), 29, [steady(2401, cut())]).optional[0].outcome
-    == :dropped(:over_power_limit)
+  result = Household { start: at(19, 30), minutes_gone: 29, optional: [steady(2400, cut())] }.plan()
+  expect result.optional == [as_wanted([:on(2400)])] and charges(result) == [2520]
+
+  over = Household { start: at(19, 30), minutes_gone: 29, optional: [steady(2401, cut())] }.plan()
+  expect over.optional[0].outcome == :dropped(:over_power_limit)
 }

@@ -10,6 +10,7 @@ import /src/ranking { Appliance }
 import /src/schedule { Use }
 import /src/steady { Steady }
 import /src/timeline { MinutesGone, Period }
+import ./household { Household }
 
 fn random_period(edit rng: random.Rng, slot_minutes: Int) -> Period {
   start = rng.below(2) * rng.below(6) * slot_minutes * 60
@@ -46,22 +47,16 @@ fn random_appliances(edit rng: random.Rng, slot_minutes: Int) -> List<Appliance>
 
 fn random_household(edit rng: random.Rng) -> Request {
   slot_minutes = [15, 30, 60][rng.below(3)]
-  Request {
+  Household {
     start: 0,
     slot_minutes,
     solar_wh: List.filled_by(1 + rng.below(6), _ => rng.below(2) * rng.below(20) * slot_minutes),
     outages: List.filled_by(rng.below(3), _ => random_period(edit rng, slot_minutes)),
-    battery: Battery {
-      capacity_wh: 2560,
-      reserve_wh: 500,
-      charge_wh: rng.below(2561),
-      max_charge_w: 600,
-      max_discharge_w: 2400,
-      solar_headroom_wh: rng.below(2) * 2000,
-    },
+    charge_wh: rng.below(2561),
+    solar_headroom_wh: rng.below(2) * 2000,
     essential: random_appliances(edit rng, slot_minutes),
     optional: random_appliances(edit rng, slot_minutes),
-  }
+  }.request()
 }
 
 fn Appliance.after(self, minutes: MinutesGone, use: Use) -> Appliance {

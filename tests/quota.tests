@@ -1,21 +1,14 @@
 // Whole plans with quotas in them.
 
-import /powercut { Plan, Request, plan }
-import /src/battery { Battery }
+import /powercut { Plan }
 import /src/quota { Quota, QuotaMinutes }
 import /src/ranking { Appliance }
 import /src/schedule { Schedule, Use }
-import /src/steady { Steady }
 import /src/timeline { Period }
-import /src/units { WattHours, Watts }
+import /src/units { WattHours }
+import ./household { Household, at, between, charges, hours, kept, steady }
 
-fn hours(from: Int, to: Int) -> Period { Period { start: from * 3600, end: to * 3600 } }
-
-fn half_past(from: Int, to: Int) -> Period {
-  Period { start: from * 3600 + 1800, end: to * 3600 + 1800 }
-}
-
-fn steady(watts: Watts, wanted: Period) -> Appliance { :steady(Steady { watts, wanted: [wanted] }) }
+fn half_past(from: Int, to: Int) -> Period { between(at(from, 30), at(to, 30)) }
 
 fn pump(minutes: QuotaMinutes, window: Period) -> Appliance {
   :quota(Quota { watts: 700, minutes, window })
@@ -29,28 +22,23 @@ fn from_noon(
   charge_wh: WattHours = 2560,
   solar_wh: [WattHours] = [],
 ) -> Plan {
-  battery = Battery {
-    capacity_wh: 2560,
-    reserve_wh: 500,
+  Household {
+    start: at(12),
+    slot_minutes: 60,
+    outages,
+    essential,
+    optional,
     charge_wh,
-    max_charge_w: 600,
-    max_discharge_w: 2400,
-  }
-
-  start = 12 * 3600
-  plan(Request { start, slot_minutes: 60, solar_wh, outages, battery, essential, optional })
+    solar_wh,
+  }.plan()
 }
-
-fn Plan.charges(self) -> List<Int> { @slots.map(slot => Int(slot.battery_wh)) }
-
-fn Plan.kept(self) -> List<Int> { @slots.map(slot => Int(slot.kept_wh)) }
 
 test "a geyser gets its hours on both sides of a cut" {
   geyser = Quota { watts: 3000, minutes: 150, window: hours(12, 18) }
   result = from_noon([hours(13, 15)], [], [:quota(geyser)])
   expect result.optional[0].outcome == :as_wanted
   expect result.optional[0].slots == [:on(3000), :off, :off, :on(3000), :on(3000), :off]
-  expect result.charges() == List.filled(6, 2560)
+  expect charges(result) == List.filled(6, 2560)
 }
 
 test "a quota takes the grid first, then the most free sun, then the earlier slot" {
@@ -73,7 +61,7 @@ test "in a cut, a quota takes the sunniest slots" {
   result = brightening_cut(180)
   expect result.optional[0].outcome == :as_wanted
   expect result.optional[0].slots == [:on(700), :off, :off, :on(700), :on(700)]
-  expect result.charges() == [2000, 2000, 2100, 1700, 1400]
+  expect charges(result) == [2000, 2000, 2100, 1700, 1400]
 }
 
 test "the battery is too low for a slot whose energy the quota's own later slots need" {
@@ -81,7 +69,7 @@ test "the battery is too low for a slot whose energy the quota's own later slots
   expect result.optional[0].outcome == :shortened(:battery_too_low)
   expect result.optional[0].slots
     == [:on(700), :shed(:battery_too_low), :on(700), :on(700), :on(700)]
-  expect result.charges() == [2000, 2000, 1400, 1000, 700]
+  expect charges(result) == [2000, 2000, 1400, 1000, 700]
 }
 
 test "a quota sheds as many slots as it's short by, each for a steady load's reason" {
@@ -91,8 +79,8 @@ test "a quota sheds as many slots as it's short by, each for a steady load's rea
   expect result.optional[0].outcome == :shortened(:kept_for_essentials)
   expect result.optional[0].slots
     == [:on(700), :shed(:kept_for_essentials), :shed(:battery_too_low), :off]
-  expect result.charges() == [1300, 1300, 1100, 900]
-  expect result.kept() == [900, 900, 700, 0]
+  expect charges(result) == [1300, 1300, 1100, 900]
+  expect kept(result) == [900, 900, 700, 0]
 }
 
 test "no remainder is kept for an essential quota that goes short" {
@@ -101,8 +89,8 @@ test "no remainder is kept for an essential quota that goes short" {
   expect result.essential[0].outcome == :shortened(:battery_too_low)
   expect result.essential[0].slots == [:on(700), :shed(:battery_too_low), :off]
   expect result.optional[0].outcome == :as_wanted
-  expect result.charges() == [700, 600, 500]
-  expect result.kept() == [0, 0, 0]
+  expect charges(result) == [700, 600, 500]
+  expect kept(result) == [0, 0, 0]
 }
 
 test "nothing is kept for an essential quota that's dropped" {
@@ -111,8 +99,8 @@ test "nothing is kept for an essential quota that's dropped" {
   expect result.essential[0].outcome == :dropped(:battery_too_low)
   expect result.essential[0].slots == [:shed(:battery_too_low), :shed(:battery_too_low), :off]
   expect result.optional[0].outcome == :as_wanted
-  expect result.charges() == [1000, 900, 800]
-  expect result.kept() == [0, 0, 0]
+  expect charges(result) == [1000, 900, 800]
+  expect kept(result) == [0, 0, 0]
 }
 
 fn sunny_cut(quota: Quota) -> Plan {
@@ -123,14 +111,14 @@ test "a quota that's off the battery doesn't take even a watt-hour from it" {
   result = sunny_cut(Quota { watts: 700, minutes: 180, window: hours(12, 16), off_battery: true })
   expect result.optional[0].outcome == :shortened(:spares_battery)
   expect result.optional[0].slots == [:off, :on(700), :shed(:spares_battery), :on(700)]
-  expect result.charges() == List.filled(4, 2560)
+  expect charges(result) == List.filled(4, 2560)
 }
 
 test "a quota may use the battery unless it's told not to" {
   result = sunny_cut(Quota { watts: 700, minutes: 180, window: hours(12, 16) })
   expect result.optional[0].outcome == :as_wanted
   expect result.optional[0].slots == [:off, :on(700), :on(700), :on(700)]
-  expect result.charges() == [2560, 2560, 2559, 2560]
+  expect charges(result) == [2560, 2560, 2559, 2560]
 }
 
 test "even off the battery, a quota leaves the sun that has to be stored for an essential one" {
@@ -138,7 +126,7 @@ test "even off the battery, a quota leaves the sun that has to be stored for an 
   result = from_noon([hours(12, 14)], [pump(60, hours(13, 14))], [:quota(solar_pump)], 600, [700])
   expect result.essential[0].outcome == :as_wanted
   expect result.optional[0].outcome == :dropped(:kept_for_essentials)
-  expect result.kept() == [1200, 0]
+  expect kept(result) == [1200, 0]
 }
 
 test "only the slots that lie wholly inside the window are allowed" {

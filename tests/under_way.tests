@@ -1,72 +1,21 @@
 // Whole plans with a cycle that's under way.
 
-import /powercut { Plan, Request, plan }
-import /src/battery { Battery }
-import /src/cycle { Cycle, MinutesDone, Stage }
-import /src/ranking { Appliance }
+import /src/cycle { Cycle, Stage }
 import /src/reason { Reason }
 import /src/schedule { Schedule, Use }
-import /src/steady { Steady }
-import /src/timeline { Period, Time }
-import /src/units { WattHours, Watts }
-
-fn at(hour: Int, minute: Int = 0) -> Time { (hour * 60 + minute) * 60 }
-
-fn cut() -> Period { Period { start: at(18), end: at(20) } }
-
-fn steady(watts: Watts) -> Appliance { :steady(Steady { watts, wanted: [cut()] }) }
-
-fn wash(minutes_done: MinutesDone = 20) -> Cycle {
-  Cycle {
-    stages: [
-      Stage { watts: 2000, minutes: 20 },
-      Stage { watts: 200, minutes: 50 },
-      Stage { watts: 600, minutes: 10 },
-    ],
-    window: Period { start: at(17), end: at(23) },
-    preferred_start: at(17, 30),
-    minutes_done,
-  }
-}
+import ./household { Household, as_wanted, at, between, charges, cut, hours, kept, steady, wash }
 
 fn dishwasher() -> Cycle {
   Cycle { ..wash(30), stages: [Stage { watts: 600, minutes: 60 }] }
 }
 
-// The plan starts with the cut, and its slots are half hours.
-fn evening(essential: [Appliance], optional: [Appliance], charge_wh: WattHours = 2560) -> Request {
-  battery = Battery {
-    capacity_wh: 2560,
-    reserve_wh: 500,
-    charge_wh,
-    max_charge_w: 600,
-    max_discharge_w: 2400,
-  }
-
-  Request {
-    start: at(18),
-    slot_minutes: 30,
-    solar_wh: [],
-    outages: [cut()],
-    battery,
-    essential,
-    optional,
-  }
-}
-
 fn with_no_cut(job: Cycle) -> Schedule {
-  result = plan(Request { ..evening([], [:cycle(job)]), outages: [] })
+  result = Household { outages: [], optional: [:cycle(job)] }.plan()
   expect result.slots.size == result.optional[0].slots.size
   result.optional[0]
 }
 
-fn as_wanted(slots: [Use]) -> Schedule { Schedule { outcome: :as_wanted, slots } }
-
 fn carried_on() -> Schedule { as_wanted([:on(200), :on(600), :off, :off]) }
-
-fn Plan.charges(self) -> List<Int> { @slots.map(slot => Int(slot.battery_wh)) }
-
-fn Plan.kept(self) -> List<Int> { @slots.map(slot => Int(slot.kept_wh)) }
 
 test "what's left of a wash is laid out from the start, and the plan ends with it" {
   expect with_no_cut(wash(10)) == as_wanted([:on(2000), :on(200), :on(600)])
@@ -76,13 +25,13 @@ test "what's left of a wash is laid out from the start, and the plan ends with i
 }
 
 test "a wash that's under way carries on through a cut" {
-  result = plan(evening([], [:cycle(wash())]))
+  result = Household { optional: [:cycle(wash(20))] }.plan()
   expect result.optional == [carried_on()]
-  expect result.charges() == [2460, 2160, 2160, 2160]
+  expect charges(result) == [2460, 2160, 2160, 2160]
 }
 
 test "a wash that hasn't started waits for the grid" {
-  result = plan(evening([], [:cycle(wash(0))]))
+  result = Household { optional: [:cycle(wash(0))] }.plan()
   expect result.slots.size == 7
   expect result.optional[0].outcome == :moved(:outside_window)
   expect result.optional[0].slots == [:off, :off, :off, :off, :on(2000), :on(200), :on(600)]
@@ -90,19 +39,23 @@ test "a wash that hasn't started waits for the grid" {
 
 test "once it's under way, its window and preferred start no longer count" {
   job = each(
-    Cycle { ..wash(), window: Period { start: at(16), end: at(17, 30) } },
-    Cycle { ..wash(), window: Period { start: at(21), end: at(23) } },
-    Cycle { ..wash(), preferred_start: at(21) },
+    Cycle { ..wash(20), window: between(at(16), at(17, 30)) },
+    Cycle { ..wash(20), window: hours(21, 23) },
+    Cycle { ..wash(20), preferred_start: at(21) },
   )
 
-  expect plan(evening([], [:cycle(job)])) == plan(evening([], [:cycle(wash())]))
+  expect Household { optional: [:cycle(job)] }.plan()
+    == Household { optional: [:cycle(wash(20))] }.plan()
 }
 
 test "it outranks a load that's listed before it, whose schedule still comes first" {
-  appliances = [steady(300), :cycle(wash())]
+  appliances = [steady(300, cut()), :cycle(wash(20))]
   is_essential = each(false, true)
-  result =
-    plan(if is_essential { evening(appliances, [], 1000) } else { evening([], appliances, 1000) })
+  result = if is_essential {
+    Household { essential: appliances, charge_wh: 1000 }.plan()
+  } else {
+    Household { optional: appliances, charge_wh: 1000 }.plan()
+  }
 
   shed = Schedule {
     outcome: :dropped(:kept_for_higher_rank),
@@ -110,56 +63,62 @@ test "it outranks a load that's listed before it, whose schedule still comes fir
   }
 
   expect result.essential + result.optional == [shed, carried_on()]
-  expect result.charges() == [900, 600, 600, 600]
-  expect result.kept() == if is_essential { [900, 600, 600, 600] } else { [0, 0, 0, 0] }
+  expect charges(result) == [900, 600, 600, 600]
+  expect kept(result) == if is_essential { [900, 600, 600, 600] } else { [0, 0, 0, 0] }
 }
 
 test "cycles that are under way keep their order among themselves" {
-  after = plan(evening([], [:cycle(wash()), :cycle(dishwasher())], 1000))
+  after = Household { optional: [:cycle(wash(20)), :cycle(dishwasher())], charge_wh: 1000 }.plan()
   expect after.optional[0] == carried_on()
   expect after.optional[1].outcome == :dropped(:kept_for_higher_rank)
   expect after.optional[1].slots == [:shed(:kept_for_higher_rank), :off, :off, :off]
-  expect after.charges() == [900, 600, 600, 600]
+  expect charges(after) == [900, 600, 600, 600]
 
-  before = plan(evening([], [:cycle(dishwasher()), :cycle(wash())], 1000))
+  before = Household { optional: [:cycle(dishwasher()), :cycle(wash(20))], charge_wh: 1000 }.plan()
   expect before.optional[0] == as_wanted([:on(600), :off, :off, :off])
   expect before.optional[1].outcome == :dropped(:battery_too_low)
-  expect before.charges() == [700, 700, 700, 700]
+  expect charges(before) == [700, 700, 700, 700]
 }
 
 test "if what's left can't be carried, it's dropped and not moved" {
-  result = plan(evening([], [steady(100), :cycle(wash())], 800))
+  result = Household { optional: [steady(100, cut()), :cycle(wash(20))], charge_wh: 800 }.plan()
   expect result.optional[0] == as_wanted(List.filled(4, Use.on(100)))
   expect result.optional[1].outcome == :dropped(:battery_too_low)
   expect result.optional[1].slots == [:shed(:battery_too_low), :shed(:battery_too_low), :off, :off]
-  expect result.charges() == [750, 700, 650, 600]
+  expect charges(result) == [750, 700, 650, 600]
 }
 
 test "an optional wash runs beside an essential load, and nothing is kept for it" {
-  result = plan(evening([steady(120)], [:cycle(wash())]))
+  result = Household { essential: [steady(120, cut())], optional: [:cycle(wash(20))] }.plan()
   expect result.essential[0].outcome == :as_wanted
   expect result.optional == [carried_on()]
-  expect result.charges() == [2400, 2040, 1980, 1920]
-  expect result.kept() == [680, 620, 560, 0]
+  expect charges(result) == [2400, 2040, 1980, 1920]
+  expect kept(result) == [680, 620, 560, 0]
 }
 
 test "an optional wash never takes what an essential load needs, even once it's under way" {
   // Either charge would carry the wash alone.
   (charge_wh, reason) = each((1000, Reason.battery_too_low), (1100, Reason.kept_for_essentials))
-  result = plan(evening([steady(120)], [:cycle(wash())], charge_wh))
+  result =
+    Household { essential: [steady(120, cut())], optional: [:cycle(wash(20))], charge_wh }.plan()
   expect result.essential == [as_wanted(List.filled(4, Use.on(120)))]
   expect result.optional[0].outcome == :dropped(reason)
-  expect result.charges().map(left => charge_wh - left) == [60, 120, 180, 240]
+  expect charges(result).map(left => charge_wh - left) == [60, 120, 180, 240]
 }
 
 test "nor does it take the remainder that's left to one that goes short" {
-  result = plan(evening([steady(1100)], [:cycle(wash())], 1000))
+  result = Household {
+    essential: [steady(1100, cut())],
+    optional: [:cycle(wash(20))],
+    charge_wh: 1000,
+  }.plan()
+
   expect result.essential[0].outcome == :dropped(:battery_too_low)
   expect result.optional[0].outcome == :dropped(:kept_for_essentials)
-  expect result.charges() == [1000, 1000, 1000, 1000]
+  expect charges(result) == [1000, 1000, 1000, 1000]
 }
 
 test "a wash with nothing left is off, even if the battery is empty" {
-  result = plan(evening([], [:cycle(wash(1_000_000_000))], each(0, 2560)))
+  result = Household { optional: [:cycle(wash(1_000_000_000))], charge_wh: each(0, 2560) }.plan()
   expect result.optional == [as_wanted([:off, :off, :off, :off])]
 }
