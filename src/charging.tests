@@ -1,27 +1,6 @@
-import ./units { WattHours }
+import ./hours { budget_for, hourly, small_battery }
 
-const hourly = Timeline { start: 0, slot_minutes: 60 }
-
-const low = Battery {
-  capacity_wh: 1000,
-  reserve_wh: 100,
-  charge_wh: 200,
-  max_charge_w: 300,
-  max_discharge_w: 800,
-}
-
-// Each character is an hour, and an x is a cut.
-fn budget_for(battery: Battery, hours: Str, solar_wh: WattHours = 0) -> Budget {
-  slots = hours.bytes.map(hour => Conditions {
-    minutes: 60,
-    is_cut: hour == 'x',
-    solar_wh,
-    whole_minutes: 60,
-    whole_solar_wh: u32(solar_wh),
-  })
-
-  Budget.new(battery, slots)
-}
+const low = Battery { ..small_battery, charge_wh: 200 }
 
 test "the grid fills the battery as fast as it may" {
   slots = plan_charging(budget_for(low, ".x..."), hourly)
@@ -30,14 +9,14 @@ test "the grid fills the battery as fast as it may" {
 }
 
 test "the sun is used before the grid" {
-  var budget = budget_for(low, ".", solar_wh: 250)
+  var budget = budget_for(low, "g", sun_wh: 250)
   expect budget.admit(0, [100]) is none
   slot = plan_charging(budget, hourly)[0]
   expect (slot.solar_used_wh, slot.grid_wh, slot.charged_wh) == (250, 150, 300)
 }
 
 test "the sun charges during a cut, and what doesn't fit is unused" {
-  slots = plan_charging(budget_for(low, "xxx", solar_wh: 400), hourly)
+  slots = plan_charging(budget_for(low, "sss", sun_wh: 400), hourly)
   expect slots.map(slot => slot.solar_unused_wh) == [100, 100, 200]
   expect slots.all(slot => slot.battery_action == :charging_from_solar)
 }

@@ -1,7 +1,8 @@
-import ./battery { Battery, Conditions }
+import ./battery { Battery }
+import ./hours { budget_for, hourly, small_battery }
 
 // Two hours, which use 500 Wh and then 100. The arguments are in hours.
-fn wash(from: Int, preferred: Int, to: Int) -> Cycle {
+fn job(from: Int, preferred: Int, to: Int) -> Cycle {
   Cycle {
     stages: [Stage { watts: 500, minutes: 60 }, Stage { watts: 100, minutes: 60 }],
     window: Period { start: from * 3600, end: to * 3600 },
@@ -9,35 +10,17 @@ fn wash(from: Int, preferred: Int, to: Int) -> Cycle {
   }
 }
 
-// Each character of `hours` is a dark cut (x), a sunny cut (s) or the grid (.). In the result, the
-// cycle is on (#), shed (-) or off (.).
+// The battery is full. In the result, the cycle is on (#), shed (-) or off (.) in each hour.
 fn placed(
   cycle: Cycle,
   hours: Str,
   usable_wh: Int = 600,
   max_discharge_w: Watts = 800,
 ) -> (Text, Outcome) {
-  battery = Battery {
-    capacity_wh: usable_wh + 100,
-    reserve_wh: 100,
-    charge_wh: usable_wh + 100,
-    max_charge_w: 300,
-    max_discharge_w,
-  }
-
-  slots = hours.bytes.map(hour => {
-    solar_wh = if hour == 's' { 500 } else { 0 }
-    Conditions {
-      minutes: 60,
-      is_cut: hour != '.',
-      solar_wh,
-      whole_minutes: 60,
-      whole_solar_wh: u32(solar_wh),
-    }
-  })
-
-  var budget = Budget.new(battery, slots)
-  schedule = cycle.place(edit budget, Timeline { start: 0, slot_minutes: 60 })
+  full_wh = small_battery.reserve_wh + usable_wh
+  battery = Battery { ..small_battery, capacity_wh: full_wh, charge_wh: full_wh, max_discharge_w }
+  var budget = budget_for(battery, hours)
+  schedule = cycle.place(edit budget, hourly)
   (schedule.slots.map(symbol).join(""), schedule.outcome)
 }
 
@@ -48,35 +31,35 @@ table symbol(use: Use) -> Text {
 }
 
 test "a cycle starts when it's preferred if no cut is in the way" {
-  expect placed(wash(0, 2, 6), "x....x") == ("..##..", :as_wanted)
+  expect placed(job(0, 2, 6), "x....x") == ("..##..", :as_wanted)
 }
 
 test "a cycle moves to the nearest time that's clear of cuts, or the earlier of two" {
-  expect placed(wash(0, 3, 7), "..xx...") == ("....##.", :moved(:spares_battery))
-  expect placed(wash(0, 2, 7), "..xx...") == ("##.....", :moved(:spares_battery))
+  expect placed(job(0, 3, 7), "..xx...") == ("....##.", :moved(:spares_battery))
+  expect placed(job(0, 2, 7), "..xx...") == ("##.....", :moved(:spares_battery))
 }
 
 test "a cycle that had to move says what was in its way" {
-  expect placed(wash(0, 0, 4), "xx..", usable_wh: 599) == ("..##", :moved(:battery_too_low))
-  expect placed(wash(0, 0, 4), "xx..", max_discharge_w: 499) == ("..##", :moved(:over_power_limit))
-  expect placed(wash(0, 3, 4), ".....") == ("..##.", :moved(:outside_window))
+  expect placed(job(0, 0, 4), "xx..", usable_wh: 599) == ("..##", :moved(:battery_too_low))
+  expect placed(job(0, 0, 4), "xx..", max_discharge_w: 499) == ("..##", :moved(:over_power_limit))
+  expect placed(job(0, 3, 4), ".....") == ("..##.", :moved(:outside_window))
 }
 
 test "in a long cut, the heavy stage goes where the sun is" {
-  expect placed(wash(0, 0, 6), "xxxsxx") == ("...##.", :moved(:spares_battery))
+  expect placed(job(0, 0, 6), "xxxsxx") == ("...##.", :moved(:spares_battery))
 }
 
 test "the grid is preferred even to a sunny cut" {
-  expect placed(wash(0, 0, 4), "ss..") == ("..##", :moved(:spares_battery))
+  expect placed(job(0, 0, 4), "ss..") == ("..##", :moved(:spares_battery))
 }
 
 test "one watt-hour short of finishing, a cycle doesn't start" {
-  expect placed(wash(0, 1, 4), "xxxx") == (".##.", :as_wanted)
-  expect placed(wash(0, 1, 4), "xxxx", usable_wh: 599) == (".--.", :dropped(:battery_too_low))
+  expect placed(job(0, 1, 4), "xxxx") == (".##.", :as_wanted)
+  expect placed(job(0, 1, 4), "xxxx", usable_wh: 599) == (".--.", :dropped(:battery_too_low))
 }
 
 test "a cycle that can't finish inside its window or the plan is left out" {
-  expect placed(each(wash(1, 1, 2), wash(3, 3, 9), wash(9000, 9000, 9999)), "....")
+  expect placed(each(job(1, 1, 2), job(3, 3, 9), job(9000, 9000, 9999)), "....")
     == ("....", :dropped(:outside_window))
 }
 
@@ -99,5 +82,5 @@ test "a slot is planned at the highest power of its stages" {
   ]
 
   timeline = Timeline { start: 0, slot_minutes: 15 }
-  expect Cycle { ..wash(0, 0, 9), stages }.watts_by_slot(timeline) == [2000, 2000, 200, 0, 500, 500]
+  expect Cycle { ..job(0, 0, 9), stages }.watts_by_slot(timeline) == [2000, 2000, 200, 0, 500, 500]
 }

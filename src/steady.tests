@@ -1,26 +1,10 @@
-import ./battery { Battery, Conditions }
+import ./battery { Battery }
+import ./hours { budget_for, hourly, small_battery }
 
-// Places a load that's wanted from hour 1 on. Each character is an hour, and an x is a cut.
+// Places a load that's wanted from hour 1 on, with a battery that's full at 500 Wh.
 fn placed(watts: Watts, hours: Str) -> Schedule {
-  battery = Battery {
-    capacity_wh: 500,
-    reserve_wh: 100,
-    charge_wh: 500,
-    max_charge_w: 300,
-    max_discharge_w: 800,
-  }
-
-  slots = hours.bytes.map(hour => Conditions {
-    minutes: 60,
-    is_cut: hour == 'x',
-    solar_wh: 0,
-    whole_minutes: 60,
-    whole_solar_wh: 0,
-  })
-
-  var budget = Budget.new(battery, slots)
-  load = Steady { watts, wanted: [Period { start: 3600, end: 86_400 }] }
-  load.place(edit budget, Timeline { start: 0, slot_minutes: 60 })
+  var budget = budget_for(Battery { ..small_battery, capacity_wh: 500 }, hours)
+  Steady { watts, wanted: [Period { start: 3600, end: 86_400 }] }.place(edit budget, hourly)
 }
 
 test "a load that fits is on whenever it's wanted" {
