@@ -8,6 +8,7 @@
 
 #define LIST(array) {.data = (array), .size = sizeof(array) / sizeof *(array)}
 #define EXPECT(condition) expect(condition, #condition, __LINE__)
+#define PLAN(request) expect_plan(request, __LINE__)
 
 enum { MINUTE = 60, HOUR = 60 * MINUTE, DAY = 24 * HOUR };
 
@@ -16,6 +17,39 @@ static void expect(bool holds, const char *condition, int line) {
   fprintf(stderr, "tests.c:%d: failed: %s\n", line, condition);
   exit(1);
 }
+
+// It holds the thread's latest plan, which lasts until the thread asks for another.
+static _Thread_local powercut_Heap heap;
+
+static void free_plan(void) {
+  powercut_free_heap(&heap);
+  heap = (powercut_Heap){0};
+}
+
+static bool try_plan(powercut_Request request, powercut_Plan *plan) {
+  free_plan();
+  return powercut_try_plan(&heap, &request, plan) == powercut_RETURNED;
+}
+
+static powercut_Plan expect_plan(powercut_Request request, int line) {
+  powercut_Plan plan;
+  expect(try_plan(request, &plan), "the request gets a plan", line);
+  return plan;
+}
+
+static bool is_refused(powercut_Request request, const char *message) {
+  powercut_Plan plan;
+  if (try_plan(request, &plan)) return false;
+  if (strstr(powercut_stopped(), message)) return true;
+  fprintf(stderr, "refused with: %s\n", powercut_stopped());
+  return false;
+}
+
+// It's full, with 1,000 Wh above its reserve.
+static const powercut_Battery small_battery = {
+  .capacity_wh = 1200, .reserve_wh = 200, .charge_wh = 1200,
+  .max_charge_w = 300, .max_discharge_w = 1000,
+};
 
 // A cut of three hours, with energy for the fridge throughout and for one hour of television.
 static powercut_Request evening(void) {
@@ -32,18 +66,14 @@ static powercut_Request evening(void) {
     .slot_minutes = 60,
     .solar_wh = LIST(no_sun),
     .outages = LIST(cut),
-    .battery = {.capacity_wh = 1200, .reserve_wh = 200, .charge_wh = 1200,
-                .max_charge_w = 300, .max_discharge_w = 1000},
+    .battery = small_battery,
     .essential = LIST(fridge),
     .optional = LIST(television),
   };
 }
 
 static void test_plan_reaches_c(void) {
-  powercut_Request request = evening();
-  powercut_Heap heap = {0};
-  powercut_Plan plan;
-  EXPECT(powercut_try_plan(&heap, &request, &plan) == powercut_RETURNED);
+  powercut_Plan plan = PLAN(evening());
 
   const int64_t charges[] = {700, 500, 300, 600};
   EXPECT(plan.slots.size == 4);
@@ -58,17 +88,6 @@ static void test_plan_reaches_c(void) {
   EXPECT(television[0].kind == powercut_Use_on && television[0].on == 300);
   EXPECT(television[1].kind == powercut_Use_shed && television[3].kind == powercut_Use_off);
   EXPECT(television[1].shed == powercut_Reason_kept_for_essentials);
-  powercut_free_heap(&heap);
-}
-
-static bool is_refused(powercut_Request request, const char *message) {
-  powercut_Heap heap = {0};
-  powercut_Plan plan;
-  bool stopped = powercut_try_plan(&heap, &request, &plan) != powercut_RETURNED;
-  bool matches = stopped && strstr(powercut_stopped(), message);
-  if (stopped && !matches) fprintf(stderr, "refused with: %s\n", powercut_stopped());
-  powercut_free_heap(&heap);
-  return matches;
 }
 
 static void test_bad_requests_are_refused(void) {
@@ -109,7 +128,7 @@ static void test_bad_quotas_are_refused(void) {
     powercut_Appliance pump[] = {
       {.kind = powercut_Appliance_quota, .quota = {.watts = 700, .minutes = 60, .window = year}},
     };
-    powercut_Request request = {.start = year.start, .slot_minutes = 60, .battery = evening().battery};
+    powercut_Request request = {.start = year.start, .slot_minutes = 60, .battery = small_battery};
     *(is_essential ? &request.essential : &request.optional) = (powercut_ApplianceList)LIST(pump);
     EXPECT(!is_refused(request, ""));
 
@@ -144,12 +163,9 @@ static void test_minutes_done_reach_the_plan(void) {
     .optional = LIST(wash),
   };
 
-  powercut_Heap heap = {0};
-  powercut_Plan plan;
-  EXPECT(powercut_try_plan(&heap, &request, &plan) == powercut_RETURNED);
+  powercut_Plan plan = PLAN(request);
   EXPECT(plan.optional.data[0].outcome.kind == powercut_Outcome_as_wanted);
   EXPECT(plan.slots.size == 4 && plan.slots.data[0].load_w == 200 && plan.slots.data[1].load_w == 600);
-  powercut_free_heap(&heap);
 
   wash[0].cycle.minutes_done = -1;
   EXPECT(is_refused(request, "valid MinutesDone"));
@@ -164,13 +180,10 @@ static void test_minutes_gone_reach_the_plan(void) {
   request.slot_minutes = 30;
   request.minutes_gone = 29;
 
-  powercut_Heap heap = {0};
-  powercut_Plan plan;
-  EXPECT(powercut_try_plan(&heap, &request, &plan) == powercut_RETURNED);
+  powercut_Plan plan = PLAN(request);
   EXPECT(plan.slots.size == 6);
   EXPECT(plan.slots.data[0].start == 29 * MINUTE && plan.slots.data[0].load_wh == 9);
   EXPECT(plan.slots.data[1].start == 30 * MINUTE && plan.slots.data[1].load_wh == 250);
-  powercut_free_heap(&heap);
 
   // The 366 days count from the start, and not from now.
   powercut_Period distant[] = {{.start = 0, .end = 366 * DAY + 1}};
@@ -187,6 +200,7 @@ static void test_minutes_gone_reach_the_plan(void) {
 
 static void *plan_repeatedly(void *unused) {
   for (int i = 0; i < 1000; i++) test_plan_reaches_c();
+  free_plan();
   return unused;
 }
 
@@ -217,19 +231,16 @@ static void test_a_year_by_the_minute(void) {
   powercut_Request request = {
     .slot_minutes = 1,
     .outages = LIST(outages),
-    .battery = evening().battery,
+    .battery = small_battery,
     .essential = LIST(essential),
     .optional = LIST(optional),
   };
 
-  powercut_Heap heap = {0};
-  powercut_Plan plan;
-  EXPECT(powercut_try_plan(&heap, &request, &plan) == powercut_RETURNED);
+  powercut_Plan plan = PLAN(request);
   EXPECT(plan.slots.size == 366 * DAY / MINUTE);
   EXPECT(plan.essential.data[4].outcome.kind == powercut_Outcome_as_wanted);
   EXPECT(plan.optional.data[23].outcome.kind == powercut_Outcome_shortened);
   EXPECT(plan.optional.data[24].outcome.kind == powercut_Outcome_as_wanted);
-  powercut_free_heap(&heap);
 
   // A daemon that caps the memory gets a status, and carries on.
   powercut_Heap small = {.limit = 1 << 20};
@@ -247,17 +258,14 @@ static void test_a_day_long_cycle_at_any_minute_of_a_year(void) {
   powercut_Request request = {
     .slot_minutes = 1,
     .outages = LIST(cut),
-    .battery = evening().battery,
+    .battery = small_battery,
     .optional = LIST(job),
   };
   request.battery.charge_wh = 0;
 
-  powercut_Heap heap = {0};
-  powercut_Plan plan;
-  EXPECT(powercut_try_plan(&heap, &request, &plan) == powercut_RETURNED);
+  powercut_Plan plan = PLAN(request);
   EXPECT(plan.optional.data[0].outcome.kind == powercut_Outcome_dropped);
   EXPECT(plan.optional.data[0].outcome.dropped == powercut_Reason_battery_too_low);
-  powercut_free_heap(&heap);
 }
 
 // Each is a day into its stages, and has 366 days left. The battery can carry just the first.
@@ -275,18 +283,15 @@ static void test_thirty_year_long_cycles_under_way(void) {
   powercut_Request request = {
     .slot_minutes = 1,
     .outages = LIST(cut),
-    .battery = evening().battery,
+    .battery = small_battery,
     .optional = LIST(jobs),
   };
 
-  powercut_Heap heap = {0};
-  powercut_Plan plan;
-  EXPECT(powercut_try_plan(&heap, &request, &plan) == powercut_RETURNED);
+  powercut_Plan plan = PLAN(request);
   EXPECT(plan.slots.size == SLOTS);
   for (int at = 0; at < SLOTS; at++) EXPECT(plan.slots.data[at].load_w == 60);
   EXPECT(plan.optional.data[0].outcome.kind == powercut_Outcome_as_wanted);
   EXPECT(plan.optional.data[29].outcome.kind == powercut_Outcome_dropped);
-  powercut_free_heap(&heap);
 }
 
 // Cuts take 20 hours of each day, and the sun changes by the minute, so that a quota tries its slots
@@ -311,14 +316,12 @@ static void test_thirty_quotas_over_a_week_by_the_minute(void) {
     .slot_minutes = 1,
     .solar_wh = LIST(solar_wh),
     .outages = LIST(outages),
-    .battery = evening().battery,
+    .battery = small_battery,
     .essential = {.data = quotas, .size = 5},
     .optional = {.data = quotas + 5, .size = 25},
   };
 
-  powercut_Heap heap = {0};
-  powercut_Plan plan;
-  EXPECT(powercut_try_plan(&heap, &request, &plan) == powercut_RETURNED);
+  powercut_Plan plan = PLAN(request);
   EXPECT(plan.slots.size == SLOTS);
 
   // The first is off the battery, and uses 60 Wh in a slot.
@@ -330,7 +333,6 @@ static void test_thirty_quotas_over_a_week_by_the_minute(void) {
     EXPECT((first.slots.data[at].kind == powercut_Use_on) == (!is_cut || solar_wh[at] >= 60));
     EXPECT(is_cut || last.slots.data[at].kind == powercut_Use_on);
   }
-  powercut_free_heap(&heap);
 }
 
 // The shortest slots that can be partly gone, for as long as is allowed. The battery can carry all
@@ -354,17 +356,14 @@ static void test_a_year_from_partway_through_a_slot(void) {
     .slot_minutes = 2,
     .minutes_gone = 1,
     .outages = LIST(cut),
-    .battery = evening().battery,
+    .battery = small_battery,
     .optional = LIST(appliances),
   };
 
-  powercut_Heap heap = {0};
-  powercut_Plan plan;
-  EXPECT(powercut_try_plan(&heap, &request, &plan) == powercut_RETURNED);
+  powercut_Plan plan = PLAN(request);
   EXPECT(plan.slots.size == MINUTES / 2);
   for (int at = 0; at < MINUTES / 2; at++) EXPECT(plan.slots.data[at].load_wh == (at ? 30 : 15));
   for (int i = 0; i < 30; i++) EXPECT(plan.optional.data[i].outcome.kind == powercut_Outcome_as_wanted);
-  powercut_free_heap(&heap);
 }
 
 int main(void) {
@@ -379,5 +378,6 @@ int main(void) {
   test_thirty_quotas_over_a_week_by_the_minute();
   test_a_year_from_partway_through_a_slot();
   test_threads_plan_at_once();
+  free_plan();
   puts("The C tests passed.");
 }
