@@ -1,18 +1,15 @@
-// Compares the planner with a slow model, which replays the whole plan for each choice and moves
-// energy a watt-hour at a time. They share only their types.
+// A slow model of the planner, which replays the whole plan for each choice and moves energy a
+// watt-hour at a time. It must share only its types with the planner.
 
-import random
-import /powercut { Plan, Request, plan }
-import /src/battery { Battery }
+import /powercut { Plan, Request }
 import /src/charging { BatteryAction, Slot }
-import /src/cycle { Cycle, Stage }
+import /src/cycle { Cycle }
 import /src/quota { Quota }
 import /src/ranking { Appliance }
 import /src/reason { Reason }
 import /src/schedule { Outcome, Schedule, Use }
 import /src/steady { Steady }
-import /src/timeline { Period, Time }
-import /src/units { WattHours }
+import /src/timeline { Period }
 
 type Model {
   request: Request,
@@ -382,7 +379,7 @@ fn Model.supply(self, slot: Int, before: Int) -> Slot {
   }
 }
 
-fn model_plan(request: Request) -> Plan {
+pub fn model_plan(request: Request) -> Plan {
   var model = Model.new(request)
   essential = model.place_all(request.essential)
   model.finish_essentials(essential)
@@ -394,275 +391,4 @@ fn model_plan(request: Request) -> Plan {
   }
 
   Plan { slots, essential, optional }
-}
-
-// A length of time in seconds, of up to about `slots` slots. It's often on an edge where rounding
-// decides, which is a whole minute or a half or a whole slot, or else a second away from one.
-fn random_seconds(edit rng: random.Rng, slot_minutes: Int, slots: Int) -> Int {
-  step = [1, 60, slot_minutes * 30, slot_minutes * 60][rng.below(4)]
-  max(rng.below(slots * slot_minutes * 60 / step) * step + [0, 0, -1, 1][rng.below(4)], 0)
-}
-
-// It may be empty, be over before the plan begins, or end after the forecast.
-fn random_period(edit rng: random.Rng, origin: Time, slot_minutes: Int) -> Period {
-  start = origin + random_seconds(edit rng, slot_minutes, 10)
-  Period { start, end: start + random_seconds(edit rng, slot_minutes, 9) }
-}
-
-fn random_appliance(edit rng: random.Rng, origin: Time, slot_minutes: Int) -> Appliance {
-  if rng.below(2) == 0 {
-    wanted = List.filled_by(rng.below(3), _ => random_period(edit rng, origin, slot_minutes))
-    return :steady(Steady { watts: rng.below(40), wanted })
-  }
-
-  stages = List.filled_by(1 + rng.below(3), _ => Stage {
-    watts: rng.below(60),
-    minutes: 1 + rng.below(slot_minutes + 5),
-  })
-
-  window = random_period(edit rng, origin, slot_minutes)
-  preferred_start = window.start - slot_minutes * 60 + random_seconds(edit rng, slot_minutes, 5)
-  :cycle(Cycle { stages, window, preferred_start })
-}
-
-// The amounts are small, so that a single watt-hour often decides.
-fn random_request(seed: u64) -> Request {
-  var rng = random.new(seed)
-  slot_minutes = [1, 7, 7, 15, 15, 20, 20, 60][rng.below(8)]
-  origin = 1_800_000_000 + rng.below(3600)
-  capacity_wh = rng.below(60)
-  Request {
-    start: origin + rng.below(4) * slot_minutes * 60,
-    slot_minutes,
-    solar_wh: List.filled_by(rng.below(16), _ => rng.below(2) * rng.below(20)),
-    outages: List.filled_by(rng.below(5), _ => random_period(edit rng, origin, slot_minutes)),
-    battery: Battery {
-      capacity_wh,
-      reserve_wh: rng.below(capacity_wh / 3 + 1),
-      charge_wh: rng.below(capacity_wh + 1),
-      max_charge_w: rng.below(40),
-      max_discharge_w: rng.below(120),
-      solar_headroom_wh: rng.below(2) * rng.below(70),
-    },
-    essential: List.filled_by(rng.below(4), _ => random_appliance(edit rng, origin, slot_minutes)),
-    optional: List.filled_by(rng.below(5), _ => random_appliance(edit rng, origin, slot_minutes)),
-  }
-}
-
-// The same household, with up to four quotas at any ranks.
-fn random_request_with_quotas(seed: u64) -> Request {
-  request = random_request(seed)
-  var rng = random.new(~seed), essential = request.essential, optional = request.optional
-  for _ in 0..1 + rng.below(4) {
-    slot_minutes = request.slot_minutes
-    start = request.start - 3 * slot_minutes * 60 + random_seconds(edit rng, slot_minutes, 9)
-    quota = Quota {
-      watts: rng.below(60),
-      minutes: random_seconds(edit rng, slot_minutes, 8) / 60,
-      window: Period { start, end: start + random_seconds(edit rng, slot_minutes, 14) },
-      off_battery: rng.below(3) == 0,
-    }
-
-    edit appliances = if rng.below(2) == 0 { essential } else { optional }
-    appliances.insert(rng.below(appliances.size + 1), :quota(quota))
-  }
-
-  Request { ..request, essential, optional }
-}
-
-// The same household and quotas, with about half of its cycles under way. Some have nothing left.
-fn random_request_under_way(seed: u64) -> Request {
-  request = random_request_with_quotas(seed)
-  var rng = random.new(seed ^ 0x5555_5555)
-  essential = request.essential.map(appliance => perhaps_started(edit rng, appliance))
-  optional = request.optional.map(appliance => perhaps_started(edit rng, appliance))
-  Request { ..request, essential, optional }
-}
-
-fn perhaps_started(edit rng: random.Rng, appliance: Appliance) -> Appliance {
-  :cycle(cycle) = appliance else return appliance
-  minutes_done = rng.below(2) * (1 + rng.below(watts_by_minute(cycle).size + 1))
-  :cycle(Cycle { ..cycle, minutes_done })
-}
-
-// The same again, partway through its first slot unless that's a single minute.
-fn random_request_partway(seed: u64) -> Request {
-  request = random_request_under_way(seed)
-  var rng = random.new(seed ^ 0x3333_3333)
-  Request {
-    ..request,
-    minutes_gone: min(1 + rng.below(request.slot_minutes), request.slot_minutes - 1),
-  }
-}
-
-fn each_random_request(seed: u64) -> Request {
-  each(
-    random_request(seed),
-    random_request_with_quotas(seed),
-    random_request_under_way(seed),
-    random_request_partway(seed),
-  )
-}
-
-// The parts are compared one by one, so that a failure shows where the plans first differ.
-fn expect_same_as_model(request: Request) {
-  (result, expected) = (plan(request), model_plan(request))
-  expect result.slots.size == expected.slots.size
-  expect result.essential == expected.essential
-  expect result.optional == expected.optional
-  for at, slot in result.slots { expect slot == expected.slots[at] }
-}
-
-test "the plan is the model's, in every field" (seed: u64) {
-  expect_same_as_model(random_request(seed))
-  expect_same_as_model(random_request_with_quotas(seed))
-  expect_same_as_model(random_request_under_way(seed))
-  expect_same_as_model(random_request_partway(seed))
-}
-
-test "ten thousand fixed households agree with the model, and meet every outcome and action" {
-  var outcomes = Set<Outcome>(), actions = Set<BatteryAction>()
-  for seed in 0..10_000 {
-    request = random_request(u64(seed))
-    expect_same_as_model(request)
-    result = plan(request)
-    outcomes.extend(result.optional.map(schedule => schedule.outcome))
-    actions.extend(result.slots.map(slot => slot.battery_action))
-  }
-
-  expect actions.size == BatteryAction.all.size
-  expect outcomes.has(:as_wanted)
-  for reason in Reason.all {
-    expect outcomes.has(:moved(reason))
-    expect outcomes.has(:dropped(reason)) == (reason != :spares_battery)
-    expect outcomes.has(:shortened(reason)) == (reason is not :spares_battery | :outside_window)
-  }
-}
-
-test "so do ten thousand with quotas, which are shortened and dropped for every reason" {
-  var outcomes = Set<Outcome>()
-  for seed in 0..10_000 {
-    request = random_request_with_quotas(u64(seed))
-    expect_same_as_model(request)
-    for rank, schedule in plan(request).optional {
-      if request.optional[rank] is :quota(_) { outcomes.add(schedule.outcome) }
-    }
-  }
-
-  expect outcomes.has(:as_wanted)
-  for reason in Reason.all {
-    expect not outcomes.has(:moved(reason))
-    expect outcomes.has(:shortened(reason)) and outcomes.has(:dropped(reason))
-  }
-}
-
-test "so do ten thousand with cycles under way, which carry on or meet each obstacle" {
-  var outcomes = Set<Outcome>()
-  for seed in 0..10_000 {
-    request = random_request_under_way(u64(seed))
-    expect_same_as_model(request)
-    for rank, schedule in plan(request).optional {
-      if request.optional[rank] is :cycle(cycle) and cycle.minutes_done > 0 {
-        outcomes.add(schedule.outcome)
-      }
-    }
-  }
-
-  expect outcomes == Set.of([
-    Outcome.as_wanted,
-    :dropped(:over_power_limit),
-    :dropped(:battery_too_low),
-    :dropped(:kept_for_essentials),
-    :dropped(:kept_for_higher_rank),
-  ])
-}
-
-test "so do ten thousand partway through a slot, in which each kind is on, off and shed" {
-  var seen = Set<(Text, Text)>()
-  for seed in 0..10_000 {
-    request = random_request_partway(u64(seed))
-    expect_same_as_model(request)
-    if request.minutes_gone == 0 { continue }
-    for rank, schedule in plan(request).optional {
-      use = schedule.slots.first() else continue
-      seen.add((kind_of(request.optional[rank]), name_of(use)))
-    }
-  }
-
-  expect seen.size == 3 * 3
-}
-
-table kind_of(appliance: Appliance) -> Text {
-  :steady(_) => "steady"
-  :cycle(_)  => "cycle"
-  :quota(_)  => "quota"
-}
-
-table name_of(use: Use) -> Text {
-  :on(_)   => "on"
-  :off     => "off"
-  :shed(_) => "shed"
-}
-
-// This asks nothing of the model, so it would notice a wrong rule for the plan's length in both.
-test "adding dark slots to the forecast only adds slots to the plan" (seed: u64) {
-  request = each_random_request(seed)
-  short = plan(request)
-  long = plan(Request { ..request, solar_wh: request.solar_wh + List.filled(40, WattHours(0)) })
-  expect long.slots[..short.slots.size] == short.slots
-
-  (appliances, longer) = (request.essential + request.optional, long.essential + long.optional)
-  for rank, schedule in short.essential + short.optional {
-    expect longer[rank].slots[..short.slots.size] == schedule.slots
-    if appliances[rank] is not :steady(_) { expect longer[rank].outcome == schedule.outcome }
-  }
-}
-
-test "optional loads change nothing for the essentials, even if they lengthen the plan" (
-  seed: u64,
-) {
-  request = each_random_request(seed)
-  (result, alone) = (plan(request), plan(Request { ..request, optional: [] }))
-  for rank, schedule in alone.essential {
-    expect result.essential[rank].slots[..alone.slots.size] == schedule.slots
-    expect result.essential[rank].slots[alone.slots.size..].all(use => use is not :shed(_))
-  }
-}
-
-// Returns how many essential cycles and quotas were dropped. This too asks nothing of the model.
-fn expect_dropped_cost_nothing(request: Request) -> Int {
-  listed = plan(request)
-  var dropped = 0
-  for rank, appliance in request.essential {
-    if appliance is :steady(_) or listed.essential[rank].outcome is not :dropped(_) { continue }
-    dropped += 1
-    essential = request.essential[..rank] + request.essential[rank + 1..]
-    unlisted = plan(Request { ..request, essential })
-    shared = unlisted.slots.size
-    expect listed.slots[..shared] == unlisted.slots
-
-    others = listed.essential[..rank] + listed.essential[rank + 1..] + listed.optional
-    for index, schedule in unlisted.essential + unlisted.optional {
-      expect others[index].slots[..shared] == schedule.slots
-    }
-  }
-
-  dropped
-}
-
-test "a dropped essential cycle or quota changes nothing for the battery or the rest" (seed: u64) {
-  _ = expect_dropped_cost_nothing(random_request(seed))
-  _ = expect_dropped_cost_nothing(random_request_with_quotas(seed))
-  _ = expect_dropped_cost_nothing(random_request_under_way(seed))
-  _ = expect_dropped_cost_nothing(random_request_partway(seed))
-}
-
-test "nor does it in ten thousand fixed households, where thousands are dropped" {
-  var dropped = 0, with_quotas = 0
-  for seed in 0..10_000 {
-    dropped += expect_dropped_cost_nothing(random_request(u64(seed)))
-    with_quotas += expect_dropped_cost_nothing(random_request_with_quotas(u64(seed)))
-  }
-
-  expect dropped >= 2000 and with_quotas >= dropped + 2000
 }
