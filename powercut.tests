@@ -1,6 +1,6 @@
 import ./src/cycle { Stage }
 import ./src/schedule { Use }
-import ./tests/household { Household, at, charges, hour_long, hours, kept, steady }
+import ./tests/household { Household, at, charges, cut, hour_long, hours, kept, steady }
 
 // Six dark hours, and a small battery that's full and has 1,000 Wh above its reserve.
 fn small_home(outages: [Period], essential: [Appliance], optional: [Appliance]) -> Request {
@@ -129,6 +129,21 @@ test "an essential steady load keeps its remainder in a slot where a cycle is dr
   expect result.optional[0].outcome == :dropped(:kept_for_essentials)
   expect charges(result) == [730, 610, 610, 610]
   expect kept(result) == [730, 610, 610, 610]
+}
+
+test "an extra steady load, last among the essentials, gives them a margin" {
+  dinner = hour_long(1500, hours(19, 20), at(19))
+  home = Household { essential: [dinner], optional: [steady(280, hours(18, 19))], charge_wh: 2280 }
+  bare = home.plan()
+  expect (bare.essential + bare.optional).all(schedule => schedule.outcome == :as_wanted)
+  expect charges(bare) == [2140, 2000, 1250, 500]
+  expect kept(bare) == [2000, 2000, 1250, 0]
+
+  result = Household { ..home, essential: [dinner, steady(20, cut())] }.plan()
+  expect result.essential.map(schedule => schedule.outcome) == [:as_wanted, :as_wanted]
+  expect result.optional[0].slots == [:on(280), :shed(:kept_for_essentials), :off, :off]
+  expect charges(result) == [2130, 2120, 1360, 600]
+  expect kept(result) == [2030, 2020, 1260, 0]
 }
 
 test "the plan runs on for an essential cycle that may start before the last cut is over" {

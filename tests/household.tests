@@ -28,6 +28,7 @@ pub data Household {
   essential: List<Appliance> = [],
   optional: List<Appliance> = [],
   charge_wh: WattHours = 2560,
+  max_discharge_w: Watts = 2400,
   solar_headroom_wh: WattHours = 0,
   solar_wh: List<WattHours> = [],
 }
@@ -43,7 +44,7 @@ pub fn Household.request(self) -> Request {
       reserve_wh: 500,
       charge_wh: @charge_wh,
       max_charge_w: 600,
-      max_discharge_w: 2400,
+      max_discharge_w: @max_discharge_w,
       solar_headroom_wh: @solar_headroom_wh,
     },
     essential: @essential,

@@ -195,3 +195,50 @@ test "the power limit holds in a slot's last minute" {
   over = Household { start: at(19, 30), minutes_gone: 29, optional: [steady(2401, cut())] }.plan()
   expect over.optional[0].outcome == :dropped(:over_power_limit)
 }
+
+test "in a slot's last minute, rounding can refuse a load that's under the power limit" {
+  home = Household { start: at(19, 30), optional: [steady(2401, cut())], max_discharge_w: 2459 }
+  whole = home.plan()
+  expect whole.optional == [as_wanted([:on(2401)])] and charges(whole) == [1359]
+
+  last_minute = Household { ..home, minutes_gone: 29 }.plan()
+  expect last_minute.optional[0].outcome == :dropped(:over_power_limit)
+  expect charges(last_minute) == [2560]
+}
+
+test "the power limit counts on the sun, in a whole slot or in what's left of one" {
+  (minutes_gone, left_wh) = each((0, 1360), (20, 2160))
+  short_cut = between(at(12), at(12, 30))
+  home = Household {
+    start: at(12),
+    minutes_gone,
+    outages: [short_cut],
+    optional: [steady(3000, short_cut)],
+  }
+
+  sunny = Household { ..home, solar_wh: [300] }.plan()
+  expect sunny.optional == [as_wanted([:on(3000)])] and charges(sunny) == [left_wh]
+
+  dimmer = Household { ..home, solar_wh: [299] }.plan()
+  expect dimmer.optional[0].outcome == :dropped(:over_power_limit) and charges(dimmer) == [2560]
+}
+
+test "an outage that ended between the start and now gives the plan a slot, with the grid" {
+  outages = [between(at(18), at(20, 5))]
+  result = Household { start: at(20), minutes_gone: 10, outages, charge_wh: 1000 }.plan()
+  expect charges(result) == [1200]
+
+  first = result.slots[0]
+  expect first.start == at(20, 10) and not first.is_cut
+  expect first.grid_wh == 200 and first.battery_action == :topping_up
+}
+
+test "partway through a slot, a cycle under way outranks a quota that's listed before it" {
+  heater = Quota { watts: 600, minutes: 50, window: hours(18, 19) }
+  optional = [Appliance.quota(heater), :cycle(wash(30))]
+  result = Household { start: at(18), minutes_gone: 10, optional, charge_wh: 1300 }.plan()
+  expect result.optional[0].outcome == :shortened(:battery_too_low)
+  expect result.optional[0].slots == [:on(600), :shed(:battery_too_low), :off, :off]
+  expect result.optional[1] == as_wanted([:on(200), :on(600), :off, :off])
+  expect charges(result) == [1033, 733, 733, 733]
+}

@@ -6,7 +6,7 @@ import /src/ranking { Appliance }
 import /src/schedule { Schedule, Use }
 import /src/timeline { Period }
 import /src/units { WattHours }
-import ./household { Household, at, between, charges, hours, kept, steady }
+import ./household { Household, as_wanted, at, between, charges, hours, kept, steady }
 
 fn half_past(from: Int, to: Int) -> Period { between(at(from, 30), at(to, 30)) }
 
@@ -127,6 +127,17 @@ test "even off the battery, a quota leaves the sun that has to be stored for an 
   expect result.essential[0].outcome == :as_wanted
   expect result.optional[0].outcome == :dropped(:kept_for_essentials)
   expect kept(result) == [1200, 0]
+}
+
+test "off the battery, a quota may still take the sun from a lower rank, which then drains it" {
+  cut = between(at(12), at(12, 30))
+  home = Household { start: at(12), outages: [cut], optional: [steady(700, cut)], solar_wh: [350] }
+  alone = home.plan()
+  expect alone.optional == [as_wanted([:on(700)])] and charges(alone) == [2560]
+
+  solar_pump = Quota { watts: 700, minutes: 30, window: cut, off_battery: true }
+  result = Household { ..home, optional: [:quota(solar_pump), steady(700, cut)] }.plan()
+  expect result.optional == List.filled(2, as_wanted([:on(700)])) and charges(result) == [2210]
 }
 
 test "only the slots that lie wholly inside the window are allowed" {
