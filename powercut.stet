@@ -153,7 +153,7 @@ export fn plan(request: Request) -> Plan {
 // **No drum of soapy water.** A cycle that's under way is on from the first slot until what's left
 // is over, or is dropped and never on. It's never moved, and its window has no say.
 pub proof fn cycle_under_way_carries_on(request: Request, rank: Int, job: Cycle) {
-  require (request.essential + request.optional).get(rank) == :cycle(job), job.minutes_done > 0
+  require (request.essential + request.optional).get(rank) == :cycle(job), job.has_started()
 
   claim if plan(request) returns planned {
     job.carries_on_or_stops((planned.essential + planned.optional)[rank], request.timeline())
@@ -399,10 +399,10 @@ fn Request.slots_needed(self, job: Cycle, after_cuts: Size) -> Int {
 
   claim @has_room_from(job, result)
 
-  length = job.slot_count(@timeline())
+  timing = job.timing(@timeline())
   furthest = max_outage_lead_seconds.ceil_div(@slot_minutes * 60)
-  (earliest, latest) = job.start_range(@timeline(), furthest + length) else return 0
-  max(after_cuts, @timeline().nearest_slot(job.preferred_start)).clamp(earliest, latest) + length
+  (earliest, latest) = timing.starts_within(furthest + timing.slot_count) else return 0
+  max(after_cuts, timing.preferred).clamp(earliest, latest) + timing.slot_count
 }
 
 fn Request.conditions(self) -> List<Conditions> {

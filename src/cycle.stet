@@ -6,7 +6,7 @@ import ./budget { Budget }
 import ./outlook { Outlook }
 import ./reason { Reason }
 import ./schedule { Outcome, Schedule, Use }
-import ./timeline { Period, Time, Timeline }
+import ./timeline { MinutesGone, Period, Time, Timeline }
 import ./units { Minutes, Watts }
 
 // One part of a cycle, such as heating the water or spinning.
@@ -25,7 +25,86 @@ pub data Cycle {
   minutes_done: MinutesDone = 0,
 } where not stages.is_empty()
 
-pub fn Cycle.is_under_way(self) -> Bool { @minutes_done > 0 }
+pub fn Cycle.is_under_way(self) -> Bool {
+  claim result == @has_started()
+
+  @minutes_done > 0
+}
+
+// Where what's left of a cycle may start and where it would like to, as numbers of slots.
+pub data Timing {
+  // It may start anywhere from `earliest` to `latest`, if the plan is long enough.
+  earliest: Size,
+  latest: Int,
+  preferred: Int,
+  // How far into its first slot it begins.
+  minutes_missed: MinutesGone,
+  slot_count: Size,
+}
+
+// A cycle that's under way can only carry on from now. Any other has to fit its window, from a
+// boundary that hasn't passed. The rest of the planner places both kinds alike.
+pub fn Cycle.timing(self, timeline: Timeline) -> Timing {
+  claim @is_timed_by(result, timeline)
+
+  minutes_left = max(@stages.sum(stage => Int(stage.minutes)) - @minutes_done, 0)
+  if @is_under_way() {
+    minutes_missed = timeline.minutes_gone
+    slot_count = if minutes_left == 0 {
+      0
+    } else {
+      (minutes_missed + minutes_left).ceil_div(timeline.slot_minutes)
+    }
+
+    return Timing { earliest: 0, latest: 0, preferred: 0, minutes_missed, slot_count }
+  }
+
+  Timing {
+    earliest: timeline.slots_before(max(@window.start, timeline.start_of(0))),
+    latest: timeline.slot_at(@window.end - minutes_left * 60),
+    preferred: timeline.nearest_slot(@preferred_start),
+    minutes_missed: 0,
+    slot_count: minutes_left.ceil_div(timeline.slot_minutes),
+  }
+}
+
+// Returns the first and the last start from which the cycle also ends inside the plan.
+pub fn Timing.starts_within(self, plan_size: Size) -> (Int, Int)? {
+  latest = min(@latest, plan_size - @slot_count)
+  if @earliest <= latest { (@earliest, latest) } else { none }
+}
+
+// Ties each field to its spec twin below. The claims use the twins, which mustn't call the code
+// above, or one slip would change both.
+spec fn Cycle.is_timed_by(self, timing: Timing, timeline: Timeline) -> Bool {
+  timing.preferred == @preferred_slot(timeline)
+    and timing.minutes_missed == @past_boundary(timeline)
+    and timing.slot_count == @load(timeline).size
+    and every first: Size {
+      @allows_start(first, timeline) == (timing.earliest <= first <= timing.latest)
+    }
+}
+
+// The spec twin of `is_under_way`.
+pub spec fn Cycle.has_started(self) -> Bool { @minutes_done > 0 }
+
+pub spec fn Cycle.allows_start(self, first: Int, timeline: Timeline) -> Bool {
+  if @has_started() { return first == 0 }
+  start = timeline.start + first * timeline.slot_minutes * 60
+  max(@window.start, timeline.now()) <= start
+    and start + @stages.sum(stage => stage.minutes) * 60 <= @window.end
+}
+
+pub spec fn Cycle.preferred_slot(self, timeline: Timeline) -> Int {
+  if @has_started() { return 0 }
+  slot_seconds = timeline.slot_minutes * 60
+  (@preferred_start - timeline.start + slot_seconds / 2).floor_div(slot_seconds)
+}
+
+// How many minutes past a boundary what's left begins.
+spec fn Cycle.past_boundary(self, timeline: Timeline) -> Int {
+  if @has_started() { timeline.minutes_gone } else { 0 }
+}
 
 // How many minutes into the cycle a stage begins.
 spec fn Cycle.minutes_before(self, stage: Int) -> Int {
@@ -57,13 +136,8 @@ pub spec fn Cycle.load(self, timeline: Timeline) -> [Int] {
   range_list(0, count).map(at => @peak_in_slot(@stages.size, at, timeline))
 }
 
-// How many minutes past a boundary what's left begins. That's now if the cycle is under way, and
-// any other starts on the boundary.
-spec fn Cycle.past_boundary(self, timeline: Timeline) -> Int {
-  if @minutes_done > 0 { timeline.minutes_gone } else { 0 }
-}
-
-// Slots are counted from that boundary, and the minutes that are done aren't in any.
+// Slots are counted from the boundary that it starts from, and the minutes that are done aren't in
+// any.
 spec fn Cycle.peak_in_slot(self, count: Int, slot: Int, timeline: Timeline) -> Int {
   from = @minutes_done - @past_boundary(timeline) + slot * timeline.slot_minutes
   @peak(count, max(from, @minutes_done), from + timeline.slot_minutes)
@@ -103,15 +177,6 @@ pub spec fn Cycle.carries_on_or_stops(self, schedule: Schedule, timeline: Timeli
   }
 }
 
-// A cycle that's under way can only carry on from the first slot. Any other has to fit its window,
-// from a boundary that hasn't passed.
-pub spec fn Cycle.allows_start(self, first: Int, timeline: Timeline) -> Bool {
-  if @minutes_done > 0 { return first == 0 }
-  start = timeline.start + first * timeline.slot_minutes * 60
-  max(@window.start, timeline.now()) <= start
-    and start + @stages.sum(stage => stage.minutes) * 60 <= @window.end
-}
-
 // Whether the cycle allows a start with this slot, and then lies inside the plan.
 pub spec fn Cycle.may_start(self, first: Int, timeline: Timeline, plan_size: Int) -> Bool {
   @allows_start(first, timeline) and 0 <= first <= plan_size - @load(timeline).size
@@ -123,12 +188,6 @@ spec fn Cycle.runs_whole(self, schedule: Schedule, timeline: Timeline, first: In
   @may_start(first, timeline, schedule.slots.size) and every at, use in schedule.slots {
     if first <= at < end { use is :on(watts) and watts == load[at - first] } else { use is :off }
   }
-}
-
-pub spec fn Cycle.preferred_slot(self, timeline: Timeline) -> Int {
-  if @minutes_done > 0 { return 0 }
-  slot_seconds = timeline.slot_minutes * 60
-  (@preferred_start - timeline.start + slot_seconds / 2).floor_div(slot_seconds)
 }
 
 // Whether the cycle is dropped only if it can run nowhere on what's left, and the outcome is true.
@@ -243,14 +302,13 @@ pub fn Cycle.place(self, edit budget: Budget, timeline: Timeline) -> Schedule {
   claim @gets_all_it_can(result, left, timeline)
   claim @has_right_start(result, left, timeline)
 
-  count = budget.slots.size
-  (earliest, latest) = @start_range(timeline, count)
+  (timing, count) = (@timing(timeline), budget.slots.size)
+  (earliest, latest) = timing.starts_within(count)
     else return Schedule { outcome: :dropped(:outside_window), slots: List.filled(count, Use.off) }
 
-  watts = @watts_by_slot(timeline)
-  preferred = if @is_under_way() { 0 } else { timeline.nearest_slot(@preferred_start) }
-  usual = preferred.clamp(earliest, latest)
-  prove watts == @load(timeline) and preferred == @preferred_slot(timeline)
+  watts = @watts_by_slot(timing, timeline)
+  usual = timing.preferred.clamp(earliest, latest)
+  prove watts == @load(timeline)
   usual_refusal = budget.refusal(usual, watts)
   best = best_start(edit budget, watts, earliest, latest, usual) else usual
   prove @is_nearest_start(usual, timeline, count)
@@ -266,9 +324,9 @@ pub fn Cycle.place(self, edit budget: Budget, timeline: Timeline) -> Schedule {
     return Schedule { outcome: :dropped(reason), slots }
   }
 
-  outcome: Outcome = if first == preferred {
+  outcome: Outcome = if first == timing.preferred {
     :as_wanted
-  } else if usual != preferred {
+  } else if usual != timing.preferred {
     :moved(:outside_window)
   } else {
     :moved(usual_refusal else :spares_battery)
@@ -281,53 +339,14 @@ pub fn Cycle.place(self, edit budget: Budget, timeline: Timeline) -> Schedule {
   schedule
 }
 
-fn Cycle.minutes_left(self) -> Int {
-  claim result == max(@stages.sum(stage => stage.minutes) - @minutes_done, 0)
-  claim result >= 1 or @minutes_done > 0
+fn Cycle.watts_by_slot(self, timing: Timing, timeline: Timeline) -> List<Watts> {
+  proved require @is_timed_by(timing, timeline)
 
-  max(@stages.sum(stage => Int(stage.minutes)) - @minutes_done, 0)
-}
-
-// The minutes of its first slot that it misses. Only a cycle that's under way can have a short one.
-fn Cycle.minutes_missed(self, timeline: Timeline) -> Int {
-  if @is_under_way() { timeline.minutes_gone } else { 0 }
-}
-
-pub fn Cycle.slot_count(self, timeline: Timeline) -> Int {
-  left = @minutes_left()
-  if left == 0 {
-    0
-  } else {
-    (@minutes_missed(timeline) + left).ceil_div(timeline.slot_minutes)
-  }
-}
-
-// Returns the first and the last slot from which the cycle fits both its window and the plan. One
-// that's under way has no start but the first slot.
-pub fn Cycle.start_range(self, timeline: Timeline, plan_size: Size) -> (Int, Int)? {
-  claim if result is some((first, last)) { 0 <= first <= last <= plan_size - @slot_count(timeline) }
-
-  claim every at: Int {
-    @may_start(at, timeline, plan_size) == (result is some((first, last)) and first <= at <= last)
-  }
-
-  (earliest, last_allowed) = if @is_under_way() {
-    (0, 0)
-  } else {
-    opens = max(@window.start, timeline.start_of(0))
-    (timeline.slots_before(opens), timeline.slot_at(@window.end - @minutes_left() * 60))
-  }
-
-  latest = min(last_allowed, plan_size - @slot_count(timeline))
-  if earliest <= latest { (earliest, latest) } else { none }
-}
-
-fn Cycle.watts_by_slot(self, timeline: Timeline) -> List<Watts> {
-  claim result.size == @slot_count(timeline) == @load(timeline).size
+  claim result.size == timing.slot_count == @load(timeline).size
   claim every at, watts in result { watts == @load(timeline)[at] }
 
-  (slot_minutes, missed) = (timeline.slot_minutes, @minutes_missed(timeline))
-  var watts = List<Watts>.filled(@slot_count(timeline), 0)
+  (slot_minutes, missed) = (timeline.slot_minutes, timing.minutes_missed)
+  var watts = List<Watts>.filled(timing.slot_count, 0)
 
   // The minutes until the stage begins, which are negative if it already has.
   var begins: Int = -@minutes_done

@@ -82,5 +82,6 @@ test "a slot is planned at the highest power of its stages" {
   ]
 
   timeline = Timeline { start: 0, slot_minutes: 15 }
-  expect Cycle { ..job(0, 0, 9), stages }.watts_by_slot(timeline) == [2000, 2000, 200, 0, 500, 500]
+  cycle = Cycle { ..job(0, 0, 9), stages }
+  expect cycle.watts_by_slot(cycle.timing(timeline), timeline) == [2000, 2000, 200, 0, 500, 500]
 }

@@ -85,18 +85,19 @@ pub fn place_in_order(
   claim budget.outlook() == left_by(result, outlook)
 
   var schedules = List.filled(appliances.size, unplaced())
-  for rank, appliance in appliances {
+  for round, is_for_under_way in [true, false] {
     invariant budget.outlook() == left_by(schedules, outlook)
-    invariant are_placed_until(rank, appliances, schedules, outlook, timeline)
+    invariant are_placed_until(round * appliances.size, appliances, schedules, outlook, timeline)
 
-    if appliance.is_under_way() { schedules[rank] = appliance.place(edit budget, timeline) }
-  }
+    spec first_turn = round * appliances.size
+    for rank, appliance in appliances {
+      invariant budget.outlook() == left_by(schedules, outlook)
+      invariant are_placed_until(first_turn + rank, appliances, schedules, outlook, timeline)
 
-  for rank, appliance in appliances {
-    invariant budget.outlook() == left_by(schedules, outlook)
-    invariant are_placed_until(appliances.size + rank, appliances, schedules, outlook, timeline)
-
-    if not appliance.is_under_way() { schedules[rank] = appliance.place(edit budget, timeline) }
+      if appliance.is_under_way() == is_for_under_way {
+        schedules[rank] = appliance.place(edit budget, timeline)
+      }
+    }
   }
 
   schedules
@@ -119,8 +120,8 @@ pub spec fn are_followed(
 // An earlier turn is more important. Cycles that are under way have theirs first, in the order of
 // the list, and then the rest do.
 spec fn turn_of(appliances: [Appliance], rank: Int) -> Int {
-  is_under_way = appliances.get(rank) is some(:cycle(job)) and job.minutes_done > 0
-  if is_under_way { rank } else { appliances.size + rank }
+  goes_first = appliances.get(rank) is some(:cycle(job)) and job.has_started()
+  if goes_first { rank } else { appliances.size + rank }
 }
 
 // The schedules of the earlier turns, with empty ones in place of the rest.

@@ -206,7 +206,7 @@ pub proof fn placed_cycle_carries_on(
   job: Cycle,
 ) {
   require are_placed(appliances, schedules, outlook, timeline, furthest), furthest >= 0
-  require appliances.get(rank) == :cycle(job), job.minutes_done > 0
+  require appliances.get(rank) == :cycle(job), job.has_started()
 
   claim job.carries_on_or_stops(schedules[rank], timeline)
 
