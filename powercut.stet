@@ -356,10 +356,10 @@ fn wants_remainder(appliances: [Appliance], schedules: [Schedule], at: Size) -> 
 
 fn Request.timeline(self) -> Timeline {
   // The plan's claims call this too, so they wouldn't notice a slip in it.
-  claim result.start == @start and result.slot_minutes == @slot_minutes
+  claim result.origin == @start and result.slot_minutes == @slot_minutes
   claim result.minutes_gone == @minutes_gone
 
-  Timeline { start: @start, slot_minutes: @slot_minutes, minutes_gone: @minutes_gone }
+  Timeline { origin: @start, slot_minutes: @slot_minutes, minutes_gone: @minutes_gone }
 }
 
 fn Request.slot_count(self) -> Size {

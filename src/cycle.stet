@@ -60,7 +60,7 @@ pub fn Cycle.timing(self, timeline: Timeline) -> Timing {
   }
 
   Timing {
-    earliest: timeline.slots_before(max(@window.start, timeline.start_of(0))),
+    earliest: timeline.slots_before(max(@window.start, timeline.now())),
     latest: timeline.slot_at(@window.end - minutes_left * 60),
     preferred: timeline.nearest_slot(@preferred_start),
     minutes_missed: 0,
@@ -90,15 +90,15 @@ pub spec fn Cycle.has_started(self) -> Bool { @minutes_done > 0 }
 
 pub spec fn Cycle.allows_start(self, first: Int, timeline: Timeline) -> Bool {
   if @has_started() { return first == 0 }
-  start = timeline.start + first * timeline.slot_minutes * 60
-  max(@window.start, timeline.now()) <= start
+  start = timeline.origin + first * timeline.slot_minutes * 60
+  max(@window.start, timeline.present()) <= start
     and start + @stages.sum(stage => stage.minutes) * 60 <= @window.end
 }
 
 pub spec fn Cycle.preferred_slot(self, timeline: Timeline) -> Int {
   if @has_started() { return 0 }
   slot_seconds = timeline.slot_minutes * 60
-  (@preferred_start - timeline.start + slot_seconds / 2).floor_div(slot_seconds)
+  (@preferred_start - timeline.origin + slot_seconds / 2).floor_div(slot_seconds)
 }
 
 // How many minutes past a boundary what's left begins.

@@ -81,7 +81,7 @@ test "a slot is planned at the highest power of its stages" {
     Stage { watts: 500, minutes: 2 },
   ]
 
-  timeline = Timeline { start: 0, slot_minutes: 15 }
+  timeline = Timeline { origin: 0, slot_minutes: 15 }
   cycle = Cycle { ..job(0, 0, 9), stages }
   expect cycle.watts_by_slot(cycle.timing(timeline), timeline) == [2000, 2000, 200, 0, 500, 500]
 }

@@ -5,7 +5,7 @@ import ./budget { Budget }
 import ./timeline { Timeline }
 import ./units { WattHours }
 
-pub const hourly = Timeline { start: 0, slot_minutes: 60 }
+pub const hourly = Timeline { origin: 0, slot_minutes: 60 }
 
 // It's half full, with 400 Wh above its reserve.
 pub const small_battery = Battery {

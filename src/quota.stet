@@ -217,11 +217,7 @@ pub fn Quota.slot_range(self, timeline: Timeline) -> (Size, Size) {
   claim result.0 <= result.1
   claim every at: Int { @allows(at, timeline) == (result.0 <= at < result.1) }
 
-  first = if @window.start <= timeline.start_of(0) {
-    0
-  } else {
-    timeline.slots_before(@window.start)
-  }
+  first = if @window.start <= timeline.now() { 0 } else { timeline.slots_before(@window.start) }
 
   end = timeline.slot_at(@window.end)
   if first < end { (first, end) } else { (0, 0) }

@@ -11,15 +11,40 @@ pub data Period { start: Time, end: Time } where start <= end
 // How much of the first slot has passed.
 pub type MinutesGone = Int where 0 <= it < 1440
 
-pub data Timeline { start: Time, slot_minutes: Minutes, minutes_gone: MinutesGone = 0 }
-  where minutes_gone < slot_minutes
+pub data Timeline {
+  // The boundary that the slots are counted from, which is the request's `start`.
+  origin: Time,
+  slot_minutes: Minutes,
+  minutes_gone: MinutesGone = 0,
+} where minutes_gone < slot_minutes
 
-pub spec fn Timeline.now(self) -> Int { @start + @minutes_gone * 60 }
+// A function that's followed by its spec twin claims to agree with it. The plan's claims use the
+// twins, so don't merge a pair, or one slip would change both.
+
+pub fn Timeline.now(self) -> Int {
+  claim result == @present()
+
+  @origin + @minutes_gone * 60
+}
+
+pub spec fn Timeline.present(self) -> Int { @origin + @minutes_gone * 60 }
+
+pub fn Timeline.start_of(self, slot: Size) -> Int {
+  claim result == @span(slot).0
+
+  @origin + max(slot * @slot_minutes, @minutes_gone) * 60
+}
 
 // When the slot begins and ends. The first begins now, and the others stay where they are.
 pub spec fn Timeline.span(self, slot: Int) -> (Int, Int) {
-  boundary = @start + slot * @slot_minutes * 60
-  (max(boundary, @now()), boundary + @slot_minutes * 60)
+  boundary = @origin + slot * @slot_minutes * 60
+  (max(boundary, @present()), boundary + @slot_minutes * 60)
+}
+
+pub fn Timeline.minutes_in(self, slot: Int) -> Minutes {
+  claim result == @length(slot)
+
+  if slot == 0 { @slot_minutes - @minutes_gone } else { @slot_minutes }
 }
 
 pub spec fn Timeline.length(self, slot: Int) -> Minutes {
@@ -28,30 +53,11 @@ pub spec fn Timeline.length(self, slot: Int) -> Minutes {
   if slot == 0 { @slot_minutes - @minutes_gone } else { @slot_minutes }
 }
 
-pub fn Timeline.start_of(self, slot: Size) -> Int {
-  @start + max(slot * @slot_minutes, @minutes_gone) * 60
-}
+pub fn Timeline.touches(self, slot: Size, periods: [Period]) -> Bool {
+  claim result == @overlaps(slot, periods)
 
-pub fn Timeline.minutes_in(self, slot: Int) -> Minutes {
-  if slot == 0 { @slot_minutes - @minutes_gone } else { @slot_minutes }
-}
-
-// Returns the slot that holds `time`, which is negative if that's before the start.
-pub fn Timeline.slot_at(self, time: Int) -> Int {
-  claim @start + result * @slot_minutes * 60 <= time < @start + (result + 1) * @slot_minutes * 60
-
-  (time - @start).floor_div(@slot_minutes * 60)
-}
-
-// Returns the slot whose boundary is nearest to `time`, or the later of two.
-pub fn Timeline.nearest_slot(self, time: Time) -> Int { @slot_at(time + @slot_minutes * 30) }
-
-// Returns how many slots have their boundaries before `time`.
-pub fn Timeline.slots_before(self, time: Int) -> Size {
-  claim @start + result * @slot_minutes * 60 >= time
-  claim result == 0 or @start + (result - 1) * @slot_minutes * 60 < time
-
-  max(time - @start, 0).ceil_div(@slot_minutes * 60)
+  (start, end) = (@start_of(slot), @origin + (slot + 1) * @slot_minutes * 60)
+  periods.any(period => max(period.start, start) < min(period.end, end))
 }
 
 // Whether any of the periods shares at least a second with the slot.
@@ -62,9 +68,20 @@ pub spec fn Timeline.overlaps(self, slot: Int, periods: [Period]) -> Bool {
   }
 }
 
-pub fn Timeline.touches(self, slot: Size, periods: [Period]) -> Bool {
-  claim result == @overlaps(slot, periods)
+// Returns the slot that holds `time`, which is negative if that's before the origin.
+pub fn Timeline.slot_at(self, time: Int) -> Int {
+  claim @origin + result * @slot_minutes * 60 <= time < @origin + (result + 1) * @slot_minutes * 60
 
-  (start, end) = (@start_of(slot), @start + (slot + 1) * @slot_minutes * 60)
-  periods.any(period => max(period.start, start) < min(period.end, end))
+  (time - @origin).floor_div(@slot_minutes * 60)
+}
+
+// Returns the slot whose boundary is nearest to `time`, or the later of two.
+pub fn Timeline.nearest_slot(self, time: Time) -> Int { @slot_at(time + @slot_minutes * 30) }
+
+// Returns how many slots have their boundaries before `time`.
+pub fn Timeline.slots_before(self, time: Int) -> Size {
+  claim @origin + result * @slot_minutes * 60 >= time
+  claim result == 0 or @origin + (result - 1) * @slot_minutes * 60 < time
+
+  max(time - @origin, 0).ceil_div(@slot_minutes * 60)
 }

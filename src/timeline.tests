@@ -1,5 +1,5 @@
 // Its slots begin at 1000, 1060, 1120 and so on.
-const by_the_minute = Timeline { start: 1000, slot_minutes: 1 }
+const by_the_minute = Timeline { origin: 1000, slot_minutes: 1 }
 
 fn touched(spans: [(Time, Time)]) -> List<Int> {
   periods = spans.map(((start, end)) => Period { start, end })
