@@ -284,8 +284,6 @@ spec fn Plan.with_no_loads(self, request: Request) -> Outlook {
     minutes: request.timeline().length(at),
     is_cut: request.timeline().overlaps(at, request.outages),
     solar_wh: request.sun_in(at),
-    whole_minutes: request.slot_minutes,
-    whole_solar_wh: request.solar_wh.get(at) else 0,
     load_w: 0,
     kept_wh: 0,
   })
@@ -358,8 +356,14 @@ fn Request.timeline(self) -> Timeline {
   // The plan's claims call this too, so they wouldn't notice a slip in it.
   claim result.origin == @start and result.slot_minutes == @slot_minutes
   claim result.minutes_gone == @minutes_gone
+  claim result.first_forecast_wh == (@solar_wh.get(0) else 0)
 
-  Timeline { origin: @start, slot_minutes: @slot_minutes, minutes_gone: @minutes_gone }
+  Timeline {
+    origin: @start,
+    slot_minutes: @slot_minutes,
+    minutes_gone: @minutes_gone,
+    first_forecast_wh: @solar_wh.first() else 0,
+  }
 }
 
 fn Request.slot_count(self) -> Size {
@@ -408,13 +412,8 @@ fn Request.slots_needed(self, job: Cycle, after_cuts: Size) -> Int {
 fn Request.conditions(self) -> List<Conditions> {
   timeline = @timeline()
   List.filled_by(@slot_count(), at => {
-    (minutes, whole_solar_wh) = (timeline.minutes_in(at), @solar_wh.get(at) else 0)
-    Conditions {
-      minutes,
-      is_cut: timeline.touches(at, @outages),
-      whole_minutes: u16(@slot_minutes),
-      whole_solar_wh: u32(whole_solar_wh),
-      solar_wh: whole_solar_wh * minutes / @slot_minutes,
-    }
+    minutes = timeline.minutes_in(at)
+    solar_wh = (@solar_wh.get(at) else 0) * minutes / @slot_minutes
+    Conditions { minutes, is_cut: timeline.touches(at, @outages), solar_wh }
   })
 }

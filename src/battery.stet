@@ -15,14 +15,10 @@ pub data Battery {
   solar_headroom_wh: WattHours = 0,
 } where reserve_wh <= capacity_wh, charge_wh <= capacity_wh
 
-// All that the battery faces in one slot.
+// All that the battery faces in one slot, or in what remains of the first.
 pub data Conditions {
   minutes: Minutes,
   is_cut: Bool,
-  // The minutes and the sun that it would have if it were whole, which decide when a quota tries
-  // it. They're narrow to share a word with `is_cut`, since each quota copies the slots.
-  whole_minutes: u16 where 1 <= it <= 1440,
-  whole_solar_wh: u32 where it <= 1_000_000_000,
   solar_wh: WattHours,
   load_w: Size = 0,
   // The charge that has to be left at the slot's end for essential loads.

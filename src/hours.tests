@@ -18,15 +18,10 @@ pub const small_battery = Battery {
 
 // A dark hour has the grid (.) or is cut (x). So does a sunny one (g or s), which gets `sun_wh`.
 pub fn budget_for(battery: Battery, hours: Str, sun_wh: WattHours = 500) -> Budget {
-  slots = hours.bytes.map(hour => {
-    solar_wh = if hour is 'g' | 's' { sun_wh } else { 0 }
-    Conditions {
-      minutes: 60,
-      is_cut: hour is 'x' | 's',
-      solar_wh,
-      whole_minutes: 60,
-      whole_solar_wh: u32(solar_wh),
-    }
+  slots = hours.bytes.map(hour => Conditions {
+    minutes: 60,
+    is_cut: hour is 'x' | 's',
+    solar_wh: if hour is 'g' | 's' { sun_wh } else { 0 },
   })
 
   Budget.new(battery, slots)

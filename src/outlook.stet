@@ -5,26 +5,17 @@ part proofs/outlook, proofs/alike
 
 import ./battery { Battery, Conditions }
 import ./reason { Reason }
+import ./timeline { Timeline }
 import ./units { Minutes }
 
 // A slot's `Conditions`, with numbers that a proof can add to without limit.
-pub spec data Demand {
-  minutes: Minutes,
-  is_cut: Bool,
-  solar_wh: Int,
-  whole_minutes: Int,
-  whole_solar_wh: Int,
-  load_w: Int,
-  kept_wh: Int,
-}
+pub spec data Demand { minutes: Minutes, is_cut: Bool, solar_wh: Int, load_w: Int, kept_wh: Int }
 
 pub spec fn demand_of(slot: Conditions) -> Demand {
   Demand {
     minutes: slot.minutes,
     is_cut: slot.is_cut,
     solar_wh: slot.solar_wh,
-    whole_minutes: slot.whole_minutes,
-    whole_solar_wh: slot.whole_solar_wh,
     load_w: slot.load_w,
     kept_wh: slot.kept_wh,
   }
@@ -149,12 +140,13 @@ pub spec fn Outlook.free_sun(self, at: Int, watts: Int) -> Int {
 }
 
 // The free sun that the slot would have if none of it had gone.
-pub spec fn Outlook.free_sun_if_whole(self, at: Int, watts: Int) -> Int {
+pub spec fn Outlook.free_sun_if_whole(self, at: Int, watts: Int, timeline: Timeline) -> Int {
   opaque
 
   slot = @slots.get(at) else return 0
-  spare = slot.whole_solar_wh - (slot.load_w * slot.whole_minutes).ceil_div(60)
-  min(max(spare, 0), (watts * slot.whole_minutes).ceil_div(60))
+  forecast_wh = if at == 0 { Int(timeline.first_forecast_wh) } else { slot.solar_wh }
+  spare = forecast_wh - (slot.load_w * timeline.slot_minutes).ceil_div(60)
+  min(max(spare, 0), (watts * timeline.slot_minutes).ceil_div(60))
 }
 
 // How much more the battery has to give for a load, and how much of that load falls in cuts.

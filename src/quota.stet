@@ -8,7 +8,7 @@ import ./outlook { Outlook }
 import ./reason { Reason }
 import ./schedule { Outcome, Schedule, Use, is_first_shed_for, load_of }
 import ./timeline { Period, Timeline }
-import ./units { Watts, energy_used }
+import ./units { Minutes, WattHours, Watts, energy_used }
 
 pub type QuotaMinutes = Int where 0 <= it <= 1_000_000_000
 
@@ -106,28 +106,45 @@ pub spec fn Quota.has_right_slots(self, uses: [Use], left: Outlook, timeline: Ti
 }
 
 // A slot with the grid comes first, then the one with more free sun, and then the earlier.
-spec fn Quota.tries_before(self, at: Int, other: Int, left: Outlook) -> Bool {
+spec fn Quota.tries_before(self, at: Int, other: Int, left: Outlook, timeline: Timeline) -> Bool {
   if left.is_cut(at) != left.is_cut(other) { return left.is_cut(other) }
-  (sun, other_sun) = (left.free_sun_if_whole(at, @watts), left.free_sun_if_whole(other, @watts))
+  (sun, other_sun) =
+    (left.free_sun_if_whole(at, @watts, timeline), left.free_sun_if_whole(other, @watts, timeline))
   if sun != other_sun { sun > other_sun } else { at < other }
 }
 
 // The load of a slot, and of those that were taken before it was tried.
-spec fn Quota.load_when_trying(self, at: Int, taken: [Bool], left: Outlook) -> [Int] {
+spec fn Quota.load_when_trying(
+  self,
+  at: Int,
+  taken: [Bool],
+  left: Outlook,
+  timeline: Timeline,
+) -> [Int] {
   range_list(0, taken.size).map(other => {
-    if other == at or (taken[other] and @tries_before(other, at, left)) { Int(@watts) } else { 0 }
+    if other == at or (taken[other] and @tries_before(other, at, left, timeline)) {
+      Int(@watts)
+    } else {
+      0
+    }
   })
 }
 
-spec fn Quota.can_take(self, at: Int, taken: [Bool], left: Outlook) -> Bool {
+spec fn Quota.can_take(self, at: Int, taken: [Bool], left: Outlook, timeline: Timeline) -> Bool {
   opaque
 
-  not @rules_out(at, left) and left.plus(0, @load_when_trying(at, taken, left)).lasts()
+  not @rules_out(at, left) and left.plus(0, @load_when_trying(at, taken, left, timeline)).lasts()
 }
 
 // Those of the marked slots that are tried before this one.
-spec fn Quota.marks_before(self, at: Int, marks: [Bool], left: Outlook) -> [Bool] {
-  range_list(0, marks.size).map(other => marks[other] and @tries_before(other, at, left))
+spec fn Quota.marks_before(
+  self,
+  at: Int,
+  marks: [Bool],
+  left: Outlook,
+  timeline: Timeline,
+) -> [Bool] {
+  range_list(0, marks.size).map(other => marks[other] and @tries_before(other, at, left, timeline))
 }
 
 // Whether the slots that are allowed and eligible are marked in the order that they're tried, for
@@ -144,16 +161,16 @@ spec fn Quota.marks_first(
     is_marked
       == (@allows(at, timeline)
         and eligible[at]
-        and time_in(@marks_before(at, marks, left), timeline) < wanted)
+        and time_in(@marks_before(at, marks, left, timeline), timeline) < wanted)
   }
 }
 
-spec fn Quota.takable(self, taken: [Bool], left: Outlook) -> [Bool] {
-  range_list(0, taken.size).map(at => @can_take(at, taken, left))
+spec fn Quota.takable(self, taken: [Bool], left: Outlook, timeline: Timeline) -> [Bool] {
+  range_list(0, taken.size).map(at => @can_take(at, taken, left, timeline))
 }
 
 spec fn Quota.takes_first_that_fit(self, taken: [Bool], left: Outlook, timeline: Timeline) -> Bool {
-  @marks_first(taken, @minutes, @takable(taken, left), left, timeline)
+  @marks_first(taken, @minutes, @takable(taken, left, timeline), left, timeline)
 }
 
 spec fn Quota.sheds_first_refused(self, uses: [Use], left: Outlook, timeline: Timeline) -> Bool {
@@ -202,7 +219,15 @@ pub fn Quota.place(self, edit budget: Budget, timeline: Timeline) -> Schedule {
   shed = mark_first(missing, order, unused, timeline)
   uses = @settle(taken, shed, edit budget)
 
-  proof first_are_tried_first(self, taken, @minutes, order, @takable(taken, left), left, timeline)
+  proof first_are_tried_first(
+    self,
+    taken,
+    @minutes,
+    order,
+    @takable(taken, left, timeline),
+    left,
+    timeline,
+  )
   proof first_are_tried_first(self, shed, missing, order, unused, left, timeline)
   prove on_in(uses) == taken and shed_in(uses) == shed and unused_in(uses) == unused
   prove @is_followed_by(uses, timeline)
@@ -232,30 +257,32 @@ fn Quota.slots_to_try(self, budget: Budget, timeline: Timeline) -> List<Int> {
 
   slots = budget.slots
   prove every at, slot in slots {
-    @free_sun_if_whole(slot) == left.free_sun_if_whole(at, @watts)
+    @free_sun_if_whole(at, slot, timeline) == left.free_sun_if_whole(at, @watts, timeline)
       and slot.is_cut == left.is_cut(at)
   }
 
   (first, end) = @slot_range(timeline)
   allowed = List.filled_by(end - first, offset => first + offset)
   prove every at in first..end { allowed.has(at) } by { prove allowed[at - first] == at }
-  allowed.sorted_by(at => (slots[at].is_cut, -@free_sun_if_whole(slots[at]), at))
+  allowed.sorted_by(at => (slots[at].is_cut, -@free_sun_if_whole(at, slots[at], timeline), at))
 }
 
-// The sun that the slot's loads leave, as far as the quota could use it.
-fn Quota.free_sun(self, slot: Conditions) -> Int {
-  spare = slot.solar_wh - energy_used(slot.load_w, slot.minutes)
-  spare.clamp(0, energy_used(@watts, slot.minutes))
+// The sun that a slot's loads leave in these minutes, as far as the quota could use it.
+fn Quota.free_sun(self, solar_wh: WattHours, load_w: Size, minutes: Minutes) -> Int {
+  (solar_wh - energy_used(load_w, minutes)).clamp(0, energy_used(@watts, minutes))
 }
 
 // A slot keeps its place in the order as its minutes go by, or planning again would switch off a
 // quota that's running.
-fn Quota.free_sun_if_whole(self, slot: Conditions) -> Int {
-  @free_sun(Conditions { ..slot, minutes: slot.whole_minutes, solar_wh: slot.whole_solar_wh })
+fn Quota.free_sun_if_whole(self, at: Int, slot: Conditions, timeline: Timeline) -> Int {
+  forecast_wh = if at == 0 { timeline.first_forecast_wh } else { slot.solar_wh }
+  @free_sun(forecast_wh, slot.load_w, timeline.slot_minutes)
 }
 
 fn Quota.spares_battery_in(self, slot: Conditions) -> Bool {
-  @off_battery and slot.is_cut and @free_sun(slot) < energy_used(@watts, slot.minutes)
+  @off_battery
+    and slot.is_cut
+    and @free_sun(slot.solar_wh, slot.load_w, slot.minutes) < energy_used(@watts, slot.minutes)
 }
 
 // Marks the first slots that fit until it has its minutes, and returns how many it's still owed,
@@ -264,11 +291,11 @@ fn Quota.spares_battery_in(self, slot: Conditions) -> Bool {
 fn Quota.choose(self, order: [Int], take trial: Budget, timeline: Timeline) -> (List<Bool>, Int) {
   spec left = (old trial).outlook()
 
-  proved require @is_in_order(order, left)
+  proved require @is_in_order(order, left, timeline)
 
   claim result.0.size == left.slots.size
   claim result.1 == @minutes - time_in(result.0, timeline) > -timeline.slot_minutes
-  claim are_first(result.0, @minutes, order, @takable(result.0, left), timeline)
+  claim are_first(result.0, @minutes, order, @takable(result.0, left, timeline), timeline)
   claim left.plus(0, @load_in(result.0)).lasts()
 
   var taken = List.filled(trial.slots.size, false), owed: Int = @minutes
@@ -279,16 +306,16 @@ fn Quota.choose(self, order: [Int], take trial: Budget, timeline: Timeline) -> (
     invariant owed == @minutes - time_in(taken, timeline) > -timeline.slot_minutes
     invariant was_short_at_last(taken, @minutes, order, turn, timeline)
     invariant trial.outlook() == left.plus(0, @load_in(taken))
-    invariant are_all_in(taken, order, turn, @takable(taken, left))
+    invariant are_all_in(taken, order, turn, @takable(taken, left, timeline))
 
     if owed <= 0 { break }
     spec earlier = taken
-    proof next_is_judged(self, order, turn, taken, left)
+    proof next_is_judged(self, order, turn, taken, left, timeline)
     prove trial.outlook().slots[at] == left.slots[at]
     prove @spares_battery_in(trial.slots[at]) == @rules_out(at, left)
     taken[at] = not @spares_battery_in(trial.slots[at]) and trial.admit(at, [@watts]) is none
     if taken[at] { owed -= timeline.minutes_in(at) }
-    proof next_is_taken(self, order, turn, earlier, left)
+    proof next_is_taken(self, order, turn, earlier, left, timeline)
     spec tried += 1
   }
 

@@ -1,6 +1,6 @@
 // Divides the caller's time into slots of equal length, of which the first may be partly gone.
 
-import ./units { Minutes }
+import ./units { Minutes, WattHours }
 
 // Seconds since 1970, as C's `time` gives them, up to the end of the year 9999.
 pub type Time = Int where 0 <= it <= 253_402_300_799
@@ -16,6 +16,9 @@ pub data Timeline {
   origin: Time,
   slot_minutes: Minutes,
   minutes_gone: MinutesGone = 0,
+  // The first slot's forecast for the whole of it, which can't be worked out again from the rounded
+  // share in its `Conditions`.
+  first_forecast_wh: WattHours = 0,
 } where minutes_gone < slot_minutes
 
 // A function that's followed by its spec twin claims to agree with it. The plan's claims use the

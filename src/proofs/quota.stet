@@ -4,15 +4,15 @@ part of quota
 
 import ../outlook { lasts_with_less }
 
-spec fn Quota.is_in_order(self, order: [Int], left: Outlook) -> Bool {
+spec fn Quota.is_in_order(self, order: [Int], left: Outlook, timeline: Timeline) -> Bool {
   (every at in order { 0 <= at < left.slots.size }) and every later in 0..order.size {
-    every earlier in 0..later { @tries_before(order[earlier], order[later], left) }
+    every earlier in 0..later { @tries_before(order[earlier], order[later], left, timeline) }
   }
 }
 
 // Whether these are just the allowed slots, in the order that they're tried.
 spec fn Quota.tries_in(self, order: [Int], left: Outlook, timeline: Timeline) -> Bool {
-  @is_in_order(order, left)
+  @is_in_order(order, left, timeline)
     and every at in 0..left.slots.size { @allows(at, timeline) == order.has(at) }
 }
 
@@ -56,28 +56,47 @@ spec fn Quota.load_in(self, taken: [Bool]) -> [Int] {
 }
 
 // All the slots that are taken so far were tried before the next.
-proof fn next_is_judged(quota: Quota, order: [Int], turn: Int, taken: [Bool], left: Outlook) {
-  require 0 <= turn < order.size, taken.size == left.slots.size, quota.is_in_order(order, left)
-  require are_all_in(taken, order, turn, quota.takable(taken, left))
+proof fn next_is_judged(
+  quota: Quota,
+  order: [Int],
+  turn: Int,
+  taken: [Bool],
+  left: Outlook,
+  timeline: Timeline,
+) {
+  require 0 <= turn < order.size,
+    taken.size == left.slots.size,
+    quota.is_in_order(order, left, timeline)
+  require are_all_in(taken, order, turn, quota.takable(taken, left, timeline))
 
   spec at = order[turn]
   claim not taken[at]
   claim left.plus(0, quota.load_in(taken)).plus(at, [quota.watts])
-    == left.plus(0, quota.load_when_trying(at, taken, left))
+    == left.plus(0, quota.load_when_trying(at, taken, left, timeline))
 }
 
 // Taking a slot doesn't change whether those that were tried before it could be taken.
-proof fn next_is_taken(quota: Quota, order: [Int], turn: Int, taken: [Bool], left: Outlook) {
-  require 0 <= turn < order.size, taken.size == left.slots.size, quota.is_in_order(order, left)
-  require are_all_in(taken, order, turn, quota.takable(taken, left))
+proof fn next_is_taken(
+  quota: Quota,
+  order: [Int],
+  turn: Int,
+  taken: [Bool],
+  left: Outlook,
+  timeline: Timeline,
+) {
+  require 0 <= turn < order.size,
+    taken.size == left.slots.size,
+    quota.is_in_order(order, left, timeline)
+  require are_all_in(taken, order, turn, quota.takable(taken, left, timeline))
 
-  spec next = taken.with_item_at(order[turn], quota.can_take(order[turn], taken, left))
-  claim are_all_in(next, order, turn + 1, quota.takable(next, left))
+  spec next = taken.with_item_at(order[turn], quota.can_take(order[turn], taken, left, timeline))
+  claim are_all_in(next, order, turn + 1, quota.takable(next, left, timeline))
 
   prove every done in 0..=turn {
-    quota.can_take(order[done], next, left) == quota.can_take(order[done], taken, left)
+    quota.can_take(order[done], next, left, timeline)
+      == quota.can_take(order[done], taken, left, timeline)
   } by {
-    prove not quota.tries_before(order[turn], order[done], left)
+    prove not quota.tries_before(order[turn], order[done], left, timeline)
   }
 }
 
@@ -120,12 +139,12 @@ proof fn no_slot_can_be_added(quota: Quota, uses: [Use], left: Outlook, timeline
 
   prove every at in 0..uses.size {
     if left.plus(0, load_of(uses).with_item_at(at, quota.watts)).lasts() {
-      quota.rules_out(at, left) or quota.takable(on_in(uses), left)[at]
+      quota.rules_out(at, left) or quota.takable(on_in(uses), left, timeline)[at]
     }
   } by {
     lasts_with_less(
       left,
-      quota.load_when_trying(at, on_in(uses), left),
+      quota.load_when_trying(at, on_in(uses), left, timeline),
       load_of(uses).with_item_at(at, quota.watts),
     )
   }
@@ -146,14 +165,14 @@ proof fn battery_is_spared(quota: Quota, uses: [Use], left: Outlook, timeline: T
         }
     }
   } by {
-    prove quota.can_take(at, taken, left)
+    prove quota.can_take(at, taken, left, timeline)
     prove every other in 0..uses.size {
       if quota.allows(other, timeline) and not left.is_cut(other) { taken[other] }
     } by {
       lasts_with_less(
         left,
-        quota.load_when_trying(other, taken, left),
-        quota.load_when_trying(at, taken, left),
+        quota.load_when_trying(other, taken, left, timeline),
+        quota.load_when_trying(at, taken, left, timeline),
       )
     }
   }

@@ -66,40 +66,50 @@ proof fn taken_in_both(
   require quota.faces_the_same(a, b, timeline, count), 0 <= at < count
   require in_a.size == a.slots.size, quota.takes_first_that_fit(in_a, a, timeline)
   require in_b.size == b.slots.size, quota.takes_first_that_fit(in_b, b, timeline)
-  decreases range_list(0, count).count(other => quota.tries_before(other, at, a))
+  decreases range_list(0, count).count(other => quota.tries_before(other, at, a, timeline))
 
   claim in_a[at] == in_b[at]
 
   prove every earlier in 0..count {
-    if quota.tries_before(earlier, at, a) { in_a[earlier] == in_b[earlier] }
+    if quota.tries_before(earlier, at, a, timeline) { in_a[earlier] == in_b[earlier] }
   } by {
     // This is why the recursion ends.
-    fewer_are_tried_before(quota, a, count, earlier, at)
+    fewer_are_tried_before(quota, a, count, earlier, at, timeline)
     taken_in_both(quota, a, b, in_a, in_b, timeline, count, earlier)
   }
 
   prove every slot in 0..count {
-    if not quota.tries_before(at, slot, a) {
-      quota.can_take(slot, in_a, a) == quota.can_take(slot, in_b, b)
+    if not quota.tries_before(at, slot, a, timeline) {
+      quota.can_take(slot, in_a, a, timeline) == quota.can_take(slot, in_b, b, timeline)
     }
   } by {
     fits_in_both(quota, a, b, in_a, in_b, timeline, count, slot)
   }
 
-  (of_a, of_b) = ((in_a, quota.takable(in_a, a)), (in_b, quota.takable(in_b, b)))
+  (of_a, of_b) =
+    ((in_a, quota.takable(in_a, a, timeline)), (in_b, quota.takable(in_b, b, timeline)))
   marked_in_both(quota, a, b, of_a, of_b, quota.minutes, timeline, count, at)
   marked_in_both(quota, b, a, of_b, of_a, quota.minutes, timeline, count, at)
 }
 
-proof fn fewer_are_tried_before(quota: Quota, left: Outlook, count: Int, earlier: Int, at: Int) {
-  require quota.tries_before(earlier, at, left), 0 <= earlier, 0 <= count
+proof fn fewer_are_tried_before(
+  quota: Quota,
+  left: Outlook,
+  count: Int,
+  earlier: Int,
+  at: Int,
+  timeline: Timeline,
+) {
+  require quota.tries_before(earlier, at, left, timeline), 0 <= earlier, 0 <= count
   decreases count
 
-  claim range_list(0, count).count(other => quota.tries_before(other, earlier, left))
+  claim range_list(0, count).count(other => quota.tries_before(other, earlier, left, timeline))
       + Int(earlier < count)
-    <= range_list(0, count).count(other => quota.tries_before(other, at, left))
+    <= range_list(0, count).count(other => quota.tries_before(other, at, left, timeline))
 
-  if count > 0 { fewer_are_tried_before(quota, left, count - 1, earlier, at) }
+  if count > 0 {
+    fewer_are_tried_before(quota, left, count - 1, earlier, at, timeline)
+  }
 }
 
 proof fn order_is_the_same(quota: Quota, a: Outlook, b: Outlook, timeline: Timeline, count: Int) {
@@ -108,7 +118,8 @@ proof fn order_is_the_same(quota: Quota, a: Outlook, b: Outlook, timeline: Timel
   claim every at in 0..count {
     a.is_cut(at) == b.is_cut(at)
       and a.free_sun(at, quota.watts) == b.free_sun(at, quota.watts)
-      and a.free_sun_if_whole(at, quota.watts) == b.free_sun_if_whole(at, quota.watts)
+      and a.free_sun_if_whole(at, quota.watts, timeline)
+        == b.free_sun_if_whole(at, quota.watts, timeline)
   }
 }
 
@@ -126,14 +137,14 @@ proof fn fits_in_both(
   require in_a.size == a.slots.size, every later in count..in_a.size { not in_a[later] }
   require in_b.size == b.slots.size, every later in count..in_b.size { not in_b[later] }
   require every earlier in 0..count {
-    if quota.tries_before(earlier, at, a) { in_a[earlier] == in_b[earlier] }
+    if quota.tries_before(earlier, at, a, timeline) { in_a[earlier] == in_b[earlier] }
   }
 
-  claim quota.can_take(at, in_a, a) == quota.can_take(at, in_b, b)
+  claim quota.can_take(at, in_a, a, timeline) == quota.can_take(at, in_b, b, timeline)
 
   order_is_the_same(quota, a, b, timeline, count)
-  load = quota.load_when_trying(at, in_a, a)
-  prove b.plus(0, load) == b.plus(0, quota.load_when_trying(at, in_b, b))
+  load = quota.load_when_trying(at, in_a, a, timeline)
+  prove b.plus(0, load) == b.plus(0, quota.load_when_trying(at, in_b, b, timeline))
   alike_carry_alike(a, b, 0, load)
 }
 
@@ -157,7 +168,7 @@ proof fn marked_in_both(
   require in_a.size == a.slots.size, quota.marks_first(in_a, wanted, eligible_a, a, timeline)
   require in_b.size == b.slots.size, quota.marks_first(in_b, wanted, eligible_b, b, timeline)
   require every slot in 0..count {
-    quota.tries_before(at, slot, a) or eligible_a[slot] == eligible_b[slot]
+    quota.tries_before(at, slot, a, timeline) or eligible_a[slot] == eligible_b[slot]
   }
 
   claim if in_a[at] { in_b[at] }
@@ -166,14 +177,24 @@ proof fn marked_in_both(
   if in_a[at] and not in_b[at] {
     // The first plan went on to this slot, so it passed over none that was eligible before it.
     prove every other in 0..in_b.size {
-      if in_b[other] and quota.tries_before(other, at, b) { other < count and in_a[other] }
+      if in_b[other] and quota.tries_before(other, at, b, timeline) {
+        other < count and in_a[other]
+      }
     } by {
-      if other < count and quota.tries_before(other, at, a) {
-        no_more_time(quota.marks_before(other, in_a, a), quota.marks_before(at, in_a, a), timeline)
+      if other < count and quota.tries_before(other, at, a, timeline) {
+        no_more_time(
+          quota.marks_before(other, in_a, a, timeline),
+          quota.marks_before(at, in_a, a, timeline),
+          timeline,
+        )
       }
     }
 
-    no_more_time(quota.marks_before(at, in_b, b), quota.marks_before(at, in_a, a), timeline)
+    no_more_time(
+      quota.marks_before(at, in_b, b, timeline),
+      quota.marks_before(at, in_a, a, timeline),
+      timeline,
+    )
   }
 }
 
