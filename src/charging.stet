@@ -168,8 +168,8 @@ fn plan_slot(
 
   load_wh = energy_used(conditions.load_w, conditions.minutes)
   spare_solar = max(conditions.solar_wh - load_wh, 0)
-  shortfall = max(load_wh - conditions.solar_wh, 0)
-  discharged_wh = if conditions.is_cut { shortfall } else { 0 }
+  beyond_solar_wh = max(load_wh - conditions.solar_wh, 0)
+  discharged_wh = if conditions.is_cut { beyond_solar_wh } else { 0 }
 
   charge_limit = energy_allowed(battery.max_charge_w, conditions.minutes)
   room = min(charge_limit, battery.capacity_wh - charge)
@@ -193,9 +193,9 @@ fn plan_slot(
     is_cut: conditions.is_cut,
     load_w: conditions.load_w,
     load_wh,
-    solar_used_wh: load_wh - shortfall + from_solar,
+    solar_used_wh: load_wh - beyond_solar_wh + from_solar,
     solar_unused_wh: spare_solar - from_solar,
-    grid_wh: shortfall - discharged_wh + from_grid,
+    grid_wh: beyond_solar_wh - discharged_wh + from_grid,
     charged_wh: from_solar + from_grid,
     discharged_wh,
     battery_wh: charge + from_solar + from_grid - discharged_wh,

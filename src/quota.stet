@@ -6,7 +6,9 @@ import ./battery { Conditions }
 import ./budget { Budget, budget_lasts }
 import ./outlook { Outlook }
 import ./reason { Reason }
-import ./schedule { Outcome, Schedule, Use, is_first_shed_for, load_of }
+import ./schedule {
+  Outcome, Schedule, Use, first_shed_reason, is_first_shed_for, load_of, short_outcome,
+}
 import ./timeline { Period, Timeline }
 import ./units { Minutes, WattHours, Watts, energy_used }
 
@@ -64,7 +66,7 @@ pub spec fn Quota.gets_all_it_can(
   timeline: Timeline,
 ) -> Bool {
   if time_in(on_in(schedule.slots), timeline) >= @minutes { return schedule.outcome is :as_wanted }
-  explains_shortfall(schedule.outcome, schedule.slots)
+  explains_missing_minutes(schedule.outcome, schedule.slots)
     and @can_add_no_slot(schedule.slots, left, timeline)
 }
 
@@ -76,7 +78,7 @@ spec fn Quota.can_add_no_slot(self, uses: [Use], left: Outlook, timeline: Timeli
   }
 }
 
-spec fn explains_shortfall(outcome: Outcome, uses: [Use]) -> Bool {
+spec fn explains_missing_minutes(outcome: Outcome, uses: [Use]) -> Bool {
   match outcome {
     :shortened(reason) | :dropped(reason) => (outcome is :shortened(_))
         == (any use in uses { use is :on(_) })
@@ -88,7 +90,12 @@ spec fn explains_shortfall(outcome: Outcome, uses: [Use]) -> Bool {
 
 // Whether it runs in a cut only if it has every allowed slot with the grid, and takes nothing from
 // the battery if it's to stay off it.
-pub spec fn Quota.spares_the_battery(self, uses: [Use], left: Outlook, timeline: Timeline) -> Bool {
+pub spec fn Quota.uses_battery_as_last_resort(
+  self,
+  uses: [Use],
+  left: Outlook,
+  timeline: Timeline,
+) -> Bool {
   every at, use in uses {
     if use is :on(watts) and left.is_cut(at) {
       (not @off_battery or left.extra_drain(at, watts) == 0) and every other in 0..uses.size {
@@ -149,7 +156,7 @@ spec fn Quota.marks_before(
 
 // Whether the slots that are allowed and eligible are marked in the order that they're tried, for
 // just as long as those that came before make up less than the minutes that are `wanted`.
-spec fn Quota.marks_first(
+spec fn Quota.are_best_slots(
   self,
   marks: [Bool],
   wanted: Int,
@@ -170,12 +177,12 @@ spec fn Quota.takable(self, taken: [Bool], left: Outlook, timeline: Timeline) ->
 }
 
 spec fn Quota.takes_first_that_fit(self, taken: [Bool], left: Outlook, timeline: Timeline) -> Bool {
-  @marks_first(taken, @minutes, @takable(taken, left, timeline), left, timeline)
+  @are_best_slots(taken, @minutes, @takable(taken, left, timeline), left, timeline)
 }
 
 spec fn Quota.sheds_first_refused(self, uses: [Use], left: Outlook, timeline: Timeline) -> Bool {
   missing = @minutes - time_in(on_in(uses), timeline)
-  @marks_first(shed_in(uses), missing, unused_in(uses), left, timeline)
+  @are_best_slots(shed_in(uses), missing, unused_in(uses), left, timeline)
 }
 
 spec fn Quota.has_right_reasons(self, uses: [Use], left: Outlook) -> Bool {
@@ -210,7 +217,7 @@ pub fn Quota.place(self, edit budget: Budget, timeline: Timeline) -> Schedule {
   claim every at, slot in budget.slots { slot.adds_to(before[at], result.watts_at(at)) }
   claim @is_followed_by(result.slots, timeline)
   claim @gets_all_it_can(result, left, timeline)
-  claim @spares_the_battery(result.slots, left, timeline)
+  claim @uses_battery_as_last_resort(result.slots, left, timeline)
   claim @has_right_slots(result.slots, left, timeline)
 
   order = @slots_to_try(budget, timeline)
@@ -219,7 +226,7 @@ pub fn Quota.place(self, edit budget: Budget, timeline: Timeline) -> Schedule {
   shed = mark_first(missing, order, unused, timeline)
   uses = @settle(taken, shed, edit budget)
 
-  proof first_are_tried_first(
+  proof walk_finds_best_slots(
     self,
     taken,
     @minutes,
@@ -228,12 +235,16 @@ pub fn Quota.place(self, edit budget: Budget, timeline: Timeline) -> Schedule {
     left,
     timeline,
   )
-  proof first_are_tried_first(self, shed, missing, order, unused, left, timeline)
+  proof walk_finds_best_slots(self, shed, missing, order, unused, left, timeline)
   prove on_in(uses) == taken and shed_in(uses) == shed and unused_in(uses) == unused
   prove @is_followed_by(uses, timeline)
   proof no_slot_can_be_added(self, uses, left, timeline)
-  proof battery_is_spared(self, uses, left, timeline)
-  Schedule { outcome: if missing <= 0 { :as_wanted } else { shortfall(uses) }, slots: uses }
+  proof battery_is_last_resort(self, uses, left, timeline)
+  if missing <= 0 { return Schedule { outcome: :as_wanted, slots: uses } }
+  Schedule {
+    outcome: short_outcome(uses, first_shed_reason(uses) else :outside_window),
+    slots: uses,
+  }
 }
 
 // Returns the first slot that lies wholly inside the window, and the one after the last. Both are 0
@@ -279,7 +290,8 @@ fn Quota.free_sun_if_whole(self, at: Int, slot: Conditions, timeline: Timeline) 
   @free_sun(forecast_wh, slot.load_w, timeline.slot_minutes)
 }
 
-fn Quota.spares_battery_in(self, slot: Conditions) -> Bool {
+// Whether `off_battery` keeps the quota out of the slot. Its spec twin is `rules_out`.
+fn Quota.is_ruled_out(self, slot: Conditions) -> Bool {
   @off_battery
     and slot.is_cut
     and @free_sun(slot.solar_wh, slot.load_w, slot.minutes) < energy_used(@watts, slot.minutes)
@@ -295,7 +307,7 @@ fn Quota.choose(self, order: [Int], take trial: Budget, timeline: Timeline) -> (
 
   claim result.0.size == left.slots.size
   claim result.1 == @minutes - time_in(result.0, timeline) > -timeline.slot_minutes
-  claim are_first(result.0, @minutes, order, @takable(result.0, left, timeline), timeline)
+  claim is_finished_walk(result.0, @minutes, order, @takable(result.0, left, timeline), timeline)
   claim left.plus(0, @load_in(result.0)).lasts()
 
   var taken = List.filled(trial.slots.size, false), owed: Int = @minutes
@@ -304,16 +316,16 @@ fn Quota.choose(self, order: [Int], take trial: Budget, timeline: Timeline) -> (
     // `tried` says where the loop stopped, once `turn` is out of scope.
     invariant tried == turn
     invariant owed == @minutes - time_in(taken, timeline) > -timeline.slot_minutes
-    invariant was_short_at_last(taken, @minutes, order, turn, timeline)
+    invariant last_step_was_needed(taken, @minutes, order, turn, timeline)
     invariant trial.outlook() == left.plus(0, @load_in(taken))
-    invariant are_all_in(taken, order, turn, @takable(taken, left, timeline))
+    invariant is_walk_so_far(taken, order, turn, @takable(taken, left, timeline))
 
     if owed <= 0 { break }
     spec earlier = taken
     proof next_is_judged(self, order, turn, taken, left, timeline)
     prove trial.outlook().slots[at] == left.slots[at]
-    prove @spares_battery_in(trial.slots[at]) == @rules_out(at, left)
-    taken[at] = not @spares_battery_in(trial.slots[at]) and trial.admit(at, [@watts]) is none
+    prove @is_ruled_out(trial.slots[at]) == @rules_out(at, left)
+    taken[at] = not @is_ruled_out(trial.slots[at]) and trial.admit(at, [@watts]) is none
     if taken[at] { owed -= timeline.minutes_in(at) }
     proof next_is_taken(self, order, turn, earlier, left, timeline)
     spec tried += 1
@@ -329,14 +341,14 @@ fn mark_first(wanted: Int, order: [Int], eligible: [Bool], timeline: Timeline) -
     every earlier in 0..later { order[earlier] != order[later] }
   }
 
-  claim are_first(result, wanted, order, eligible, timeline)
+  claim is_finished_walk(result, wanted, order, eligible, timeline)
 
   var marks = List.filled(eligible.size, false), minutes = 0
   spec var tried = 0
   for turn, at in order {
     invariant tried == turn and minutes == time_in(marks, timeline)
-    invariant was_short_at_last(marks, wanted, order, turn, timeline)
-    invariant are_all_in(marks, order, turn, eligible)
+    invariant last_step_was_needed(marks, wanted, order, turn, timeline)
+    invariant is_walk_so_far(marks, order, turn, eligible)
 
     if minutes >= wanted { break }
     marks[at] = eligible[at]
@@ -370,7 +382,7 @@ fn Quota.settle(self, taken: [Bool], shed: [Bool], edit budget: Budget) -> List<
     invariant load_of(uses) == @load_in(taken)[..at]
 
     prove budget.outlook().slots[at] == left.slots[at]
-    prove @spares_battery_in(budget.slots[at]) == @rules_out(at, left)
+    prove @is_ruled_out(budget.slots[at]) == @rules_out(at, left)
     if taken[at] {
       // The slots fit all together, so none of them is refused.
       prove budget.outlook().plus(at, [@watts]).lasts() by {
@@ -381,7 +393,7 @@ fn Quota.settle(self, taken: [Bool], shed: [Bool], edit budget: Budget) -> List<
       uses.push(:on(@watts))
     } else if not shed[at] {
       uses.push(:off)
-    } else if @spares_battery_in(budget.slots[at]) {
+    } else if @is_ruled_out(budget.slots[at]) {
       uses.push(:shed(:spares_battery))
     } else {
       // If a steady load could run here, it's the quota's own later slots that need the energy.
@@ -390,11 +402,4 @@ fn Quota.settle(self, taken: [Bool], shed: [Bool], edit budget: Budget) -> List<
   }
 
   uses
-}
-
-// The outcome of a quota that has fewer minutes than it asked for.
-fn shortfall(uses: [Use]) -> Outcome {
-  first_shed = uses.first_where(use => use is :shed(_))
-  reason: Reason = if first_shed is some(:shed(why)) { why } else { :outside_window }
-  if uses.any(use => use is :on(_)) { :shortened(reason) } else { :dropped(reason) }
 }

@@ -38,7 +38,7 @@ spec fn Appliance.gets_all_it_can(
     :cycle(job) => job.gets_all_it_can(schedule, left, timeline)
       and job.has_right_start(schedule, left, timeline)
     :quota(load) => load.gets_all_it_can(schedule, left, timeline)
-      and load.spares_the_battery(schedule.slots, left, timeline)
+      and load.uses_battery_as_last_resort(schedule.slots, left, timeline)
       and load.has_right_slots(schedule.slots, left, timeline)
   }
 }

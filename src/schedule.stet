@@ -36,6 +36,19 @@ pub type Outcome =
   | shortened(Reason)
   | dropped(Reason)
 
+pub fn first_shed_reason(uses: [Use]) -> Reason? {
+  for use in uses {
+    if use is :shed(reason) { return reason }
+  }
+
+  none
+}
+
+// The outcome of a steady load or a quota that doesn't get all of its time.
+pub fn short_outcome(uses: [Use], reason: Reason) -> Outcome {
+  if uses.any(use => use is :on(_)) { :shortened(reason) } else { :dropped(reason) }
+}
+
 pub data Schedule {
   outcome: Outcome,
   // One for each slot of the plan.

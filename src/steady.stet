@@ -4,7 +4,9 @@ part proofs/steady
 
 import ./budget { Budget }
 import ./outlook { Outlook }
-import ./schedule { Outcome, Schedule, Use, is_first_shed_for, load_of }
+import ./schedule {
+  Outcome, Schedule, Use, first_shed_reason, is_first_shed_for, load_of, short_outcome,
+}
 import ./timeline { Period, Timeline }
 import ./units { Watts }
 
@@ -82,11 +84,5 @@ pub fn Steady.place(self, edit budget: Budget, timeline: Timeline) -> Schedule {
 fn summarize(uses: [Use]) -> Outcome {
   claim sums_up(result, uses)
 
-  for use in uses {
-    if use is :shed(reason) {
-      return if uses.any(other => other is :on(_)) { :shortened(reason) } else { :dropped(reason) }
-    }
-  }
-
-  :as_wanted
+  if first_shed_reason(uses) is some(reason) { short_outcome(uses, reason) } else { :as_wanted }
 }

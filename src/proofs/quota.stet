@@ -17,14 +17,14 @@ spec fn Quota.tries_in(self, order: [Int], left: Outlook, timeline: Timeline) ->
 }
 
 // Whether the marked slots are just the eligible ones among the first `tried` of `order`.
-spec fn are_all_in(marks: [Bool], order: [Int], tried: Int, eligible: [Bool]) -> Bool {
+spec fn is_walk_so_far(marks: [Bool], order: [Int], tried: Int, eligible: [Bool]) -> Bool {
   0 <= tried <= order.size and marks.size == eligible.size and every at, is_marked in marks {
     is_marked == (eligible[at] and any turn in 0..tried { order[turn] == at })
   }
 }
 
 // Whether minutes were still wanted when the last of the first `tried` slots had its turn.
-spec fn was_short_at_last(
+spec fn last_step_was_needed(
   marks: [Bool],
   wanted: Int,
   order: [Int],
@@ -37,7 +37,7 @@ spec fn was_short_at_last(
 
 // Whether the marked slots are the first eligible ones in `order` that make up the minutes that are
 // `wanted`, or all of them if they don't.
-spec fn are_first(
+spec fn is_finished_walk(
   marks: [Bool],
   wanted: Int,
   order: [Int],
@@ -45,8 +45,8 @@ spec fn are_first(
   timeline: Timeline,
 ) -> Bool {
   any tried in 0..=order.size {
-    are_all_in(marks, order, tried, eligible)
-      and was_short_at_last(marks, wanted, order, tried, timeline)
+    is_walk_so_far(marks, order, tried, eligible)
+      and last_step_was_needed(marks, wanted, order, tried, timeline)
       and (tried == order.size or time_in(marks, timeline) >= wanted)
   }
 }
@@ -67,7 +67,7 @@ proof fn next_is_judged(
   require 0 <= turn < order.size,
     taken.size == left.slots.size,
     quota.is_in_order(order, left, timeline)
-  require are_all_in(taken, order, turn, quota.takable(taken, left, timeline))
+  require is_walk_so_far(taken, order, turn, quota.takable(taken, left, timeline))
 
   spec at = order[turn]
   claim not taken[at]
@@ -87,10 +87,10 @@ proof fn next_is_taken(
   require 0 <= turn < order.size,
     taken.size == left.slots.size,
     quota.is_in_order(order, left, timeline)
-  require are_all_in(taken, order, turn, quota.takable(taken, left, timeline))
+  require is_walk_so_far(taken, order, turn, quota.takable(taken, left, timeline))
 
   spec next = taken.with_item_at(order[turn], quota.can_take(order[turn], taken, left, timeline))
-  claim are_all_in(next, order, turn + 1, quota.takable(next, left, timeline))
+  claim is_walk_so_far(next, order, turn + 1, quota.takable(next, left, timeline))
 
   prove every done in 0..=turn {
     quota.can_take(order[done], next, left, timeline)
@@ -100,7 +100,7 @@ proof fn next_is_taken(
   }
 }
 
-proof fn first_are_tried_first(
+proof fn walk_finds_best_slots(
   quota: Quota,
   marks: [Bool],
   wanted: Int,
@@ -110,9 +110,9 @@ proof fn first_are_tried_first(
   timeline: Timeline,
 ) {
   require quota.tries_in(order, left, timeline), marks.size == left.slots.size
-  require are_first(marks, wanted, order, eligible, timeline)
+  require is_finished_walk(marks, wanted, order, eligible, timeline)
 
-  claim quota.marks_first(marks, wanted, eligible, left, timeline)
+  claim quota.are_best_slots(marks, wanted, eligible, left, timeline)
 }
 
 // If the taken slots fit together, each fits beside those that are earlier in time.
@@ -150,11 +150,11 @@ proof fn no_slot_can_be_added(quota: Quota, uses: [Use], left: Outlook, timeline
   }
 }
 
-proof fn battery_is_spared(quota: Quota, uses: [Use], left: Outlook, timeline: Timeline) {
+proof fn battery_is_last_resort(quota: Quota, uses: [Use], left: Outlook, timeline: Timeline) {
   require uses.size == left.slots.size, quota.is_followed_by(uses, timeline)
   require quota.takes_first_that_fit(on_in(uses), left, timeline)
 
-  claim quota.spares_the_battery(uses, left, timeline)
+  claim quota.uses_battery_as_last_resort(uses, left, timeline)
 
   taken = on_in(uses)
   prove every at in 0..uses.size {

@@ -165,8 +165,8 @@ proof fn marked_in_both(
   spec (in_b, eligible_b) = (of_b.0, of_b.1)
 
   require quota.faces_the_same(a, b, timeline, count), 0 <= at < count
-  require in_a.size == a.slots.size, quota.marks_first(in_a, wanted, eligible_a, a, timeline)
-  require in_b.size == b.slots.size, quota.marks_first(in_b, wanted, eligible_b, b, timeline)
+  require in_a.size == a.slots.size, quota.are_best_slots(in_a, wanted, eligible_a, a, timeline)
+  require in_b.size == b.slots.size, quota.are_best_slots(in_b, wanted, eligible_b, b, timeline)
   require every slot in 0..count {
     quota.tries_before(at, slot, a, timeline) or eligible_a[slot] == eligible_b[slot]
   }
