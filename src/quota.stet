@@ -1,4 +1,5 @@
 // Loads that need so many minutes in a window and don't mind a break, such as a geyser or a pump.
+// The spec functions that say what a quota should get come first, and the code begins at `place`.
 
 part proofs/quota, proofs/quota_alike
 
@@ -207,7 +208,8 @@ spec fn Quota.is_right_reason(
   before.refuses(at, [@watts], reason)
 }
 
-// Gives the quota the best slots that the budget can carry, until it has enough.
+// Gives the quota the best slots that the budget can carry, until it has enough. It puts the slots
+// in order, walks through them once to take some and once to shed some, and then admits the load.
 pub fn Quota.place(self, edit budget: Budget, timeline: Timeline) -> Schedule {
   spec before = old budget.slots
   spec left = (old budget).outlook()
@@ -221,20 +223,12 @@ pub fn Quota.place(self, edit budget: Budget, timeline: Timeline) -> Schedule {
   claim @has_right_slots(result.slots, left, timeline)
 
   order = @slots_to_try(budget, timeline)
-  (taken, missing) = @choose(order, budget, timeline)
-  unused = taken.map(is_taken => not is_taken)
-  shed = mark_first(missing, order, unused, timeline)
+  (taken, missing) = @slots_to_take(order, budget, timeline)
+  shed = slots_to_shed(missing, order, taken, timeline)
   uses = @settle(taken, shed, edit budget)
 
-  proof walk_finds_best_slots(
-    self,
-    taken,
-    @minutes,
-    order,
-    @takable(taken, left, timeline),
-    left,
-    timeline,
-  )
+  spec (takable, unused) = (@takable(taken, left, timeline), not_in(taken))
+  proof walk_finds_best_slots(self, taken, @minutes, order, takable, left, timeline)
   proof walk_finds_best_slots(self, shed, missing, order, unused, left, timeline)
   prove on_in(uses) == taken and shed_in(uses) == shed and unused_in(uses) == unused
   prove @is_followed_by(uses, timeline)
@@ -254,7 +248,6 @@ pub fn Quota.slot_range(self, timeline: Timeline) -> (Size, Size) {
   claim every at: Int { @allows(at, timeline) == (result.0 <= at < result.1) }
 
   first = if @window.start <= timeline.now() { 0 } else { timeline.slots_before(@window.start) }
-
   end = timeline.slot_at(@window.end)
   if first < end { (first, end) } else { (0, 0) }
 }
@@ -297,66 +290,87 @@ fn Quota.is_ruled_out(self, slot: Conditions) -> Bool {
     and @free_sun(slot.solar_wh, slot.load_w, slot.minutes) < energy_used(@watts, slot.minutes)
 }
 
-// Marks the first slots that fit until it has its minutes, and returns how many it's still owed,
-// which is negative if it has more. They're tried on a copy of the budget, since a shed slot's
-// reason has to leave out those that are later in time.
-fn Quota.choose(self, order: [Int], take trial: Budget, timeline: Timeline) -> (List<Bool>, Int) {
+// Goes through the slots in the order that they're tried, and picks some of them until they make up
+// the minutes that are wanted.
+type Walk {
+  picked: List<Bool>,
+  // It's negative if the last slot that was picked had more than was owed.
+  owed: Int,
+  steps: Size = 0,
+}
+
+fn Walk.new(wanted: Int, slot_count: Size) -> Walk {
+  Walk { picked: List.filled(slot_count, false), owed: wanted }
+}
+
+// Returns the slot to decide on, or none if the walk is over.
+fn Walk.next_in(self, order: [Int]) -> Int? {
+  if @owed > 0 { order.get(@steps) } else { none }
+}
+
+fn Walk.step(edit self, at: Int, is_picked: Bool, timeline: Timeline) {
+  @picked[at] = is_picked
+  if is_picked { @owed -= timeline.minutes_in(at) }
+  @steps += 1
+}
+
+// Picks the first slots that fit, and returns them with the minutes that are still owed. They're
+// tried on a copy of the budget, since a shed slot's reason has to leave out those that are later
+// in time.
+fn Quota.slots_to_take(
+  self,
+  order: [Int],
+  take trial: Budget,
+  timeline: Timeline,
+) -> (List<Bool>, Int) {
   spec left = (old trial).outlook()
+  spec taken = result.0
 
   proved require @is_in_order(order, left, timeline)
 
-  claim result.0.size == left.slots.size
-  claim result.1 == @minutes - time_in(result.0, timeline) > -timeline.slot_minutes
-  claim is_finished_walk(result.0, @minutes, order, @takable(result.0, left, timeline), timeline)
-  claim left.plus(0, @load_in(result.0)).lasts()
+  claim taken.size == left.slots.size
+  claim result.1 == @minutes - time_in(taken, timeline) > -timeline.slot_minutes
+  claim is_finished_walk(taken, @minutes, order, @takable(taken, left, timeline), timeline)
+  claim left.plus(0, @load_in(taken)).lasts()
 
-  var taken = List.filled(trial.slots.size, false), owed: Int = @minutes
-  spec var tried = 0
-  for turn, at in order {
-    // `tried` says where the loop stopped, once `turn` is out of scope.
-    invariant tried == turn
-    invariant owed == @minutes - time_in(taken, timeline) > -timeline.slot_minutes
-    invariant last_step_was_needed(taken, @minutes, order, turn, timeline)
-    invariant trial.outlook() == left.plus(0, @load_in(taken))
-    invariant is_walk_so_far(taken, order, turn, @takable(taken, left, timeline))
+  var walk = Walk.new(@minutes, trial.slots.size)
+  while walk.next_in(order) is some(at) {
+    invariant walk.owed == @minutes - time_in(walk.picked, timeline) > -timeline.slot_minutes
+    invariant last_step_was_needed(walk.picked, @minutes, order, walk.steps, timeline)
+    invariant trial.outlook() == left.plus(0, @load_in(walk.picked))
+    invariant is_walk_so_far(walk.picked, order, walk.steps, @takable(walk.picked, left, timeline))
 
-    if owed <= 0 { break }
-    spec earlier = taken
-    proof next_is_judged(self, order, turn, taken, left, timeline)
+    spec earlier = walk
+    proof next_is_judged(self, order, walk.steps, walk.picked, left, timeline)
     prove trial.outlook().slots[at] == left.slots[at]
     prove @is_ruled_out(trial.slots[at]) == @rules_out(at, left)
-    taken[at] = not @is_ruled_out(trial.slots[at]) and trial.admit(at, [@watts]) is none
-    if taken[at] { owed -= timeline.minutes_in(at) }
-    proof next_is_taken(self, order, turn, earlier, left, timeline)
-    spec tried += 1
+    fits = not @is_ruled_out(trial.slots[at]) and trial.admit(at, [@watts]) is none
+    walk.step(at, fits, timeline)
+    proof next_is_taken(self, order, earlier.steps, earlier.picked, left, timeline)
   }
 
   proof budget_lasts(trial)
-  (taken, owed)
+  (walk.picked, walk.owed)
 }
 
-// Marks the first slots that are eligible, until they make up the minutes that are `wanted`.
-fn mark_first(wanted: Int, order: [Int], eligible: [Bool], timeline: Timeline) -> List<Bool> {
+// Picks the first slots that weren't taken, until they'd make up the minutes that are missing.
+fn slots_to_shed(missing: Int, order: [Int], taken: [Bool], timeline: Timeline) -> List<Bool> {
   proved require every later in 0..order.size {
     every earlier in 0..later { order[earlier] != order[later] }
   }
 
-  claim is_finished_walk(result, wanted, order, eligible, timeline)
+  claim is_finished_walk(result, missing, order, not_in(taken), timeline)
 
-  var marks = List.filled(eligible.size, false), minutes = 0
-  spec var tried = 0
-  for turn, at in order {
-    invariant tried == turn and minutes == time_in(marks, timeline)
-    invariant last_step_was_needed(marks, wanted, order, turn, timeline)
-    invariant is_walk_so_far(marks, order, turn, eligible)
+  var walk = Walk.new(missing, taken.size)
+  while walk.next_in(order) is some(at) {
+    invariant walk.owed == missing - time_in(walk.picked, timeline)
+    invariant last_step_was_needed(walk.picked, missing, order, walk.steps, timeline)
+    invariant is_walk_so_far(walk.picked, order, walk.steps, not_in(taken))
 
-    if minutes >= wanted { break }
-    marks[at] = eligible[at]
-    if marks[at] { minutes += timeline.minutes_in(at) }
-    spec tried += 1
+    walk.step(at, not taken[at], timeline)
   }
 
-  marks
+  walk.picked
 }
 
 // Admits the slots that were taken, in the order of time, and gives each shed one its reason.

@@ -16,7 +16,7 @@ spec fn Quota.tries_in(self, order: [Int], left: Outlook, timeline: Timeline) ->
     and every at in 0..left.slots.size { @allows(at, timeline) == order.has(at) }
 }
 
-// Whether the marked slots are just the eligible ones among the first `tried` of `order`.
+// Whether a `Walk` has marked just the eligible slots among the first `tried` of `order`.
 spec fn is_walk_so_far(marks: [Bool], order: [Int], tried: Int, eligible: [Bool]) -> Bool {
   0 <= tried <= order.size and marks.size == eligible.size and every at, is_marked in marks {
     is_marked == (eligible[at] and any turn in 0..tried { order[turn] == at })
@@ -50,6 +50,8 @@ spec fn is_finished_walk(
       and (tried == order.size or time_in(marks, timeline) >= wanted)
   }
 }
+
+spec fn not_in(marks: [Bool]) -> [Bool] { marks.map(is_marked => not is_marked) }
 
 spec fn Quota.load_in(self, taken: [Bool]) -> [Int] {
   taken.map(is_taken => if is_taken { Int(@watts) } else { 0 })
