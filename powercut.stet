@@ -1,17 +1,18 @@
-// Fits a household's appliances around announced power cuts, so that the battery lasts.
+// Fits a household's appliances around announced power cuts, so that the battery lasts. This file
+// has what a caller passes and gets back, and what's promised of every plan.
 
-part src/proofs/powercut
+part src/request/conditions, src/request/length, src/proofs/powercut
 
-import ./src/battery { Battery, Conditions }
-import ./src/budget { Budget }
+import ./src/battery { Battery }
 import ./src/charging { Slot, charge_before, is_charged_for, plan_charging }
 import ./src/cycle { Cycle }
-import ./src/outlook { Demand, Outlook, outlook_of, short_slots_keep_all }
+import ./src/essentials { goes_short, place_essentials, shortages }
+import ./src/outlook { Outlook, outlook_of, short_slots_keep_all }
 import ./src/ranking {
   Appliance, are_followed, get_all_they_can, left_by, place_in_order, total_watts,
 }
 import ./src/schedule { Schedule, all_agree }
-import ./src/timeline { MinutesGone, Period, Time, Timeline }
+import ./src/timeline { MinutesGone, Period, Time }
 import ./src/units { Minutes, WattHours }
 
 // No outage or quota's window may end later than this after the start, and the plan doesn't go on
@@ -247,49 +248,7 @@ pub proof fn dropped_cycle_or_quota_costs_nothing(
   }
 }
 
-// How many slots start less than 366 days ahead, which is also the number of the next one.
-spec fn Request.furthest_slot(self) -> Int { max_outage_lead_seconds.ceil_div(@slot_minutes * 60) }
-
-// Whether the plan holds each of the cycle's starts up to that slot, or else ends with one that's
-// better, since it's after every outage and nearer to the preferred start.
-spec fn Request.has_room_for(self, job: Cycle, slot_count: Int) -> Bool {
-  (timeline, slot_seconds) = (@timeline(), @slot_minutes * 60)
-  last = slot_count - job.load(timeline).size
-  ends_with_better = job.may_start(last, timeline, slot_count)
-    and last >= job.preferred_slot(timeline)
-    and every outage in @outages { outage.end <= @start + last * slot_seconds }
-
-  every first: Size {
-    if first <= @furthest_slot() and job.allows_start(first, timeline) {
-      job.may_start(first, timeline, slot_count) or ends_with_better
-    }
-  }
-}
-
-// Whether every plan of at least this many slots has room for the cycle.
-spec fn Request.has_room_from(self, job: Cycle, least: Int) -> Bool {
-  every count: Size {
-    if count >= least { @has_room_for(job, count) }
-  }
-}
-
-// A slot's share of its forecast.
-spec fn Request.sun_in(self, slot: Int) -> Int {
-  (@solar_wh.get(slot) else 0) * @timeline().length(slot) / @slot_minutes
-}
-
-// The request's battery, cuts and sun, over the plan's slots.
-spec fn Plan.with_no_loads(self, request: Request) -> Outlook {
-  slots = range_list(0, @slots.size).map(at => Demand {
-    minutes: request.timeline().length(at),
-    is_cut: request.timeline().overlaps(at, request.outages),
-    solar_wh: request.sun_in(at),
-    load_w: 0,
-    kept_wh: 0,
-  })
-
-  Outlook { battery: request.battery, slots }
-}
+// The promises judge a plan against these outlooks, which add in turn to `with_no_loads`.
 
 spec fn Plan.with_essentials_alone(self, request: Request) -> Outlook {
   left_by(@essential, @with_no_loads(request))
@@ -301,119 +260,4 @@ spec fn Plan.left_for_optional(self, request: Request) -> Outlook {
 
 spec fn Plan.with_all_loads(self, request: Request) -> Outlook {
   left_by(@optional, @left_for_optional(request))
-}
-
-// Whether a steady load is shed in the slot for lack of energy, and not for the power limit.
-spec fn goes_short(appliances: [Appliance], schedules: [Schedule], at: Int) -> Bool {
-  any rank, schedule in schedules {
-    appliances.get(rank) is some(:steady(_))
-      and schedule.slots.get(at)
-        is some(:shed(:battery_too_low | :kept_for_essentials | :kept_for_higher_rank))
-  }
-}
-
-spec fn shortages(appliances: [Appliance], schedules: [Schedule], slot_count: Int) -> [Bool] {
-  range_list(0, slot_count).map(at => goes_short(appliances, schedules, at))
-}
-
-// Returns the essentials' schedules, and the budget that they leave for optional loads.
-fn place_essentials(
-  appliances: [Appliance],
-  battery: Battery,
-  conditions: [Conditions],
-  timeline: Timeline,
-) -> (List<Schedule>, Budget) {
-  spec unloaded = outlook_of(battery, conditions)
-  spec left = result.1.outlook()
-
-  claim get_all_they_can(appliances, result.0, unloaded, timeline)
-  claim left == left_by(result.0, unloaded).keeping(left.slots.map(slot => slot.kept_wh))
-  claim every at, slot in result.1.slots {
-    left_by(result.0, unloaded)
-      .keeping_all_in(shortages(appliances, result.0, conditions.size))
-      .is_least_after(at, slot.kept_wh)
-  }
-
-  var budget = Budget.new(battery, conditions)
-  schedules = place_in_order(appliances, edit budget, timeline)
-  is_short = List.filled_by(conditions.size, at => wants_remainder(appliances, schedules, at))
-  prove is_short == shortages(appliances, schedules, conditions.size)
-  budget.keep_for_essentials(is_short)
-  (schedules, budget)
-}
-
-// A steady load can use a remainder for part of a slot, but a cycle runs whole or not at all, and
-// none is kept for a quota.
-fn wants_remainder(appliances: [Appliance], schedules: [Schedule], at: Size) -> Bool {
-  claim result == goes_short(appliances, schedules, at)
-
-  any rank, schedule in schedules {
-    appliances[rank] is :steady(_) and schedule.slots[at].lacks_energy()
-  }
-}
-
-fn Request.timeline(self) -> Timeline {
-  // The plan's claims call this too, so they wouldn't notice a slip in it.
-  claim result.origin == @start and result.slot_minutes == @slot_minutes
-  claim result.minutes_gone == @minutes_gone
-  claim result.first_forecast_wh == (@solar_wh.get(0) else 0)
-
-  Timeline {
-    origin: @start,
-    slot_minutes: @slot_minutes,
-    minutes_gone: @minutes_gone,
-    first_forecast_wh: @solar_wh.first() else 0,
-  }
-}
-
-fn Request.slot_count(self) -> Size {
-  claim result >= @solar_wh.size
-  claim every outage in @outages { outage.end <= @start + result * @slot_minutes * 60 }
-  claim every appliance in @essential + @optional {
-    if appliance is :cycle(job) { @has_room_for(job, result) }
-  }
-
-  claim every appliance in @essential + @optional {
-    if appliance is :quota(load) { load.ends_within(result, @timeline()) }
-  }
-
-  after_cuts = @timeline().slots_before(@outages.map(outage => outage.end).max() else @start)
-  var count: Size = max(@solar_wh.size, after_cuts)
-  appliances = @essential + @optional
-  for rank, appliance in appliances {
-    // Room for a cycle isn't lost as the count grows.
-    invariant every earlier in appliances[..rank] {
-      if earlier is :cycle(job) { @has_room_from(job, count) }
-    }
-
-    match appliance {
-      :steady(_) => {}
-      :cycle(job) => count = max(count, @slots_needed(job, after_cuts))
-      :quota(load) => count = max(count, load.slot_range(@timeline()).1)
-    }
-  }
-
-  count
-}
-
-// Returns how long the plan has to be to hold every start of the cycle that's worth trying. Once
-// the cuts are over, a start is only worse for being further past the preferred one.
-fn Request.slots_needed(self, job: Cycle, after_cuts: Size) -> Int {
-  proved require every outage in @outages { outage.end <= @start + after_cuts * @slot_minutes * 60 }
-
-  claim @has_room_from(job, result)
-
-  timing = job.timing(@timeline())
-  furthest = max_outage_lead_seconds.ceil_div(@slot_minutes * 60)
-  (earliest, latest) = timing.starts_within(furthest + timing.slot_count) else return 0
-  max(after_cuts, timing.preferred).clamp(earliest, latest) + timing.slot_count
-}
-
-fn Request.conditions(self) -> List<Conditions> {
-  timeline = @timeline()
-  List.filled_by(@slot_count(), at => {
-    minutes = timeline.minutes_in(at)
-    solar_wh = (@solar_wh.get(at) else 0) * minutes / @slot_minutes
-    Conditions { minutes, is_cut: timeline.touches(at, @outages), solar_wh }
-  })
 }
