@@ -127,6 +127,7 @@ pub fn plan_charging(take budget: Budget, timeline: Timeline) -> List<Slot> {
 
   budget.rewind()
   var slots = List<Slot>(), charge: Int = budget.battery.charge_wh
+  slots.reserve(budget.slots.size)
   for next, faced in budget.slots {
     invariant slots.size == next and charge == charge_before(battery, slots, next)
 

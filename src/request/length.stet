@@ -13,7 +13,8 @@ fn Request.slot_count(self) -> Size {
     if appliance is :quota(load) { load.ends_within(result, @timeline()) }
   }
 
-  after_cuts = @timeline().slots_before(@outages.map(outage => outage.end).max() else @start)
+  timeline = @timeline()
+  after_cuts = timeline.slots_before(@outages.max_by(outage => outage.end)?.end else @start)
   var count: Size = max(@solar_wh.size, after_cuts)
   appliances = @essential + @optional
   for rank, appliance in appliances {
@@ -25,7 +26,7 @@ fn Request.slot_count(self) -> Size {
     match appliance {
       :steady(_) => {}
       :cycle(job) => count = max(count, @slots_needed(job, after_cuts))
-      :quota(load) => count = max(count, load.slot_range(@timeline()).1)
+      :quota(load) => count = max(count, load.slot_range(timeline).1)
     }
   }
 
