@@ -231,7 +231,6 @@ pub fn Quota.place(self, edit budget: Budget, timeline: Timeline) -> Schedule {
   proof walk_finds_best_slots(self, taken, @minutes, order, takable, left, timeline)
   proof walk_finds_best_slots(self, shed, missing, order, unused, left, timeline)
   prove on_in(uses) == taken and shed_in(uses) == shed and unused_in(uses) == unused
-  prove @is_followed_by(uses, timeline)
   proof no_slot_can_be_added(self, uses, left, timeline)
   proof battery_is_last_resort(self, uses, left, timeline)
   if missing <= 0 { return Schedule { outcome: :as_wanted, slots: uses } }

@@ -131,7 +131,6 @@ proof fn use_is_shared(
         alike_strain_alike(a, b, other, load)
       }
 
-      alike_carry_alike(a, b, usual, load)
       alike_leave_alike(a, b, load, best, usual)
     }
   }
