@@ -70,7 +70,7 @@ The television goes off so that the fridge lasts:
 
 dist/c/powercut.h describes every field, and [NOTES.md](NOTES.md) has the finer rules. [hosts/c/demo.c](hosts/c/demo.c) builds in the same way, and prints [a whole day](hosts/c/demo.txt) with sun and every kind of appliance.
 
-Call `powercut_try_plan` with a new heap each time, since plain `powercut_plan` aborts on a bad request. With no panels, leave `solar_wh` empty. The plan can be longer than the forecast, so read its length from `slots.size`. In each slot, switch on the appliances whose schedules say so, and let the battery take `charged_wh`. Look at the essentials' outcomes too, since the battery may be too small even for them.
+Call `powercut_try_plan` with a new heap each time, since plain `powercut_plan` aborts on a bad request. With no panels, leave `solar_wh` empty. The plan can be longer than the forecast, so read its length from `slots.size`. In each slot, switch on the appliances whose schedules say so, and let the battery take `charged_wh`. Look at the essentials' outcomes too, since a battery that's too small even for them serves them in rank order.
 
 ### Appliances
 
@@ -103,7 +103,7 @@ Each plan is made afresh, so rounding, a cycle's new start or one that has got u
 - **Choose slots of 15 or 30 minutes.** Each slot's load rounds up to a whole watt-hour, so in one-minute slots a 15 W router is planned as 60 W.
 - **Whole slots are planned.** One that an outage touches has no grid, and a cycle counts for all of a slot at its highest power there. So a cycle can be dropped that would really have finished.
 - **Another arrangement may fit more.** Each appliance in turn takes the best of what's left, without regard to the lower ranks. A quota with `off_battery` can take sun that would have charged the battery, or leave a lower rank to run on it.
-- **Long plans are slow.** With 30 appliances, a year of one-minute slots takes up to about 10 seconds and 330 MB. Huge quotas with thousands of different amounts of sun can take half a minute for a month.
+- **Long plans are slow.** With 30 appliances, a year of one-minute slots takes some 3 to 15 seconds and 330 MB. Huge quotas with thousands of different amounts of sun can take half a minute for a month.
 
 ## What's proved
 
@@ -113,7 +113,7 @@ The claims in [powercut.stet](powercut.stet) hold for every plan that's returned
 - The battery is never drained below its reserve or filled past its capacity, and it keeps to its power limits, averaged over a slot. The grid fills the headroom only as far as the reserve, the essentials and the loads that are on need.
 - Optional loads never take the energy that's kept for the essentials, and never change what an essential does. A dropped essential cycle or quota costs the others nothing.
 - A cycle runs whole inside its window, or is never on. One that's under way carries on to its end, or is dropped at once.
-- Nothing is shed or dropped that could have run on what the higher ranks leave, unless `off_battery` rules it out. Cycles and quotas get the times described above, and every outcome and reason is true.
+- Nothing is shed or dropped that could have run beside the higher ranks and the energy kept for the essentials, unless `off_battery` rules it out. Cycles and quotas get the times described above, and every outcome and reason is true.
 - The plan covers the forecast, every outage and every quota's allowed slots. Its end is never why a cycle is moved or dropped.
 
 The proofs are about one request's plan, and not a real battery, a wrong forecast or planning again. Where they compare two plans or speak of a plan's end, they look 366 days ahead, and only at slots that both plans have.
