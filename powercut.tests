@@ -1,3 +1,5 @@
+// Whole plans of steady loads and of cycles that haven't started. tests/ has the other kinds.
+
 import ./src/cycle { Stage }
 import ./src/schedule { Use }
 import ./tests/household { Household, at, charges, cut, hour_long, hours, kept, steady }

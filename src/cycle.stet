@@ -43,7 +43,7 @@ pub data Timing {
 }
 
 // A cycle that's under way can only carry on from now. Any other has to fit its window, from a
-// boundary that hasn't passed. The rest of the planner places both kinds alike.
+// boundary that hasn't passed. Apart from their ranks, both are then placed alike.
 pub fn Cycle.timing(self, timeline: Timeline) -> Timing {
   claim @is_timed_by(result, timeline)
 
