@@ -103,7 +103,7 @@ Each plan is made afresh, so rounding, a cycle's new start or one that has got u
 - **Choose slots of 15 or 30 minutes.** Each slot's load rounds up to a whole watt-hour, so in one-minute slots a 15 W router is planned as 60 W.
 - **Whole slots are planned.** One that an outage touches has no grid, and a cycle counts for all of a slot at its highest power there. So a cycle can be dropped that would really have finished.
 - **Another arrangement may fit more.** Each appliance in turn takes the best of what's left, without regard to the lower ranks. A quota with `off_battery` can take sun that would have charged the battery, or leave a lower rank to run on it.
-- **Long plans are slow.** With 30 appliances, a year of one-minute slots takes some 3 to 15 seconds and 330 MB. Huge quotas with thousands of different amounts of sun can take half a minute for a month.
+- **Long plans are slow.** With 30 appliances, a year of one-minute slots takes some 3 to 15 seconds and up to about 360 MB. Huge quotas with thousands of different amounts of sun can take half a minute for a month.
 
 ## What's proved
 
